@@ -1,0 +1,134 @@
+// The calculations that the nodes can run. Each says how many children a task has, and how a task's
+// answer follows from theirs.
+import cli
+import ./task_path { TaskPath }
+
+pub type FibonacciIndex = Int where 0 <= it <= 92  // The next one doesn't fit in an Int.
+
+pub type Calculation =
+  | fibonacci(n: FibonacciIndex)  // the Nth Fibonacci number
+  | queens(n: u16)                // count the ways to place N queens on an N by N board
+  | primes(n: u32)                // list the primes up to N
+
+Calculation is cli.Cli
+
+// A count is a list of one number.
+pub type Answer = List<Int>
+
+// What a single machine gets for a task, by plain recursion.
+pub spec fn one_machine(calculation: Calculation, path: TaskPath) -> [Int] {
+  decreases max(Int(calculation.size()) - path.size, 0)
+
+  width = calculation.width(path)
+  if width == 0 { return calculation.solve(path) }
+  merged(calculation, range_list(0, width).map(index => one_machine(calculation, path + [index])))
+}
+
+pub spec fn merged(calculation: Calculation, parts: [[Int]]) -> [Int] {
+  numbers = parts.flatten()
+  if calculation is :primes(_) { numbers } else { [numbers.sum()] }
+}
+
+pub fn Calculation.size(self) -> u32 {
+  match self {
+    :fibonacci(n) => u32(n)
+    :queens(n) => n
+    :primes(n) => n
+  }
+}
+
+// Returns how many children a task splits into, which is 0 for a leaf.
+pub fn Calculation.width(self, path: [Int]) -> Size {
+  claim never panics
+  claim if result > 0 { path.size < @size() }  // So splitting comes to an end.
+
+  match self {
+    :fibonacci(n) => if fibonacci_index(n, path) >= 2 { 2 } else { 0 }
+    :queens(n) => if path.size < n and is_last_queen_safe(path) { n } else { 0 }
+    :primes(n) => if span_of(n, path).count >= 2 { 2 } else { 0 }
+  }
+}
+
+// Returns a leaf's answer.
+pub fn Calculation.solve(self, path: [Int]) -> Answer {
+  claim never panics
+  claim terminates
+
+  match self {
+    :fibonacci(n) => [fibonacci_index(n, path)]
+    :queens(_) => [if is_last_queen_safe(path) { 1 } else { 0 }]
+    :primes(n) => {
+      span = span_of(n, path)
+      if span.count == 1 and is_prime(span.first) { [span.first] } else { [] }
+    }
+  }
+}
+
+// Returns a parent's answer, given its children's. For primes, their order matters.
+pub fn Calculation.merge(self, parts: [Answer]) -> Answer {
+  claim result == merged(self, parts)
+
+  numbers = parts.flatten()
+  match self {
+    :fibonacci(_) | :queens(_) => [numbers.sum()]
+    :primes(_) => numbers
+  }
+}
+
+// The children of F(n) are F(n - 1) and F(n - 2).
+fn fibonacci_index(n: FibonacciIndex, path: [Int]) -> Int {
+  n - path.size - path.count(index => index == 1)
+}
+
+// A path gives each row's column. Only a safe board is split, so the earlier queens are safe.
+fn is_last_queen_safe(columns: [Int]) -> Bool {
+  last = columns.last() else return true
+  last_row = columns.size - 1
+  for row, column in columns[..last_row] {
+    gap = i128(last) - column
+    if gap == 0 or gap == last_row - row or gap == row - last_row { return false }
+  }
+
+  true
+}
+
+// Some consecutive numbers.
+data Span { first: Int, count: Int }
+
+// The numbers from 1 to n are split in halves, and the lower half comes first.
+fn span_of(n: u32, path: [Int]) -> Span {
+  claim 0 <= result.count and 1 <= result.first and result.first + result.count <= n + 1
+  claim result.count < 2 or result.count + path.size <= n
+
+  var first = 1, count = Int(n)
+  for depth, index in path {
+    invariant 0 <= count and 1 <= first and first + count <= n + 1
+    invariant count < 2 or count + depth <= n
+
+    half = count / 2
+    if index == 0 {
+      count = half
+    } else {
+      first += half
+      count -= half
+    }
+  }
+
+  Span { first, count }
+}
+
+fn is_prime(number: Int) -> Bool {
+  if number < 2 { return false }
+  for divisor in 2..=number.isqrt() {
+    if number % divisor == 0 { return false }
+  }
+
+  true
+}
+
+// Works out a task by plain recursion, with no nodes.
+pub fn Calculation.run_alone(self, path: TaskPath = []) -> Answer {
+  width = @width(path)
+  if width == 0 { return @solve(path) }
+  @merge(List.filled_by(width, index => @run_alone(copy path + [index])))
+}

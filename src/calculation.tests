@@ -1,0 +1,24 @@
+test "Fibonacci numbers" {
+  answers = List.filled_by(11, n => Calculation.fibonacci(n).run_alone())
+  expect answers.flatten() == [0, 1, 1, 2, 3, 5, 8, 13, 21, 34, 55]
+}
+
+test "the known counts of queens" {
+  answers = List.filled_by(9, n => Calculation.queens(u16(n)).run_alone())
+  expect answers.flatten() == [1, 1, 0, 0, 2, 10, 4, 40, 92]
+}
+
+test "primes come in order, with none missing" (limit: u8) {
+  var expected = List<Int>()
+  for number in 2..=Int(limit) {
+    if expected.all(prime => number % prime != 0) { expected.push(number) }
+  }
+
+  expect Calculation.primes(limit).run_alone() == expected
+}
+
+test "the ends of the largest range of primes" {
+  largest = Calculation.primes(4_294_967_295)
+  expect largest.run_alone(List.filled(29, 1)) == [4_294_967_291]
+  expect largest.run_alone(List.filled(29, 0)) == [2, 3, 5, 7]
+}
