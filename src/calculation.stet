@@ -17,15 +17,22 @@ pub type Answer = List<Int>
 
 // What a single machine gets for a task, by plain recursion.
 pub spec fn one_machine(calculation: Calculation, path: TaskPath) -> [Int] {
-  decreases max(Int(calculation.size()) - path.size, 0)
+  decreases (max(Int(calculation.size()) - path.size, 0), calculation.width(path) + 1)
 
   width = calculation.width(path)
   if width == 0 { return calculation.solve(path) }
-  merged(calculation, range_list(0, width).map(index => one_machine(calculation, path + [index])))
+  merged(calculation, first_answers(calculation, path, width))
 }
 
-pub spec fn merged(calculation: Calculation, parts: [[Int]]) -> [Int] {
-  numbers = parts.flatten()
+// What it gets for a task's first few children, one after another.
+pub spec fn first_answers(calculation: Calculation, path: TaskPath, count: Int) -> [Int] {
+  decreases (max(Int(calculation.size()) - path.size, 0), max(count, 0))
+
+  if count <= 0 or count > calculation.width(path) { return [] }
+  first_answers(calculation, path, count - 1) + one_machine(calculation, path + [count - 1])
+}
+
+pub spec fn merged(calculation: Calculation, numbers: [Int]) -> [Int] {
   if calculation is :primes(_) { numbers } else { [numbers.sum()] }
 }
 
@@ -64,11 +71,11 @@ pub fn Calculation.solve(self, path: [Int]) -> Answer {
   }
 }
 
-// Returns a parent's answer, given its children's. For primes, their order matters.
-pub fn Calculation.merge(self, parts: [Answer]) -> Answer {
-  claim result == merged(self, parts)
+// Returns a parent's answer, given its children's one after another. For primes, their order
+// matters.
+pub fn Calculation.merge(self, numbers: List<Int>) -> Answer {
+  claim result == merged(self, numbers)
 
-  numbers = parts.flatten()
   match self {
     :fibonacci(_) | :queens(_) => [numbers.sum()]
     :primes(_) => numbers
@@ -124,11 +131,4 @@ fn is_prime(number: Int) -> Bool {
   }
 
   true
-}
-
-// Works out a task by plain recursion, with no nodes.
-pub fn Calculation.run_alone(self, path: TaskPath = []) -> Answer {
-  width = @width(path)
-  if width == 0 { return @solve(path) }
-  @merge(List.filled_by(width, index => @run_alone(copy path + [index])))
 }

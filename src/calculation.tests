@@ -1,10 +1,12 @@
+import ./helpers { run_alone }
+
 test "Fibonacci numbers" {
-  answers = List.filled_by(11, n => Calculation.fibonacci(n).run_alone())
+  answers = List.filled_by(11, n => run_alone(:fibonacci(n)))
   expect answers.flatten() == [0, 1, 1, 2, 3, 5, 8, 13, 21, 34, 55]
 }
 
 test "the known counts of queens" {
-  answers = List.filled_by(9, n => Calculation.queens(u16(n)).run_alone())
+  answers = List.filled_by(9, n => run_alone(:queens(u16(n))))
   expect answers.flatten() == [1, 1, 0, 0, 2, 10, 4, 40, 92]
 }
 
@@ -14,11 +16,11 @@ test "primes come in order, with none missing" (limit: u8) {
     if expected.all(prime => number % prime != 0) { expected.push(number) }
   }
 
-  expect Calculation.primes(limit).run_alone() == expected
+  expect run_alone(:primes(limit)) == expected
 }
 
 test "the ends of the largest range of primes" {
   largest = Calculation.primes(4_294_967_295)
-  expect largest.run_alone(List.filled(29, 1)) == [4_294_967_291]
-  expect largest.run_alone(List.filled(29, 0)) == [2, 3, 5, 7]
+  expect run_alone(largest, List.filled(29, 1)) == [4_294_967_291]
+  expect run_alone(largest, List.filled(29, 0)) == [2, 3, 5, 7]
 }

@@ -8,3 +8,15 @@ pub fn show(path: [Int]) -> Text { "/" + path.map(index => "{index}").join("/") 
 
 expect show([]) == "/"
 expect show([0, 12]) == "/0/12"
+
+pub fn child(parent: [Int], index: Int) -> TaskPath { copy parent + [index] }
+
+// Whether a task is `top` itself, or any part of it.
+pub fn is_within(path: [Int], top: [Int]) -> Bool {
+  claim result == top.is_prefix_of(path)
+
+  path.starts_with(top)
+}
+
+expect is_within([1, 2], [1]) and is_within([1], [1]) and is_within([1], [])
+expect not is_within([1], [1, 2]) and not is_within([2, 1], [1])

@@ -1,0 +1,118 @@
+// What one node has in memory: the tasks that it hasn't finished, and the results that it knows.
+import ./calculation { Calculation }
+import ./outcome { Outcome, are_children }
+import ./task_path { TaskPath, is_within }
+
+pub type Stage =
+  | waiting  // Nobody has started it.
+  | split    // It was started here, and can finish once each of its children has a result.
+
+pub data Task { path: TaskPath, stage: Stage }
+
+pub type Step = started(TaskPath) | finished(Outcome)
+
+pub type Board {
+  pub readonly calculation: Calculation,
+  pub readonly tasks: List<Task> = [],
+  pub readonly results: List<Outcome> = [],  // A result replaces those of its task's parts.
+}
+  claim every known in @results { known.calculation == @calculation }
+  // There's no work to do on a task whose result is known, nor on any part of it.
+  claim every task in @tasks { not settles(@results, task.path) }
+  // What's known stays known.
+  claim every method {
+    @calculation == old @calculation and every path: TaskPath {
+      if settles(old @results, path) { settles(@results, path) }
+    }
+  }
+
+// Whether one of the results is for this task, or for a task that it's part of.
+pub spec fn settles(results: [Outcome], path: [Int]) -> Bool {
+  any known in results { known.path.is_prefix_of(path) }
+}
+
+pub fn Board.new(calculation: Calculation) -> Board { Board { calculation } }
+
+pub fn Board.is_settled(self, path: [Int]) -> Bool {
+  claim result == settles(@results, path)
+
+  @results.any(known => is_within(path, known.path))
+}
+
+pub fn Board.has_task(self, path: [Int]) -> Bool { @tasks.any(task => task.path == path) }
+
+// Splits a task. Only the children that have no result, and aren't in hand already, have to wait.
+pub fn Board.start(edit self, path: TaskPath) {
+  proved require not settles(@results, path)
+
+  @tasks.retain(task => task.path != path)
+  @tasks.push(Task { path, stage: :split })
+  for index in 0..@calculation.width(path) {
+    child = task_path.child(path, index)
+    if not @is_settled(child) and not @has_task(child) {
+      @tasks.push(Task { path: child, stage: :waiting })
+    }
+  }
+}
+
+// Records a result, and drops whatever work it makes needless. Only the first result for a task
+// counts.
+pub fn Board.learn(edit self, news: Outcome) {
+  require news.calculation == @calculation
+  claim settles(@results, news.path)
+
+  if @is_settled(news.path) { return }
+  @tasks.retain(task => not is_within(task.path, news.path))
+  @results.retain(known => not is_within(known.path, news.path))
+  @results.push(news)
+}
+
+// Finishes a task if one is ready, or else starts the deepest one that's waiting, which leaves the
+// large ones for thieves. Returns none if there's nothing to do.
+pub fn Board.work(edit self) -> Step? {
+  claim if result is some(:started(path)) { not settles(old @results, path) }
+  claim if result is some(:finished(done)) {
+    not settles(old @results, done.path) and settles(@results, done.path)
+  }
+
+  if @finish_one() is some(done) {
+    @learn(done)
+    return :finished(done)
+  }
+
+  path = @tasks[try @find_waiting(depth => -depth)].path
+  @start(path)
+  :started(path)
+}
+
+// Returns the position of the waiting task whose depth ranks lowest.
+fn Board.find_waiting(self, rank: fn(Size) -> Int) -> Int? {
+  index = try @tasks.find_min_by(task => (task.stage != :waiting, rank(task.path.size)))
+  if @tasks[index].stage == :waiting { index } else { none }
+}
+
+fn Board.finish_one(self) -> Outcome? {
+  claim if result is some(done) {
+    done.calculation == @calculation and not settles(@results, done.path)
+  }
+
+  for task in @tasks {
+    if task.stage == :split and @results_of_children(task.path) is some(children) {
+      return outcome.combine(@calculation, task.path, children)
+    }
+  }
+
+  none
+}
+
+fn Board.results_of_children(self, parent: TaskPath) -> List<Outcome>? {
+  claim if result is some(children) { are_children(children, @calculation, parent) }
+
+  var children = List<Outcome>()
+  for index in 0..@calculation.width(parent) {
+    child = task_path.child(parent, index)
+    children.push(try @results.first_where(known => known.path == child))
+  }
+
+  children
+}

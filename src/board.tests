@@ -1,0 +1,39 @@
+import ./helpers { Sample, count_tasks, outcome_of, run_alone }
+
+// Works until there's nothing to do, and returns the tasks that were finished.
+fn Board.drain(edit self) -> List<TaskPath> {
+  var finished = List<TaskPath>()
+  while @work() is some(step) {
+    if step is :finished(done) { finished.push(done.path) }
+  }
+
+  finished
+}
+
+test "one board finishes every task once" {
+  calculation = each(Sample.all).calculation
+  var board = Board(calculation)
+  board.start([])
+  finished = board.drain()
+  expect finished.size == count_tasks(calculation) and Set.of(finished).size == finished.size
+  expect board.results.map(known => known.answer) == [run_alone(calculation)]
+  expect board.results[0].tasks == finished.size
+}
+
+test "results that come backwards and twice are combined once each, in order" {
+  var board = Board(:primes(12))
+  board.start([])
+  for index in [1, 1, 0, 1, 0] { board.learn(outcome_of(:primes(12), [index])) }
+  expect board.drain() == [[]]
+  expect board.results[0].answer == [2, 3, 5, 7, 11]
+}
+
+test "a known result isn't computed again, whenever it came" {
+  calculation = Calculation.primes(8)
+  var board = Board(calculation)
+  board.start([])
+  for _ in 0..each(0..20) { _ = board.work() }
+  board.learn(outcome_of(calculation, [1, 0]))
+  expect board.drain().all(path => not path.starts_with([1, 0]))
+  expect board.results[0].answer == [2, 3, 5, 7]
+}

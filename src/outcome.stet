@@ -1,0 +1,35 @@
+// A finished task's result. Only this module can make one, so every result that a node holds or a
+// message carries is right, however it got there.
+import ./calculation { Answer, Calculation, first_answers, one_machine }
+import ./task_path { TaskPath }
+
+pub type Outcome {
+  pub readonly calculation: Calculation,
+  pub readonly path: TaskPath,
+  pub readonly answer: Answer,
+  pub readonly tasks: Int,  // This counts the task itself, and all that are below it.
+}
+  claim @answer == one_machine(@calculation, @path)
+
+// Whether these are exactly one result for each of a task's children, in the children's order.
+pub spec fn are_children(children: [Outcome], calculation: Calculation, parent: TaskPath) -> Bool {
+  children.size == calculation.width(parent) and every index, child in children {
+    child.calculation == calculation and child.path == parent + [index]
+  }
+}
+
+// Finishes a task. A leaf has no children.
+pub fn combine(calculation: Calculation, path: TaskPath, children: [Outcome]) -> Outcome {
+  proved require are_children(children, calculation, path)
+  claim result.calculation == calculation and result.path == path
+
+  var numbers = List<Int>()
+  for index, child in children {
+    invariant numbers == first_answers(calculation, path, index)
+
+    numbers.extend(child.answer)
+  }
+
+  answer = if children.is_empty() { calculation.solve(path) } else { calculation.merge(numbers) }
+  Outcome { calculation, path, answer, tasks: 1 + children.sum(child => child.tasks) }
+}
