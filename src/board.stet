@@ -5,6 +5,7 @@ import ./task_path { TaskPath, is_within }
 
 pub type Stage =
   | waiting  // Nobody has started it.
+  | lent     // Another node is working on it.
   | split    // It was started here, and can finish once each of its children has a result.
 
 pub data Task { path: TaskPath, stage: Stage }
@@ -32,6 +33,11 @@ pub spec fn settles(results: [Outcome], path: [Int]) -> Bool {
 }
 
 pub fn Board.new(calculation: Calculation) -> Board { Board { calculation } }
+
+// Returns the result for this task, or for a task that it's part of.
+pub fn Board.result_over(self, path: [Int]) -> read Outcome? {
+  @results.first_where(known => is_within(path, known.path))
+}
 
 pub fn Board.is_settled(self, path: [Int]) -> Bool {
   claim result == settles(@results, path)
@@ -83,6 +89,38 @@ pub fn Board.work(edit self) -> Step? {
   path = @tasks[try @find_waiting(depth => -depth)].path
   @start(path)
   :started(path)
+}
+
+// Hands a thief the shallowest waiting task, which is likely to be the largest.
+pub fn Board.lend(edit self) -> TaskPath? {
+  claim (result is none) == every task in old @tasks { task.stage != :waiting }
+  claim if result is some(path) {
+    any task in old @tasks { task.path == path and task.stage == :waiting }
+  }
+
+  claim if result is some(path) {
+    every task in old @tasks {
+      if task.stage == :waiting { path.size <= task.path.size }
+    }
+  }
+
+  claim if result is some(path) { not settles(@results, path) }
+
+  index = try @find_waiting(depth => depth)
+  @tasks[index].stage = :lent
+  @tasks[index].path
+}
+
+// Lets a lent task wait again.
+pub fn Board.take_back(edit self, path: [Int]) {
+  if @tasks.find_where(task => task.path == path and task.stage == :lent) is some(index) {
+    @tasks[index].stage = :waiting
+  }
+}
+
+// Whether every unfinished task is waiting for another node.
+pub fn Board.is_idle(self) -> Bool {
+  @tasks.all(task => task.stage != :waiting) and @finish_one() is none
 }
 
 // Returns the position of the waiting task whose depth ranks lowest.

@@ -37,3 +37,13 @@ test "a known result isn't computed again, whenever it came" {
   expect board.drain().all(path => not path.starts_with([1, 0]))
   expect board.results[0].answer == [2, 3, 5, 7]
 }
+
+test "thieves get the shallowest tasks, while the board itself takes the deepest" {
+  var board = Board(:primes(16))
+  board.start([])
+  expect board.work() == :started([0]) and board.work() == :started([0, 0])
+  expect board.lend() == [1] and board.lend() == [0, 1]
+  board.take_back([1])
+  expect board.lend() == [1] and board.lend() == [0, 0, 0] and board.lend() == [0, 0, 1]
+  expect board.lend() is none and board.is_idle()
+}

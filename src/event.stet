@@ -1,0 +1,5 @@
+// What a node does that an observer would want to know.
+import ./message { NodeId }
+import ./task_path { TaskPath }
+
+pub type Event = finished(TaskPath) | stole(TaskPath, victim: NodeId)

@@ -1,0 +1,68 @@
+// Each test plays a node's peers by hand.
+import ./helpers { outcome_of }
+
+const primes = Calculation.primes(16)
+
+fn new_node(id: NodeId) -> Node {
+  Node(id, Charter { calculation: primes, node_count: 3, round_trip: 2 }, random.new(1))
+}
+
+fn Node.hear(edit self, from: NodeId, message: Message) {
+  @receive(Packet { from, to: @id, message })
+}
+
+fn Node.wait(edit self, ticks: Int) {
+  for _ in 0..ticks { @tick() }
+}
+
+// Returns what it has told one peer since the last call, apart from routine messages.
+fn Node.told(edit self, peer: NodeId) -> List<Message> {
+  messages = @output.packets.filter(packet => packet.to == peer).map(packet => packet.message)
+  @output.packets.retain(packet => packet.to != peer)
+  messages.filter(message => message is not :steal)
+}
+
+fn Node.finished(self) -> List<TaskPath> {
+  @output.events.filter_map(event => if event is :finished(path) { path } else { none })
+}
+
+fn results_for(paths: [TaskPath]) -> Message {
+  :results(paths.map(path => outcome_of(primes, path)))
+}
+
+test "only an idle node steals, and it waits for the reply" {
+  var busy = new_node(0), idle = new_node(1)
+  busy.wait(4)
+  idle.wait(4)
+  expect busy.output.packets.count(packet => packet.message is :steal) == 0
+  expect idle.output.packets.count(packet => packet.message is :steal) == 2
+}
+
+test "a thief is granted the shallowest waiting task" {
+  var victim = new_node(0)
+  victim.wait(2)
+  victim.hear(1, :steal)
+  victim.hear(2, :steal)
+  expect victim.told(1) == [:grant([1])] and victim.told(2) == [:grant([0, 1])]
+}
+
+test "a thief does a task once, and returns its result" {
+  var thief = new_node(1)
+  for _ in 0..2 { thief.hear(0, :grant([1, 0, 1])) }
+  thief.wait(5)
+  expect thief.finished() == [[1, 0, 1, 0], [1, 0, 1, 1], [1, 0, 1]]
+  expect thief.told(0) == [results_for([[1, 0, 1]])]
+}
+
+test "a thief that has found other work gives a task back, and it waits again" {
+  var thief = new_node(1)
+  thief.hear(2, :grant([1]))
+  thief.hear(0, :grant([0]))
+  expect thief.told(0) == [:release([0])]
+
+  var victim = new_node(0)
+  victim.hear(1, :steal)
+  victim.hear(1, :release([0]))
+  victim.hear(2, :steal)
+  expect victim.told(2) == [:grant([0])]
+}
