@@ -1,19 +1,35 @@
-// The command: reads the options, runs the calculation and prints the report.
+// The command: reads the options, runs the simulation and prints the report.
 import cli
-import ./board { Board }
 import ./calculation { Calculation }
+import ./cluster { NodeCount, Setup }
+import ./network { Conditions, Delay }
+import ./report
 
-// Runs a recursive calculation.
-data Options { calculation: Calculation }
+// Runs a recursive calculation on simulated nodes that steal work from each other.
+data Options {
+  nodes: NodeCount = 4,  // how many nodes there are, numbered from 0
+  delay: Delay = 3,      // the most ticks that a message takes
+  seed: Int = 1,         // the same seed gives the same run
+  calculation: Calculation,
+}
 
 Options is cli.Cli { calculation as "COMMAND" }
 
+fn Options.setup(self) -> Setup {
+  Setup {
+    calculation: @calculation,
+    node_count: @nodes,
+    conditions: Conditions { max_delay: @delay },
+    seed: @seed,
+  }
+}
+
 fn main() -> u8 {
   options = cli.read<Options>("salvage") catch e { return cli.report(e) }
-  var board = Board(options.calculation)
-  board.start([])
-  while not board.is_settled([]) { _ = board.work() }
-  answer = board.results[0].answer
-  Console.print("answer: {answer.map(number => "{number}").join(" ")}")
+  summary = cluster.run(options.setup(), entry => {
+    if report.describe(entry) is some(line) { Console.print(line) }
+  })
+
+  Console.print(report.summarize(summary))
   0
 }

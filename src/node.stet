@@ -10,7 +10,7 @@ import ./task_path { TaskPath, is_within }
 // What every node is told when it starts.
 pub data Charter {
   calculation: Calculation,
-  node_count: Size,
+  node_count: Int,
   round_trip: Int,  // the most ticks that a message and its reply should take
 }
 

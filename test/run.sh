@@ -2,5 +2,8 @@
 # Runs the built program, $PROGRAM.
 set -eu
 
-"$PROGRAM" queens 8 | grep -qx 'answer: 92'
-"$PROGRAM" --help | grep -q usage
+"$PROGRAM" queens 8 > out
+grep -qx 'answer:   92' out
+
+"$PROGRAM" --help > out
+grep -q usage out

@@ -1,0 +1,25 @@
+// The words that the command prints.
+import ./cluster { Entry, Summary }
+import ./task_path { show }
+
+// Returns none for an event that's too common to list.
+pub fn describe(entry: Entry) -> Text? {
+  deed = match entry.event {
+    :finished(_) => return none
+    :stole(path, victim) => "stole {show(path)} from node {victim}"
+  }
+
+  "tick {entry.tick}: node {entry.node} {deed}"
+}
+
+pub fn summarize(summary: Summary) -> Text {
+  Summary { outcome, ticks, steals, computed, traffic } = summary
+  numbers = outcome.answer.map(number => "{number}")
+  """
+    answer:   {if numbers.is_empty() { "none" } else { numbers.join(" ") }}
+    ticks:    {ticks}
+    steals:   {steals}
+    tasks:    {outcome.tasks} needed, {computed} computed
+    messages: {traffic.sent} sent, {traffic.lost} lost, {traffic.repeated} repeated
+    """
+}
