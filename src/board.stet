@@ -34,9 +34,8 @@ pub spec fn settles(results: [Outcome], path: [Int]) -> Bool {
 
 pub fn Board.new(calculation: Calculation) -> Board { Board { calculation } }
 
-// Returns the result for this task, or for a task that it's part of.
-pub fn Board.result_over(self, path: [Int]) -> read Outcome? {
-  @results.first_where(known => is_within(path, known.path))
+pub fn Board.result_of(self, path: [Int]) -> read Outcome? {
+  @results.first_where(known => known.path == path)
 }
 
 pub fn Board.is_settled(self, path: [Int]) -> Bool {
@@ -148,8 +147,7 @@ fn Board.results_of_children(self, parent: TaskPath) -> List<Outcome>? {
 
   var children = List<Outcome>()
   for index in 0..@calculation.width(parent) {
-    child = task_path.child(parent, index)
-    children.push(try @results.first_where(known => known.path == child))
+    children.push(try @result_of(task_path.child(parent, index)))
   }
 
   children

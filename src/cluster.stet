@@ -85,9 +85,7 @@ fn Cluster.outcome(self, calculation: Calculation) -> Outcome? {
   claim if result is some(whole) { whole.answer == one_machine(calculation, []) }
 
   for node in @nodes {
-    if node.board.result_over([]) is some(whole) and whole.calculation == calculation {
-      return whole
-    }
+    if node.board.result_of([]) is some(whole) and whole.calculation == calculation { return whole }
   }
 
   none

@@ -5,6 +5,7 @@ import ./calculation { Calculation }
 import ./event { Event }
 import ./message { Message, NodeId, Packet }
 import ./outcome { Outcome }
+import ./peer { Peer }
 import ./task_path { TaskPath, is_within }
 
 // What every node is told when it starts.
@@ -24,6 +25,7 @@ pub type Node {
   charter: Charter,
   rng: random.Rng,
   pub readonly board: Board,
+  peers: List<Peer>,  // by id, with an unused one for this node
   now: Int = 0,
   lent: List<Loan> = [],
   borrowed: List<Loan> = [],
@@ -35,15 +37,20 @@ pub type Node {
 pub fn Node.new(id: NodeId, charter: Charter, rng: random.Rng) -> Node {
   var board = Board(charter.calculation)
   if id == 0 { board.start([]) }
-  Node { id, charter, rng, board }
+  Node { id, charter, rng, board, peers: List.filled(charter.node_count, Peer()) }
 }
 
 // Returns what the node has sent and done since the last call.
 pub fn Node.take_output(edit self) -> Output { replace(edit @output, Output {}) }
 
-// Does one step of work, or else looks for some.
 pub fn Node.tick(edit self) {
   @now += 1
+  @work()
+  for id in 0..@peers.size { @send_results(id) }
+}
+
+// Does one step of work, or else looks for some.
+fn Node.work(edit self) {
   match @board.work() {
     some(:started(_)) => {}
     some(:finished(done)) => {
@@ -59,7 +66,11 @@ pub fn Node.receive(edit self, packet: Packet) {
     :steal => @lend(packet.from)
     :grant(path) => @borrow(packet.from, path)
     :release(path) => @take_back(loan => loan.peer == packet.from and loan.path == path)
-    :results(outcomes) => for news in outcomes { @learn(news) }
+    :results(outcomes) => {
+      for news in outcomes { @learn(news) }
+      @send(packet.from, :confirm(outcomes.map(news => news.path)))
+    }
+    :confirm(paths) => for path in paths { @peers[packet.from].confirm(path) }
   }
 }
 
@@ -80,7 +91,7 @@ fn Node.lend(edit self, thief: NodeId) {
 // A stolen task is started at once, so it can't be stolen again and go around in a circle.
 fn Node.borrow(edit self, victim: NodeId, path: TaskPath) {
   if @borrowed.any(loan => loan.peer == victim and loan.path == path) { return }  // a repeat
-  if @board.is_settled(path) { return @send_result(victim, path) }
+  if @board.is_settled(path) { return @peers[victim].owe(path) }
   if @board.has_task(path) or not @board.is_idle() { return @send(victim, :release(path)) }
 
   @borrowed.push(Loan { path, peer: victim })
@@ -103,7 +114,7 @@ fn Node.learn(edit self, news: Outcome) {
 fn Node.close_loans(edit self, news: Outcome) {
   @lent.retain(loan => not is_within(loan.path, news.path))
   for loan in remove_loans(edit @borrowed, loan => is_within(loan.path, news.path)) {
-    @send_result(loan.peer, loan.path)
+    @peers[loan.peer].owe(loan.path)
   }
 }
 
@@ -113,9 +124,11 @@ fn remove_loans(edit loans: List<Loan>, is_over: fn(Loan) -> Bool) -> List<Loan>
   removed
 }
 
-fn Node.send_result(edit self, to: NodeId, path: TaskPath) {
-  known = @board.result_over(path) else panic("the task is settled")
-  @send(to, :results([known]))
+// If a result has since become part of a larger one, the larger one goes in its place.
+fn Node.send_results(edit self, to: NodeId) {
+  due = @peers[to].take_due(@now, @charter.round_trip)
+  if due.is_empty() { return }
+  @send(to, :results(@board.results.filter(known => due.any(path => is_within(path, known.path)))))
 }
 
 fn Node.send(edit self, to: NodeId, take message: Message) {

@@ -19,7 +19,7 @@ fn Node.wait(edit self, ticks: Int) {
 fn Node.told(edit self, peer: NodeId) -> List<Message> {
   messages = @output.packets.filter(packet => packet.to == peer).map(packet => packet.message)
   @output.packets.retain(packet => packet.to != peer)
-  messages.filter(message => message is not :steal)
+  messages.filter(message => message is not :steal | :confirm(_))
 }
 
 fn Node.finished(self) -> List<TaskPath> {
@@ -65,4 +65,20 @@ test "a thief that has found other work gives a task back, and it waits again" {
   victim.hear(1, :release([0]))
   victim.hear(2, :steal)
   expect victim.told(2) == [:grant([0])]
+}
+
+test "a result is sent again until it's confirmed" {
+  var thief = new_node(1)
+  thief.hear(0, :grant([1, 1, 1, 1]))
+  thief.wait(5)
+  expect thief.told(0) == List.filled(3, results_for([[1, 1, 1, 1]]))
+  thief.hear(0, :confirm([[1, 1, 1, 1]]))
+  thief.wait(5)
+  expect thief.told(0) == []
+}
+
+test "each copy of a result is confirmed, since the first confirmation may be lost" {
+  var victim = new_node(0)
+  for _ in 0..2 { victim.hear(1, results_for([[1]])) }
+  expect victim.output.packets.count(packet => packet.message == :confirm([[1]])) == 2
 }

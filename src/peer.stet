@@ -1,0 +1,25 @@
+// What a node remembers about one other node.
+import ./task_path { TaskPath, is_within }
+
+pub type Peer {
+  owed: List<TaskPath> = [],  // the tasks whose results it hasn't confirmed
+  next_send: Int = 0,
+}
+
+pub fn Peer.new() -> Peer { Peer {} }
+
+// Queues a task's result, to be sent until the peer confirms it.
+pub fn Peer.owe(edit self, path: TaskPath) {
+  if @owed.has(path) { return }
+  @owed.push(path)
+  @next_send = 0
+}
+
+pub fn Peer.confirm(edit self, path: [Int]) { @owed.retain(owed => not is_within(owed, path)) }
+
+// Returns the tasks whose results should be sent now. They're due again after a round trip.
+pub fn Peer.take_due(edit self, now: Int, round_trip: Int) -> List<TaskPath> {
+  if @owed.is_empty() or now < @next_send { return [] }
+  @next_send = now + round_trip
+  @owed
+}
