@@ -117,6 +117,16 @@ pub fn Board.take_back(edit self, path: [Int]) {
   }
 }
 
+// Drops a task and its unfinished parts, but keeps their results.
+pub fn Board.abandon(edit self, path: [Int]) {
+  @tasks.retain(task => not is_within(task.path, path))
+}
+
+// Whether the task's parent was split here, and so needs its result.
+pub fn Board.has_parent_of(self, path: [Int]) -> Bool {
+  path.size > 0 and @tasks.any(task => task.stage == :split and task.path == path[..path.size - 1])
+}
+
 // Whether every unfinished task is waiting for another node.
 pub fn Board.is_idle(self) -> Bool {
   @tasks.all(task => task.stage != :waiting) and @finish_one() is none

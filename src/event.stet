@@ -2,4 +2,7 @@
 import ./message { NodeId }
 import ./task_path { TaskPath }
 
-pub type Event = finished(TaskPath) | stole(TaskPath, victim: NodeId)
+pub type Event =
+  | finished(TaskPath)
+  | stole(TaskPath, victim: NodeId)
+  | gave_up_on(TaskPath, thief: NodeId)

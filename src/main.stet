@@ -2,13 +2,15 @@
 import cli
 import ./calculation { Calculation }
 import ./cluster { NodeCount, Setup }
-import ./network { Conditions, Delay }
+import ./network { Conditions, Delay, Percent }
 import ./report
 
 // Runs a recursive calculation on simulated nodes that steal work from each other.
 data Options {
   nodes: NodeCount = 4,  // how many nodes there are, numbered from 0
   delay: Delay = 3,      // the most ticks that a message takes
+  loss: Percent = 0,     // the percentage of messages that are lost
+  repeats: Percent = 0,  // the percentage of the rest that arrive twice
   seed: Int = 1,         // the same seed gives the same run
   calculation: Calculation,
 }
@@ -19,7 +21,7 @@ fn Options.setup(self) -> Setup {
   Setup {
     calculation: @calculation,
     node_count: @nodes,
-    conditions: Conditions { max_delay: @delay },
+    conditions: Conditions { max_delay: @delay, loss: @loss, repeats: @repeats },
     seed: @seed,
   }
 }

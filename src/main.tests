@@ -21,7 +21,8 @@ test "a calculation that can't be run is refused" with scenarios {
 
 test "an option that's out of range is refused" with scenarios {
   with_tool(() => {
-    refused = run_command("queens 4 {each("--nodes 0", "--delay 0")}")
+    refused =
+      run_command("queens 4 {each("--nodes 0", "--delay 0", "--loss 101", "--repeats 101")}")
     expect refused.exit_code == 2 and refused.stdout == ""
   })
 }

@@ -10,5 +10,12 @@ pub type Message =
   | release(TaskPath)        // "The loan of this task is over, with no result."
   | results(List<Outcome>)   // These are sent again and again, until they're confirmed.
   | confirm(List<TaskPath>)  // "I have the results of these tasks."
+  | heartbeat(Heartbeat)
+
+// Every node sends one to each peer regularly. A loan that they stop naming soon ends.
+pub data Heartbeat {
+  lent: List<TaskPath> = [],      // the tasks that the sender has lent to the receiver
+  borrowed: List<TaskPath> = [],  // and those that it's doing for the receiver
+}
 
 pub data Packet { from: NodeId, to: NodeId, message: Message }

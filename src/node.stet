@@ -3,7 +3,8 @@ import random
 import ./board { Board }
 import ./calculation { Calculation }
 import ./event { Event }
-import ./message { Message, NodeId, Packet }
+import ./loans { Loans }
+import ./message { Heartbeat, Message, NodeId, Packet }
 import ./outcome { Outcome }
 import ./peer { Peer }
 import ./task_path { TaskPath, is_within }
@@ -15,10 +16,13 @@ pub data Charter {
   round_trip: Int,  // the most ticks that a message and its reply should take
 }
 
-pub data Output { packets: List<Packet> = [], events: List<Event> = [] }
+// A heartbeat goes out once in each round trip. A thief gives up on its victim after this many.
+const thief_patience = 8
 
-// A task that one node does for another. Each of the two keeps its own record.
-data Loan { path: TaskPath, peer: NodeId }
+// A victim waits longer, so that what a dead thief left behind has been dealt with first.
+const victim_patience = 12
+
+pub data Output { packets: List<Packet> = [], events: List<Event> = [] }
 
 pub type Node {
   id: NodeId,
@@ -27,8 +31,8 @@ pub type Node {
   pub readonly board: Board,
   peers: List<Peer>,  // by id, with an unused one for this node
   now: Int = 0,
-  lent: List<Loan> = [],
-  borrowed: List<Loan> = [],
+  lent: Loans = Loans(),
+  borrowed: Loans = Loans(),
   next_steal: Int = 0,
   output: Output = Output {},
 }
@@ -45,8 +49,15 @@ pub fn Node.take_output(edit self) -> Output { replace(edit @output, Output {}) 
 
 pub fn Node.tick(edit self) {
   @now += 1
+  @expire_loans()
+
+  // Working right after loans expire means that a node makes progress even if every grant is lost.
   @work()
-  for id in 0..@peers.size { @send_results(id) }
+  for id in 0..@peers.size {
+    if id == @id { continue }
+    @send_results(id)
+    if @now % @charter.round_trip == 0 { @send_heartbeat(id) }
+  }
 }
 
 // Does one step of work, or else looks for some.
@@ -65,12 +76,13 @@ pub fn Node.receive(edit self, packet: Packet) {
   match packet.message {
     :steal => @lend(packet.from)
     :grant(path) => @borrow(packet.from, path)
-    :release(path) => @take_back(loan => loan.peer == packet.from and loan.path == path)
+    :release(path) => @end_loan(packet.from, path)
     :results(outcomes) => {
       for news in outcomes { @learn(news) }
       @send(packet.from, :confirm(outcomes.map(news => news.path)))
     }
     :confirm(paths) => for path in paths { @peers[packet.from].confirm(path) }
+    :heartbeat(heartbeat) => @hear_heartbeat(packet.from, heartbeat)
   }
 }
 
@@ -84,24 +96,57 @@ fn Node.try_to_steal(edit self) {
 
 fn Node.lend(edit self, thief: NodeId) {
   path = @board.lend() else return
-  @lent.push(Loan { path, peer: thief })
+  @lent.open(path, thief, @now)
   @send(thief, :grant(path))
 }
 
 // A stolen task is started at once, so it can't be stolen again and go around in a circle.
 fn Node.borrow(edit self, victim: NodeId, path: TaskPath) {
-  if @borrowed.any(loan => loan.peer == victim and loan.path == path) { return }  // a repeat
+  if @borrowed.has(path, victim) { return }  // a repeat
   if @board.is_settled(path) { return @peers[victim].owe(path) }
   if @board.has_task(path) or not @board.is_idle() { return @send(victim, :release(path)) }
 
-  @borrowed.push(Loan { path, peer: victim })
+  @borrowed.open(path, victim, @now)
   @note(:stole(path, victim))
   @board.start(path)
   @next_steal = @now
 }
 
-fn Node.take_back(edit self, is_over: fn(Loan) -> Bool) {
-  for loan in remove_loans(edit @lent, is_over) { @board.take_back(loan.path) }
+fn Node.send_heartbeat(edit self, to: NodeId) {
+  @send(to, :heartbeat(Heartbeat {
+    lent: @lent.paths_with(to),
+    borrowed: @borrowed.paths_with(to),
+  }))
+}
+
+// Only the other end of a loan renews it. Otherwise two nodes that had each lent the same task to
+// the other, in grants that were lost, would wait for each other forever.
+fn Node.hear_heartbeat(edit self, from: NodeId, heartbeat: Heartbeat) {
+  @lent.renew(heartbeat.borrowed, from, @now)
+  @borrowed.renew(heartbeat.lent, from, @now)
+}
+
+// Silence can't tell a crash from lost messages, so everything that follows is safe for both.
+fn Node.expire_loans(edit self) {
+  for loan in @borrowed.end_older_than(@ago(thief_patience)) { @abandon(loan.path) }
+
+  for loan in @lent.end_older_than(@ago(victim_patience)) {
+    @board.take_back(loan.path)
+    @note(:gave_up_on(loan.path, loan.peer))
+  }
+}
+
+fn Node.end_loan(edit self, peer: NodeId, path: TaskPath) {
+  if @lent.end(path, peer) { @board.take_back(path) }
+  if @borrowed.end(path, peer) { @abandon(path) }
+}
+
+// Stops work on a task that nobody is waiting for, and tells the nodes that share in it.
+fn Node.abandon(edit self, path: TaskPath) {
+  if @board.has_parent_of(path) { return }  // Its parent has been restarted here.
+  @board.abandon(path)
+  ended = @lent.end_within(path) + @borrowed.end_within(path)
+  for loan in ended { @send(loan.peer, :release(loan.path)) }
 }
 
 fn Node.learn(edit self, news: Outcome) {
@@ -112,16 +157,8 @@ fn Node.learn(edit self, news: Outcome) {
 
 // Ends the loans that a new result settles, and sends it to the nodes that are waiting for it.
 fn Node.close_loans(edit self, news: Outcome) {
-  @lent.retain(loan => not is_within(loan.path, news.path))
-  for loan in remove_loans(edit @borrowed, loan => is_within(loan.path, news.path)) {
-    @peers[loan.peer].owe(loan.path)
-  }
-}
-
-fn remove_loans(edit loans: List<Loan>, is_over: fn(Loan) -> Bool) -> List<Loan> {
-  removed = loans.filter(is_over)
-  loans.retain(loan => not is_over(loan))
-  removed
+  _ = @lent.end_within(news.path)
+  for loan in @borrowed.end_within(news.path) { @peers[loan.peer].owe(loan.path) }
 }
 
 // If a result has since become part of a larger one, the larger one goes in its place.
@@ -130,6 +167,8 @@ fn Node.send_results(edit self, to: NodeId) {
   if due.is_empty() { return }
   @send(to, :results(@board.results.filter(known => due.any(path => is_within(path, known.path)))))
 }
+
+fn Node.ago(self, round_trips: Int) -> Int { @now - round_trips * @charter.round_trip }
 
 fn Node.send(edit self, to: NodeId, take message: Message) {
   @output.packets.push(Packet { from: @id, to, message })

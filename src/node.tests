@@ -19,7 +19,7 @@ fn Node.wait(edit self, ticks: Int) {
 fn Node.told(edit self, peer: NodeId) -> List<Message> {
   messages = @output.packets.filter(packet => packet.to == peer).map(packet => packet.message)
   @output.packets.retain(packet => packet.to != peer)
-  messages.filter(message => message is not :steal | :confirm(_))
+  messages.filter(message => message is not :steal | :confirm(_) | :heartbeat(_))
 }
 
 fn Node.finished(self) -> List<TaskPath> {
@@ -81,4 +81,43 @@ test "each copy of a result is confirmed, since the first confirmation may be lo
   var victim = new_node(0)
   for _ in 0..2 { victim.hear(1, results_for([[1]])) }
   expect victim.output.packets.count(packet => packet.message == :confirm([[1]])) == 2
+}
+
+// Lets time pass while a peer sends the same heartbeat.
+fn Node.wait_hearing(edit self, ticks: Int, from: NodeId, heartbeat: Heartbeat) {
+  for _ in 0..ticks {
+    @hear(from, :heartbeat(heartbeat))
+    @tick()
+  }
+}
+
+test "a loan lasts for as long as the thief says that it has the task" {
+  var victim = new_node(0)
+  victim.hear(1, :steal)
+  victim.wait_hearing(200, 1, Heartbeat { borrowed: [[0]] })
+  expect victim.finished().all(path => path.starts_with([1]))
+
+  // A claim to have lent the same task doesn't count.
+  victim.wait_hearing(200, 1, Heartbeat { lent: [[0]] })
+  expect victim.output.events.has(:gave_up_on([0], 1)) and victim.board.is_settled([])
+}
+
+test "a thief whose victim falls silent stops, and releases its own thieves" {
+  var thief = new_node(1)
+  thief.hear(0, :grant([1]))
+  thief.hear(2, :steal)
+  thief.wait_hearing(20, 2, Heartbeat { borrowed: [[1, 0]] })
+  expect thief.told(2).first_items(2) == [:grant([1, 0]), :release([1, 0])]
+  expect thief.board.tasks.is_empty()
+}
+
+test "a thief keeps a released task if it now has the parent too" {
+  var thief = new_node(1)
+  thief.hear(0, :grant([1, 1, 1]))
+  for _ in 0..2 { thief.hear(2, :steal) }
+  thief.hear(2, :grant([1, 1]))
+  thief.hear(0, :release([1, 1, 1]))
+  thief.hear(2, results_for([[1, 1, 1, 0], [1, 1, 1, 1]]))
+  thief.wait(10)
+  expect thief.board.is_settled([1, 1])
 }

@@ -7,6 +7,7 @@ pub fn describe(entry: Entry) -> Text? {
   deed = match entry.event {
     :finished(_) => return none
     :stole(path, victim) => "stole {show(path)} from node {victim}"
+    :gave_up_on(path, thief) => "took back {show(path)}, with no word of it from node {thief}"
   }
 
   "tick {entry.tick}: node {entry.node} {deed}"

@@ -1,0 +1,46 @@
+// The tasks that a node has lent, or those that it has borrowed. Each end keeps its own record.
+import ./message { NodeId }
+import ./task_path { TaskPath, is_within }
+
+pub data Loan { path: TaskPath, peer: NodeId, renewed_at: Int }
+
+pub type Loans { all: List<Loan> }
+
+pub fn Loans.new() -> Loans { Loans { all: [] } }
+
+pub fn Loans.open(edit self, path: TaskPath, peer: NodeId, now: Int) {
+  @all.push(Loan { path, peer, renewed_at: now })
+}
+
+pub fn Loans.has(self, path: [Int], peer: NodeId) -> Bool {
+  @all.any(loan => loan.peer == peer and loan.path == path)
+}
+
+pub fn Loans.paths_with(self, peer: NodeId) -> List<TaskPath> {
+  @all.filter_map(loan => if loan.peer == peer { loan.path } else { none })
+}
+
+pub fn Loans.renew(edit self, paths: [TaskPath], peer: NodeId, now: Int) {
+  for edit loan in @all {
+    if loan.peer == peer and paths.has(loan.path) { loan.renewed_at = now }
+  }
+}
+
+// Returns false if there was no such loan.
+pub fn Loans.end(edit self, path: [Int], peer: NodeId) -> Bool {
+  not @end_where(loan => loan.peer == peer and loan.path == path).is_empty()
+}
+
+pub fn Loans.end_within(edit self, top: [Int]) -> List<Loan> {
+  @end_where(loan => is_within(loan.path, top))
+}
+
+pub fn Loans.end_older_than(edit self, tick: Int) -> List<Loan> {
+  @end_where(loan => loan.renewed_at < tick)
+}
+
+fn Loans.end_where(edit self, is_over: fn(Loan) -> Bool) -> List<Loan> {
+  ended = @all.filter(is_over)
+  @all.retain(loan => not is_over(loan))
+  ended
+}
