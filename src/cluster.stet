@@ -5,6 +5,7 @@ import ./event { Event }
 import ./message { NodeId, Packet }
 import ./network { Conditions, Network, Traffic }
 import ./node { Charter, Node }
+import ./outage { Outage }
 import ./outcome { Outcome }
 
 pub type NodeCount = Int where it >= 1
@@ -13,6 +14,7 @@ pub data Setup {
   calculation: Calculation,
   node_count: NodeCount,
   conditions: Conditions = Conditions {},
+  outages: List<Outage> = [],
   seed: Int = 1,
 }
 
@@ -26,8 +28,15 @@ pub data Summary {
   traffic: Traffic,
 }
 
+// Every node is dead, and none will come back.
+pub data NoSurvivors {}
+
+// A crash loses everything but the count of earlier lives.
+type Machine { node: Node?, life: Int = 0 }
+
 type Cluster {
-  nodes: List<Node>,
+  setup: Setup,
+  machines: List<Machine>,
   network: Network<Packet>,
   now: Int = 0,
   steals: Int = 0,
@@ -36,10 +45,11 @@ type Cluster {
 
 // Runs until some node has the answer, and tells `watch` of each event on the way.
 pub fn run(setup: Setup, watch: fn(Entry)) -> Summary {
-  claim result.outcome.answer == one_machine(setup.calculation, [])
+  claim if succeeds { result.outcome.answer == one_machine(setup.calculation, []) }
 
   var cluster = Cluster(setup)
   loop {
+    cluster.skip_blackout()
     cluster.tick(watch)
     if cluster.outcome(setup.calculation) is some(outcome) {
       Cluster { now, steals, computed, network, .. } = cluster
@@ -50,25 +60,31 @@ pub fn run(setup: Setup, watch: fn(Entry)) -> Summary {
 
 fn Cluster.new(setup: Setup) -> Cluster {
   Cluster {
-    nodes: List.filled_by(setup.node_count, id => boot(setup, id)),
+    setup,
+    machines: List.filled_by(setup.node_count, id => Machine { node: boot(setup, id, 0) }),
     network: Network.new<Packet>(setup.conditions, random.new(setup.seed)),
   }
 }
 
-fn boot(setup: Setup, id: NodeId) -> Node {
+fn boot(setup: Setup, id: NodeId, life: Int) -> Node {
   charter = Charter {
     calculation: setup.calculation,
     node_count: setup.node_count,
     round_trip: 2 * Int(setup.conditions.max_delay),
   }
 
-  Node(id, charter, random.stream(setup.seed, 1 + id))
+  Node(id, life, charter, random.stream(setup.seed, 1 + id + life * setup.node_count))
 }
 
 fn Cluster.tick(edit self, watch: fn(Entry)) {
   @now += 1
-  while @network.receive(@now) is some(packet) { @nodes[packet.to].receive(packet) }
-  for id, edit node in @nodes {
+  @apply_outages(watch)
+  while @network.receive(@now) is some(packet) {
+    if edit @machines[packet.to].node is some(node) { node.receive(packet) }
+  }
+
+  for id, edit machine in @machines {
+    edit node = machine.node else continue
     node.tick()
     output = node.take_output()
     for packet in output.packets { @network.send(@now, packet) }
@@ -80,11 +96,34 @@ fn Cluster.tick(edit self, watch: fn(Entry)) {
   }
 }
 
+fn Cluster.apply_outages(edit self, watch: fn(Entry)) {
+  for id, edit machine in @machines {
+    is_down = @setup.outages.any(outage => outage.covers(id, @now))
+    if is_down and machine.node is not none {
+      machine.node = none
+      machine.life += 1
+      watch(Entry { tick: @now, node: id, event: :crashed })
+    } else if not is_down and machine.node is none {
+      machine.node = boot(@setup, id, machine.life)
+      watch(Entry { tick: @now, node: id, event: :came_back })
+    }
+  }
+}
+
+// While every node is dead nothing happens, except that messages arrive and are lost.
+fn Cluster.skip_blackout(edit self) {
+  if @machines.any(machine => machine.node is not none) { return }
+  returns = @setup.outages.filter_map(outage => outage.until).filter(until => until > @now)
+  @now = Int(returns.min() else fail NoSurvivors {}) - 1
+  while @network.receive(@now) is not none {}
+}
+
 // Returns the result of the original problem, if any node has it.
 fn Cluster.outcome(self, calculation: Calculation) -> Outcome? {
   claim if result is some(whole) { whole.answer == one_machine(calculation, []) }
 
-  for node in @nodes {
+  for machine in @machines {
+    node = machine.node else continue
     if node.board.result_of([]) is some(whole) and whole.calculation == calculation { return whole }
   }
 

@@ -23,16 +23,43 @@ test "four nodes are more than three times as fast as one" {
   expect alone.steals == 0 and together.ticks * 3 < alone.ticks
 }
 
-test "lost and repeated messages don't change the answer" (
+type Soon = u32 where 1 <= it <= 120
+data Crash { node: u8, from: Soon, length: Soon? }
+type Crashes = List<Crash> where it.size <= 8
+
+// Any node may crash, but the survivor always comes back.
+fn outages_from(crashes: [Crash], node_count: FewNodes, survivor: u8) -> List<Outage> {
+  crashes.map(crash => {
+    node = Int(crash.node) % node_count
+    length = if node == Int(survivor) % node_count {
+      some(crash.length else 1)
+    } else {
+      crash.length
+    }
+
+    Outage { node, from: crash.from, until: length.map(ticks => crash.from + ticks) }
+  })
+}
+
+test "crashes, and lost and repeated messages, don't change the answer" (
   sample: Sample,
   node_count: FewNodes,
   max_delay: ShortDelay,
   loss: Percent,
   repeats: Percent,
+  crashes: Crashes,
+  survivor: u8,
   seed: Int,
 ) {
   calculation = sample.calculation
   conditions = Conditions { max_delay, loss, repeats }
-  summary = run(Setup { calculation, node_count, conditions, seed }, _ => {})
+  outages = outages_from(crashes, node_count, survivor)
+  summary = run(Setup { calculation, node_count, conditions, outages, seed }, _ => {})
   expect summary.outcome.answer == run_alone(calculation)
+}
+
+test "the work starts over after a long blackout" {
+  outages = [Outage { node: 0, from: 20 }, Outage { node: 1, from: 20, until: 4_294_967_295 }]
+  summary = run(Setup { calculation: :queens(4), node_count: 2, outages }, _ => {})
+  expect summary.outcome.answer == [2] and summary.ticks > 4_294_967_295
 }

@@ -6,3 +6,7 @@ pub type Event =
   | finished(TaskPath)
   | stole(TaskPath, victim: NodeId)
   | gave_up_on(TaskPath, thief: NodeId)
+  | took_over_root
+  | yielded_root(to: NodeId)
+  | crashed
+  | came_back

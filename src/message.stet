@@ -16,6 +16,7 @@ pub type Message =
 pub data Heartbeat {
   lent: List<TaskPath> = [],      // the tasks that the sender has lent to the receiver
   borrowed: List<TaskPath> = [],  // and those that it's doing for the receiver
+  has_root: Bool = false,         // whether the sender is in charge of the original problem
 }
 
 pub data Packet { from: NodeId, to: NodeId, message: Message }

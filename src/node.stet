@@ -34,13 +34,14 @@ pub type Node {
   lent: Loans = Loans(),
   borrowed: Loans = Loans(),
   next_steal: Int = 0,
+  root_heard_at: Int = 0,  // when a peer last said that it had the original problem
   output: Output = Output {},
 }
 
-// Node 0 begins with the original problem.
-pub fn Node.new(id: NodeId, charter: Charter, rng: random.Rng) -> Node {
+// `life` counts the node's earlier starts. Node 0 begins its first life with the original problem.
+pub fn Node.new(id: NodeId, life: Int, charter: Charter, rng: random.Rng) -> Node {
   var board = Board(charter.calculation)
-  if id == 0 { board.start([]) }
+  if id == 0 and life == 0 { board.start([]) }
   Node { id, charter, rng, board, peers: List.filled(charter.node_count, Peer()) }
 }
 
@@ -50,12 +51,13 @@ pub fn Node.take_output(edit self) -> Output { replace(edit @output, Output {}) 
 pub fn Node.tick(edit self) {
   @now += 1
   @expire_loans()
+  if @should_take_over() { @take_over() }
 
   // Working right after loans expire means that a node makes progress even if every grant is lost.
   @work()
   for id in 0..@peers.size {
     if id == @id { continue }
-    @send_results(id)
+    if @seems_alive(id) { @send_results(id) }
     if @now % @charter.round_trip == 0 { @send_heartbeat(id) }
   }
 }
@@ -73,6 +75,7 @@ fn Node.work(edit self) {
 }
 
 pub fn Node.receive(edit self, packet: Packet) {
+  @peers[packet.from].heard_at = @now
   match packet.message {
     :steal => @lend(packet.from)
     :grant(path) => @borrow(packet.from, path)
@@ -88,7 +91,8 @@ pub fn Node.receive(edit self, packet: Packet) {
 
 fn Node.try_to_steal(edit self) {
   if @now < @next_steal { return }
-  others = List.filled_by(@charter.node_count, id => id).filter(id => id != @id)
+  others =
+    List.filled_by(@charter.node_count, id => id).filter(id => id != @id and @seems_alive(id))
   victim = @rng.choice(others) else return
   @send(victim, :steal)
   @next_steal = @now + @charter.round_trip
@@ -113,10 +117,13 @@ fn Node.borrow(edit self, victim: NodeId, path: TaskPath) {
 }
 
 fn Node.send_heartbeat(edit self, to: NodeId) {
-  @send(to, :heartbeat(Heartbeat {
+  heartbeat = Heartbeat {
     lent: @lent.paths_with(to),
     borrowed: @borrowed.paths_with(to),
-  }))
+    has_root: @board.has_task([]),
+  }
+
+  @send(to, :heartbeat(heartbeat))
 }
 
 // Only the other end of a loan renews it. Otherwise two nodes that had each lent the same task to
@@ -124,6 +131,28 @@ fn Node.send_heartbeat(edit self, to: NodeId) {
 fn Node.hear_heartbeat(edit self, from: NodeId, heartbeat: Heartbeat) {
   @lent.renew(heartbeat.borrowed, from, @now)
   @borrowed.renew(heartbeat.lent, from, @now)
+  if not heartbeat.has_root { return }
+  @root_heard_at = @now
+  if from < @id and @board.has_task([]) {
+    @note(:yielded_root(from))
+    @abandon([])
+  }
+}
+
+// Nobody lent the original problem, so the lowest-numbered survivor stands in for its victim.
+fn Node.should_take_over(self) -> Bool {
+  if @root_heard_at >= @ago(victim_patience) or @board.has_task([]) { return false }
+  for id in 0..@id {
+    if @seems_alive(id) { return false }
+  }
+
+  true
+}
+
+fn Node.take_over(edit self) {
+  if @board.is_settled([]) { return }
+  @note(:took_over_root)
+  @board.start([])
 }
 
 // Silence can't tell a crash from lost messages, so everything that follows is safe for both.
@@ -167,6 +196,8 @@ fn Node.send_results(edit self, to: NodeId) {
   if due.is_empty() { return }
   @send(to, :results(@board.results.filter(known => due.any(path => is_within(path, known.path)))))
 }
+
+fn Node.seems_alive(self, id: NodeId) -> Bool { @peers[id].heard_at >= @ago(thief_patience) }
 
 fn Node.ago(self, round_trips: Int) -> Int { @now - round_trips * @charter.round_trip }
 

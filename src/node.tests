@@ -4,7 +4,7 @@ import ./helpers { outcome_of }
 const primes = Calculation.primes(16)
 
 fn new_node(id: NodeId) -> Node {
-  Node(id, Charter { calculation: primes, node_count: 3, round_trip: 2 }, random.new(1))
+  Node(id, 0, Charter { calculation: primes, node_count: 3, round_trip: 2 }, random.new(1))
 }
 
 fn Node.hear(edit self, from: NodeId, message: Message) {
@@ -120,4 +120,26 @@ test "a thief keeps a released task if it now has the parent too" {
   thief.hear(2, results_for([[1, 1, 1, 0], [1, 1, 1, 1]]))
   thief.wait(10)
   expect thief.board.is_settled([1, 1])
+}
+
+test "only the lowest-numbered survivor restarts the original problem" {
+  var first = new_node(1), second = new_node(2)
+  first.wait_hearing(30, 2, Heartbeat {})
+  second.wait_hearing(30, 1, Heartbeat {})
+  expect first.board.has_task([]) and not second.board.has_task([])
+}
+
+test "a node that comes back leaves the original problem where it is" {
+  var reborn = Node(0, 1, new_node(0).charter, random.new(1))
+  reborn.wait_hearing(100, 2, Heartbeat { has_root: true })
+  expect reborn.board.tasks.is_empty() and reborn.output.events.is_empty()
+}
+
+test "of two nodes with the original problem, the lower keeps it" {
+  var node = new_node(1)
+  node.wait(26)
+  node.hear(2, :heartbeat(Heartbeat { has_root: true }))
+  expect node.board.has_task([])
+  node.hear(0, :heartbeat(Heartbeat { has_root: true }))
+  expect node.board.tasks.is_empty()
 }

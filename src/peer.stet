@@ -2,6 +2,7 @@
 import ./task_path { TaskPath, is_within }
 
 pub type Peer {
+  pub heard_at: Int = 0,
   owed: List<TaskPath> = [],  // the tasks whose results it hasn't confirmed
   next_send: Int = 0,
 }

@@ -8,6 +8,10 @@ pub fn describe(entry: Entry) -> Text? {
     :finished(_) => return none
     :stole(path, victim) => "stole {show(path)} from node {victim}"
     :gave_up_on(path, thief) => "took back {show(path)}, with no word of it from node {thief}"
+    :took_over_root => "restarted the original problem"
+    :yielded_root(to) => "left the original problem to node {to}"
+    :crashed => "crashed"
+    :came_back => "came back, with its memory empty"
   }
 
   "tick {entry.tick}: node {entry.node} {deed}"
