@@ -1,7 +1,7 @@
 // What one node has in memory: the tasks that it hasn't finished, and the results that it knows.
 import ./calculation { Calculation }
 import ./outcome { Outcome, are_children }
-import ./task_path { TaskPath, is_within }
+import ./task_path { TaskPath, is_child, is_within }
 
 pub type Stage =
   | waiting  // Nobody has started it.
@@ -122,9 +122,21 @@ pub fn Board.abandon(edit self, path: [Int]) {
   @tasks.retain(task => not is_within(task.path, path))
 }
 
+// Marks the results of the chosen tasks as orphans, and returns them.
+pub fn Board.mark_orphans(edit self, is_chosen: fn([Int]) -> Bool) -> List<Outcome> {
+  var marked = List<Outcome>()
+  for edit known in @results {
+    if not is_chosen(known.path) { continue }
+    known = known.orphaned()
+    marked.push(known)
+  }
+
+  marked
+}
+
 // Whether the task's parent was split here, and so needs its result.
 pub fn Board.has_parent_of(self, path: [Int]) -> Bool {
-  path.size > 0 and @tasks.any(task => task.stage == :split and task.path == path[..path.size - 1])
+  @tasks.any(task => task.stage == :split and is_child(path, task.path))
 }
 
 // Whether every unfinished task is waiting for another node.

@@ -14,7 +14,7 @@ test "with no faults, each task is computed exactly once" (
   summary =
     run(Setup { calculation, node_count, conditions: Conditions { max_delay }, seed }, _ => {})
   expect summary.outcome.answer == run_alone(calculation)
-  expect summary.computed == count_tasks(calculation)
+  expect summary.computed == count_tasks(calculation) and summary.outcome.salvaged == 0
 }
 
 test "four nodes are more than three times as fast as one" {

@@ -6,6 +6,8 @@ pub type Event =
   | finished(TaskPath)
   | stole(TaskPath, victim: NodeId)
   | gave_up_on(TaskPath, thief: NodeId)
+  | advertised(top: TaskPath, results: Int, tasks: Int)
+  | adopted(TaskPath, tasks: Int)
   | took_over_root
   | yielded_root(to: NodeId)
   | crashed

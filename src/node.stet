@@ -7,7 +7,7 @@ import ./loans { Loans }
 import ./message { Heartbeat, Message, NodeId, Packet }
 import ./outcome { Outcome }
 import ./peer { Peer }
-import ./task_path { TaskPath, is_within }
+import ./task_path { TaskPath, is_child, is_within }
 
 // What every node is told when it starts.
 pub data Charter {
@@ -57,7 +57,7 @@ pub fn Node.tick(edit self) {
   @work()
   for id in 0..@peers.size {
     if id == @id { continue }
-    if @seems_alive(id) { @send_results(id) }
+    if @seems_alive(id) { @send_results(id) } else { @advertise_returned(id) }
     if @now % @charter.round_trip == 0 { @send_heartbeat(id) }
   }
 }
@@ -65,7 +65,7 @@ pub fn Node.tick(edit self) {
 // Does one step of work, or else looks for some.
 fn Node.work(edit self) {
   match @board.work() {
-    some(:started(_)) => {}
+    some(:started(path)) => @adopt_children(path)
     some(:finished(done)) => {
       @note(:finished(done.path))
       @close_loans(done)
@@ -81,7 +81,7 @@ pub fn Node.receive(edit self, packet: Packet) {
     :grant(path) => @borrow(packet.from, path)
     :release(path) => @end_loan(packet.from, path)
     :results(outcomes) => {
-      for news in outcomes { @learn(news) }
+      for news in outcomes { @hear_result(news) }
       @send(packet.from, :confirm(outcomes.map(news => news.path)))
     }
     :confirm(paths) => for path in paths { @peers[packet.from].confirm(path) }
@@ -106,13 +106,14 @@ fn Node.lend(edit self, thief: NodeId) {
 
 // A stolen task is started at once, so it can't be stolen again and go around in a circle.
 fn Node.borrow(edit self, victim: NodeId, path: TaskPath) {
-  if @borrowed.has(path, victim) { return }  // a repeat
-  if @board.is_settled(path) { return @peers[victim].owe(path) }
+  if @borrowed.has(path, victim) or @peers[victim].was_returned(path) { return }  // a repeat
+  if @board.is_settled(path) { return @peers[victim].return_result(path) }
   if @board.has_task(path) or not @board.is_idle() { return @send(victim, :release(path)) }
 
   @borrowed.open(path, victim, @now)
   @note(:stole(path, victim))
   @board.start(path)
+  @adopt_children(path)
   @next_steal = @now
 }
 
@@ -153,6 +154,7 @@ fn Node.take_over(edit self) {
   if @board.is_settled([]) { return }
   @note(:took_over_root)
   @board.start([])
+  @adopt_children([])
 }
 
 // Silence can't tell a crash from lost messages, so everything that follows is safe for both.
@@ -170,16 +172,50 @@ fn Node.end_loan(edit self, peer: NodeId, path: TaskPath) {
   if @borrowed.end(path, peer) { @abandon(path) }
 }
 
-// Stops work on a task that nobody is waiting for, and tells the nodes that share in it.
+// Stops work on a task that nobody is waiting for, and advertises the parts that are finished. The
+// nodes that have other parts are released, and do the same.
 fn Node.abandon(edit self, path: TaskPath) {
   if @board.has_parent_of(path) { return }  // Its parent has been restarted here.
   @board.abandon(path)
   ended = @lent.end_within(path) + @borrowed.end_within(path)
   for loan in ended { @send(loan.peer, :release(loan.path)) }
+  @advertise(path)
+}
+
+fn Node.advertise_returned(edit self, dead: NodeId) {
+  for path in @peers[dead].take_returned() { @advertise(path) }
+}
+
+// Any node may be the one to restart the parent, so they all get the results.
+fn Node.advertise(edit self, top: TaskPath) {
+  orphans = @board.mark_orphans(path => is_within(path, top))
+  if orphans.is_empty() { return }
+  @note(:advertised(top, orphans.size, orphans.sum(orphan => orphan.tasks)))
+  for id, edit peer in @peers {
+    if id == @id { continue }
+    for orphan in orphans { peer.owe(orphan.path) }
+  }
+}
+
+// A result that's older than its parent can only have come from an earlier run of that parent.
+fn Node.adopt_children(edit self, parent: TaskPath) {
+  for orphan in @board.mark_orphans(path => is_child(path, parent)) {
+    @note(:adopted(orphan.path, orphan.tasks))
+  }
+}
+
+fn Node.hear_result(edit self, news: Outcome) {
+  if @board.is_settled(news.path) { return }
+  is_expected = @board.has_task(news.path)
+  @learn(news)
+
+  // The sender doesn't know yet that this node has abandoned the task.
+  if not is_expected and not news.is_orphan() { @advertise(news.path) }
 }
 
 fn Node.learn(edit self, news: Outcome) {
   if @board.is_settled(news.path) { return }
+  if news.is_orphan() and @board.has_parent_of(news.path) { @note(:adopted(news.path, news.tasks)) }
   @board.learn(news)
   @close_loans(news)
 }
@@ -187,7 +223,7 @@ fn Node.learn(edit self, news: Outcome) {
 // Ends the loans that a new result settles, and sends it to the nodes that are waiting for it.
 fn Node.close_loans(edit self, news: Outcome) {
   _ = @lent.end_within(news.path)
-  for loan in @borrowed.end_within(news.path) { @peers[loan.peer].owe(loan.path) }
+  for loan in @borrowed.end_within(news.path) { @peers[loan.peer].return_result(loan.path) }
 }
 
 // If a result has since become part of a larger one, the larger one goes in its place.

@@ -143,3 +143,51 @@ test "of two nodes with the original problem, the lower keeps it" {
   node.hear(0, :heartbeat(Heartbeat { has_root: true }))
   expect node.board.tasks.is_empty()
 }
+
+fn orphans_for(paths: [TaskPath]) -> Message {
+  :results(paths.map(path => outcome_of(primes, path).orphaned()))
+}
+
+test "a result is advertised when its parent's node dies, even after it was confirmed" {
+  var thief = new_node(2)
+  thief.hear(0, :grant([1, 1, 1]))
+  thief.wait(5)
+  thief.hear(0, :confirm([[1, 1, 1]]))
+  thief.wait_hearing(thief_patience * 2 + 1, 1, Heartbeat {})
+  expect thief.told(1) == [orphans_for([[1, 1, 1]])]
+
+  // That was lost, and so is the next, but the one after is confirmed.
+  thief.wait_hearing(4, 1, Heartbeat {})
+  expect thief.told(1) == List.filled(2, orphans_for([[1, 1, 1]]))
+  thief.hear(1, :confirm([[1, 1, 1]]))
+  thief.wait_hearing(10, 1, Heartbeat {})
+  expect thief.told(1) == []
+}
+
+test "the finished parts of an abandoned task are advertised" {
+  var thief = new_node(1)
+  thief.hear(0, :grant([1, 1]))
+  thief.wait(8)
+  thief.hear(0, :release([1, 1]))
+  thief.wait(1)
+  expect thief.told(2) == [orphans_for([[1, 1, 0]])]
+}
+
+test "a result that comes after its parent was abandoned is advertised" {
+  var node = new_node(1)
+  node.hear(2, results_for([[1, 0]]))
+  node.wait(1)
+  expect node.told(0) == [orphans_for([[1, 0]])]
+}
+
+test "a restarted parent adopts an orphan, whether it came before or after the restart" {
+  var node = new_node(1)
+  is_early = each(true, false)
+  if is_early { node.hear(2, orphans_for([[1, 1, 0]])) }
+  node.hear(0, :grant([1, 1]))
+  if not is_early { node.hear(2, orphans_for([[1, 1, 0]])) }
+  node.wait(7)
+  expect node.output.events.filter(event => event is :adopted(_, _)) == [:adopted([1, 1, 0], 3)]
+  expect node.finished() == [[1, 1, 1, 0], [1, 1, 1, 1], [1, 1, 1], [1, 1]]
+  expect node.board.results.map(known => (known.tasks, known.salvaged)) == [(7, 3)]
+}

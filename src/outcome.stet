@@ -7,8 +7,10 @@ pub type Outcome {
   pub readonly calculation: Calculation,
   pub readonly path: TaskPath,
   pub readonly answer: Answer,
-  pub readonly tasks: Int,  // This counts the task itself, and all that are below it.
+  pub readonly tasks: Int,     // This counts the task itself, and all that are below it.
+  pub readonly salvaged: Int,  // how many of those came inside orphaned results
 }
+  claim 1 <= @tasks and 0 <= @salvaged <= @tasks
   claim @answer == one_machine(@calculation, @path)
 
 // Whether these are exactly one result for each of a task's children, in the children's order.
@@ -31,5 +33,11 @@ pub fn combine(calculation: Calculation, path: TaskPath, children: [Outcome]) ->
   }
 
   answer = if children.is_empty() { calculation.solve(path) } else { calculation.merge(numbers) }
-  Outcome { calculation, path, answer, tasks: 1 + children.sum(child => child.tasks) }
+  tasks = 1 + children.sum(child => child.tasks)
+  Outcome { calculation, path, answer, tasks, salvaged: children.sum(child => child.salvaged) }
 }
+
+// An orphan is a result that has outlived the parent that asked for it. All of its work is salvage.
+pub fn Outcome.orphaned(take self) -> Outcome { Outcome { ..self, salvaged: @tasks } }
+
+pub fn Outcome.is_orphan(self) -> Bool { @salvaged == @tasks }

@@ -3,7 +3,8 @@ import ./task_path { TaskPath, is_within }
 
 pub type Peer {
   pub heard_at: Int = 0,
-  owed: List<TaskPath> = [],  // the tasks whose results it hasn't confirmed
+  owed: List<TaskPath> = [],      // the tasks whose results it hasn't confirmed
+  returned: List<TaskPath> = [],  // the tasks that this node has finished for it
   next_send: Int = 0,
 }
 
@@ -15,6 +16,16 @@ pub fn Peer.owe(edit self, path: TaskPath) {
   @owed.push(path)
   @next_send = 0
 }
+
+// A confirmed result is still lost if the peer dies, so the task is remembered.
+pub fn Peer.return_result(edit self, path: TaskPath) {
+  @owe(path)
+  @returned.push(path)
+}
+
+pub fn Peer.was_returned(self, path: TaskPath) -> Bool { @returned.has(path) }
+
+pub fn Peer.take_returned(edit self) -> List<TaskPath> { replace(edit @returned, []) }
 
 pub fn Peer.confirm(edit self, path: [Int]) { @owed.retain(owed => not is_within(owed, path)) }
 

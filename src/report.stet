@@ -8,6 +8,8 @@ pub fn describe(entry: Entry) -> Text? {
     :finished(_) => return none
     :stole(path, victim) => "stole {show(path)} from node {victim}"
     :gave_up_on(path, thief) => "took back {show(path)}, with no word of it from node {thief}"
+    :advertised(top, results, tasks) => "advertised {results.with_noun("result", "results")} within {show(top)} ({count_tasks(tasks)})"
+    :adopted(path, tasks) => "adopted {show(path)} ({count_tasks(tasks)})"
     :took_over_root => "restarted the original problem"
     :yielded_root(to) => "left the original problem to node {to}"
     :crashed => "crashed"
@@ -25,6 +27,9 @@ pub fn summarize(summary: Summary) -> Text {
     ticks:    {ticks}
     steals:   {steals}
     tasks:    {outcome.tasks} needed, {computed} computed
+    salvaged: {count_tasks(outcome.salvaged)}
     messages: {traffic.sent} sent, {traffic.lost} lost, {traffic.repeated} repeated
     """
 }
+
+fn count_tasks(count: Int) -> Text { count.with_noun("task", "tasks") }

@@ -20,3 +20,7 @@ pub fn is_within(path: [Int], top: [Int]) -> Bool {
 
 expect is_within([1, 2], [1]) and is_within([1], [1]) and is_within([1], [])
 expect not is_within([1], [1, 2]) and not is_within([2, 1], [1])
+
+pub fn is_child(path: [Int], parent: [Int]) -> Bool {
+  path.size == parent.size + 1 and is_within(path, parent)
+}
