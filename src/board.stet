@@ -38,6 +38,10 @@ pub fn Board.result_of(self, path: [Int]) -> read Outcome? {
   @results.first_where(known => known.path == path)
 }
 
+pub fn Board.results_within(self, top: [Int]) -> List<Outcome> {
+  @results.filter(known => is_within(known.path, top))
+}
+
 pub fn Board.is_settled(self, path: [Int]) -> Bool {
   claim result == settles(@results, path)
 

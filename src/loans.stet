@@ -20,6 +20,11 @@ pub fn Loans.paths_with(self, peer: NodeId) -> List<TaskPath> {
   @all.filter_map(loan => if loan.peer == peer { loan.path } else { none })
 }
 
+// Returns the peers whose tasks have this one as a part.
+pub fn Loans.peers_over(self, path: [Int]) -> List<NodeId> {
+  @all.filter_map(loan => if is_within(path, loan.path) { loan.peer } else { none })
+}
+
 pub fn Loans.renew(edit self, paths: [TaskPath], peer: NodeId, now: Int) {
   for edit loan in @all {
     if loan.peer == peer and paths.has(loan.path) { loan.renewed_at = now }

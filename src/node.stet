@@ -68,7 +68,7 @@ fn Node.work(edit self) {
     some(:started(path)) => @adopt_children(path)
     some(:finished(done)) => {
       @note(:finished(done.path))
-      @close_loans(done)
+      @tell_victims(done)
     }
     none => @try_to_steal()
   }
@@ -78,10 +78,13 @@ pub fn Node.receive(edit self, packet: Packet) {
   @peers[packet.from].heard_at = @now
   match packet.message {
     :steal => @lend(packet.from)
-    :grant(path) => @borrow(packet.from, path)
+    :grant(path, known) => {
+      for news in known { @learn(packet.from, news) }
+      @borrow(packet.from, path)
+    }
     :release(path) => @end_loan(packet.from, path)
     :results(outcomes) => {
-      for news in outcomes { @hear_result(news) }
+      for news in outcomes { @hear_result(packet.from, news) }
       @send(packet.from, :confirm(outcomes.map(news => news.path)))
     }
     :confirm(paths) => for path in paths { @peers[packet.from].confirm(path) }
@@ -101,7 +104,7 @@ fn Node.try_to_steal(edit self) {
 fn Node.lend(edit self, thief: NodeId) {
   path = @board.lend() else return
   @lent.open(path, thief, @now)
-  @send(thief, :grant(path))
+  @send(thief, :grant(path, @board.results_within(path)))
 }
 
 // A stolen task is started at once, so it can't be stolen again and go around in a circle.
@@ -204,25 +207,35 @@ fn Node.adopt_children(edit self, parent: TaskPath) {
   }
 }
 
-fn Node.hear_result(edit self, news: Outcome) {
+fn Node.hear_result(edit self, from: NodeId, news: Outcome) {
   if @board.is_settled(news.path) { return }
   is_expected = @board.has_task(news.path)
-  @learn(news)
+  @learn(from, news)
 
   // The sender doesn't know yet that this node has abandoned the task.
   if not is_expected and not news.is_orphan() { @advertise(news.path) }
 }
 
-fn Node.learn(edit self, news: Outcome) {
+fn Node.learn(edit self, from: NodeId, news: Outcome) {
   if @board.is_settled(news.path) { return }
   if news.is_orphan() and @board.has_parent_of(news.path) { @note(:adopted(news.path, news.tasks)) }
   @board.learn(news)
-  @close_loans(news)
+  @tell_thieves(from, news)
+  @tell_victims(news)
 }
 
-// Ends the loans that a new result settles, and sends it to the nodes that are waiting for it.
-fn Node.close_loans(edit self, news: Outcome) {
-  _ = @lent.end_within(news.path)
+// Spares this node's thieves the work that a new result covers. A result that isn't an orphan, and
+// is for just a part of a lent task, is already on its way up to that task's thief.
+fn Node.tell_thieves(edit self, from: NodeId, news: Outcome) {
+  var thieves = @lent.end_within(news.path).map(loan => loan.peer)
+  if news.is_orphan() { thieves += @lent.peers_over(news.path) }
+  for thief in thieves {
+    if thief != from { @peers[thief].owe(news.path) }
+  }
+}
+
+// Sends a new result to the nodes that are waiting for it.
+fn Node.tell_victims(edit self, news: Outcome) {
   for loan in @borrowed.end_within(news.path) { @peers[loan.peer].return_result(loan.path) }
 }
 

@@ -43,12 +43,12 @@ test "a thief is granted the shallowest waiting task" {
   victim.wait(2)
   victim.hear(1, :steal)
   victim.hear(2, :steal)
-  expect victim.told(1) == [:grant([1])] and victim.told(2) == [:grant([0, 1])]
+  expect victim.told(1) == [:grant([1], [])] and victim.told(2) == [:grant([0, 1], [])]
 }
 
 test "a thief does a task once, and returns its result" {
   var thief = new_node(1)
-  for _ in 0..2 { thief.hear(0, :grant([1, 0, 1])) }
+  for _ in 0..2 { thief.hear(0, :grant([1, 0, 1], [])) }
   thief.wait(5)
   expect thief.finished() == [[1, 0, 1, 0], [1, 0, 1, 1], [1, 0, 1]]
   expect thief.told(0) == [results_for([[1, 0, 1]])]
@@ -56,20 +56,20 @@ test "a thief does a task once, and returns its result" {
 
 test "a thief that has found other work gives a task back, and it waits again" {
   var thief = new_node(1)
-  thief.hear(2, :grant([1]))
-  thief.hear(0, :grant([0]))
+  thief.hear(2, :grant([1], []))
+  thief.hear(0, :grant([0], []))
   expect thief.told(0) == [:release([0])]
 
   var victim = new_node(0)
   victim.hear(1, :steal)
   victim.hear(1, :release([0]))
   victim.hear(2, :steal)
-  expect victim.told(2) == [:grant([0])]
+  expect victim.told(2) == [:grant([0], [])]
 }
 
 test "a result is sent again until it's confirmed" {
   var thief = new_node(1)
-  thief.hear(0, :grant([1, 1, 1, 1]))
+  thief.hear(0, :grant([1, 1, 1, 1], []))
   thief.wait(5)
   expect thief.told(0) == List.filled(3, results_for([[1, 1, 1, 1]]))
   thief.hear(0, :confirm([[1, 1, 1, 1]]))
@@ -104,18 +104,18 @@ test "a loan lasts for as long as the thief says that it has the task" {
 
 test "a thief whose victim falls silent stops, and releases its own thieves" {
   var thief = new_node(1)
-  thief.hear(0, :grant([1]))
+  thief.hear(0, :grant([1], []))
   thief.hear(2, :steal)
   thief.wait_hearing(20, 2, Heartbeat { borrowed: [[1, 0]] })
-  expect thief.told(2).first_items(2) == [:grant([1, 0]), :release([1, 0])]
+  expect thief.told(2).first_items(2) == [:grant([1, 0], []), :release([1, 0])]
   expect thief.board.tasks.is_empty()
 }
 
 test "a thief keeps a released task if it now has the parent too" {
   var thief = new_node(1)
-  thief.hear(0, :grant([1, 1, 1]))
+  thief.hear(0, :grant([1, 1, 1], []))
   for _ in 0..2 { thief.hear(2, :steal) }
-  thief.hear(2, :grant([1, 1]))
+  thief.hear(2, :grant([1, 1], []))
   thief.hear(0, :release([1, 1, 1]))
   thief.hear(2, results_for([[1, 1, 1, 0], [1, 1, 1, 1]]))
   thief.wait(10)
@@ -150,7 +150,7 @@ fn orphans_for(paths: [TaskPath]) -> Message {
 
 test "a result is advertised when its parent's node dies, even after it was confirmed" {
   var thief = new_node(2)
-  thief.hear(0, :grant([1, 1, 1]))
+  thief.hear(0, :grant([1, 1, 1], []))
   thief.wait(5)
   thief.hear(0, :confirm([[1, 1, 1]]))
   thief.wait_hearing(thief_patience * 2 + 1, 1, Heartbeat {})
@@ -166,7 +166,7 @@ test "a result is advertised when its parent's node dies, even after it was conf
 
 test "the finished parts of an abandoned task are advertised" {
   var thief = new_node(1)
-  thief.hear(0, :grant([1, 1]))
+  thief.hear(0, :grant([1, 1], []))
   thief.wait(8)
   thief.hear(0, :release([1, 1]))
   thief.wait(1)
@@ -184,10 +184,38 @@ test "a restarted parent adopts an orphan, whether it came before or after the r
   var node = new_node(1)
   is_early = each(true, false)
   if is_early { node.hear(2, orphans_for([[1, 1, 0]])) }
-  node.hear(0, :grant([1, 1]))
+  node.hear(0, :grant([1, 1], []))
   if not is_early { node.hear(2, orphans_for([[1, 1, 0]])) }
   node.wait(7)
   expect node.output.events.filter(event => event is :adopted(_, _)) == [:adopted([1, 1, 0], 3)]
   expect node.finished() == [[1, 1, 1, 0], [1, 1, 1, 1], [1, 1, 1], [1, 1]]
   expect node.board.results.map(known => (known.tasks, known.salvaged)) == [(7, 3)]
+}
+
+test "a grant carries the parts that are known, and the thief leaves them out" {
+  var victim = new_node(0), thief = new_node(1)
+  victim.hear(2, orphans_for([[0, 0], [1, 1]]))
+  victim.hear(1, :steal)
+  grant = victim.told(1)[0]
+  expect grant == :grant([0], [outcome_of(primes, [0, 0]).orphaned()])
+  thief.hear(0, grant)
+  thief.wait(15)
+  expect thief.board.is_settled([0]) and thief.finished().all(path => not path.starts_with([0, 0]))
+}
+
+test "an orphan that comes after a grant is passed on to the thief" {
+  var victim = new_node(0)
+  victim.hear(1, :steal)
+  path: TaskPath = if each(true, false) { [0] } else { [0, 1] }
+  victim.hear(2, orphans_for([path]))
+  victim.wait(1)
+  expect victim.told(1) == [:grant([0], []), orphans_for([path])]
+}
+
+test "a thief that already has the result returns it without working" {
+  var thief = new_node(1)
+  thief.hear(2, orphans_for([[1]]))
+  thief.hear(0, :grant([1, 0], []))
+  thief.wait(1)
+  expect thief.told(0) == [orphans_for([[1]])] and thief.board.tasks.is_empty()
 }
