@@ -63,3 +63,21 @@ test "the work starts over after a long blackout" {
   summary = run(Setup { calculation: :queens(4), node_count: 2, outages }, _ => {})
   expect summary.outcome.answer == [2] and summary.ticks > 4_294_967_295
 }
+
+test "when any one node crashes at any time, only its own work is done again" {
+  set_time_limit(120s)
+  calculation = each(Calculation.fibonacci(9), Calculation.queens(4))
+  victim = each(0..4)
+  for from in 1..90 by 4 {
+    for until in [none, some(u32(from + 1)), some(u32(from + 30)), some(u32(from + 60))] {
+      outages = [Outage { node: victim, from: u32(from), until }]
+      var kept = Set<List<Int>>()
+      _ = run(Setup { calculation, node_count: 4, outages, seed: from }, entry => {
+        if entry.event is :finished(path) {
+          expect not kept.has(path)
+          if entry.node != victim or entry.tick >= from { kept.add(path) }
+        }
+      })
+    }
+  }
+}

@@ -36,6 +36,10 @@ pub fn Loans.end(edit self, path: [Int], peer: NodeId) -> Bool {
   not @end_where(loan => loan.peer == peer and loan.path == path).is_empty()
 }
 
+pub fn Loans.end_with(edit self, peer: NodeId) -> List<Loan> {
+  @end_where(loan => loan.peer == peer)
+}
+
 pub fn Loans.end_within(edit self, top: [Int]) -> List<Loan> {
   @end_where(loan => is_within(loan.path, top))
 }

@@ -19,4 +19,9 @@ pub data Heartbeat {
   has_root: Bool = false,         // whether the sender is in charge of the original problem
 }
 
-pub data Packet { from: NodeId, to: NodeId, message: Message }
+pub data Packet {
+  from: NodeId,
+  life: Int,  // how many times the sender has crashed
+  to: NodeId,
+  message: Message,
+}

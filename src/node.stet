@@ -26,6 +26,7 @@ pub data Output { packets: List<Packet> = [], events: List<Event> = [] }
 
 pub type Node {
   id: NodeId,
+  life: Int,
   charter: Charter,
   rng: random.Rng,
   pub readonly board: Board,
@@ -42,7 +43,7 @@ pub type Node {
 pub fn Node.new(id: NodeId, life: Int, charter: Charter, rng: random.Rng) -> Node {
   var board = Board(charter.calculation)
   if id == 0 and life == 0 { board.start([]) }
-  Node { id, charter, rng, board, peers: List.filled(charter.node_count, Peer()) }
+  Node { id, life, charter, rng, board, peers: List.filled(charter.node_count, Peer()) }
 }
 
 // Returns what the node has sent and done since the last call.
@@ -75,7 +76,11 @@ fn Node.work(edit self) {
 }
 
 pub fn Node.receive(edit self, packet: Packet) {
+  // What a peer said before it crashed may no longer be true, as when it confirmed a result.
+  if packet.life < @peers[packet.from].life { return }
+  if packet.life > @peers[packet.from].life { @welcome_back(packet.from, packet.life) }
   @peers[packet.from].heard_at = @now
+
   match packet.message {
     :steal => @lend(packet.from)
     :grant(path, known) => {
@@ -185,6 +190,17 @@ fn Node.abandon(edit self, path: TaskPath) {
   @advertise(path)
 }
 
+// A peer has crashed and come back, perhaps too quickly to be missed. It has forgotten the tasks
+// that it lent, and every advertisement that it confirmed.
+fn Node.welcome_back(edit self, id: NodeId, life: Int) {
+  @peers[id].life = life
+  for loan in @borrowed.end_with(id) { @abandon(loan.path) }
+  @advertise_returned(id)
+  for known in @board.results {
+    if known.is_orphan() { @peers[id].owe(known.path) }
+  }
+}
+
 fn Node.advertise_returned(edit self, dead: NodeId) {
   for path in @peers[dead].take_returned() { @advertise(path) }
 }
@@ -251,7 +267,7 @@ fn Node.seems_alive(self, id: NodeId) -> Bool { @peers[id].heard_at >= @ago(thie
 fn Node.ago(self, round_trips: Int) -> Int { @now - round_trips * @charter.round_trip }
 
 fn Node.send(edit self, to: NodeId, take message: Message) {
-  @output.packets.push(Packet { from: @id, to, message })
+  @output.packets.push(Packet { from: @id, life: @life, to, message })
 }
 
 fn Node.note(edit self, take event: Event) { @output.events.push(event) }

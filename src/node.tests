@@ -7,8 +7,8 @@ fn new_node(id: NodeId) -> Node {
   Node(id, 0, Charter { calculation: primes, node_count: 3, round_trip: 2 }, random.new(1))
 }
 
-fn Node.hear(edit self, from: NodeId, message: Message) {
-  @receive(Packet { from, to: @id, message })
+fn Node.hear(edit self, from: NodeId, message: Message, life: Int = 0) {
+  @receive(Packet { from, life, to: @id, message })
 }
 
 fn Node.wait(edit self, ticks: Int) {
@@ -218,4 +218,25 @@ test "a thief that already has the result returns it without working" {
   thief.hear(0, :grant([1, 0], []))
   thief.wait(1)
   expect thief.told(0) == [orphans_for([[1]])] and thief.board.tasks.is_empty()
+}
+
+test "a crash too short to be missed still orphans the results" {
+  var thief = new_node(1)
+  thief.hear(0, :grant([1, 1, 1], []))
+  thief.wait(5)
+  thief.hear(0, :confirm([[1, 1, 1]]))
+  thief.hear(0, :grant([0, 0], []))
+  thief.wait(6)
+  thief.hear(0, :steal, life: 1)
+  thief.wait(1)
+  expect thief.told(2) == [orphans_for([[1, 1, 1], [0, 0, 0]])] and thief.board.tasks.is_empty()
+}
+
+test "a node that comes back is sent the orphans, whatever it confirmed before" {
+  var node = new_node(1)
+  node.hear(2, orphans_for([[1]]))
+  node.hear(0, :steal, life: 1)
+  node.hear(0, :confirm([[1]]), life: 0)
+  node.wait(1)
+  expect node.told(0) == [orphans_for([[1]])]
 }

@@ -2,6 +2,7 @@
 import ./task_path { TaskPath, is_within }
 
 pub type Peer {
+  pub life: Int = 0,  // the latest of its lives that this node has heard from
   pub heard_at: Int = 0,
   owed: List<TaskPath> = [],      // the tasks whose results it hasn't confirmed
   returned: List<TaskPath> = [],  // the tasks that this node has finished for it
