@@ -1,0 +1,131 @@
+// An adversary picks which node runs, which message arrives, repeats or is lost, and who crashes.
+// Unlike the simulated network, it can hold a message for any time, and starve a node of ticks. A
+// referee keeps its own record of what each node has been told, and checks each thing that it does.
+import random
+import ./calculation { Calculation }
+import ./helpers { Sample, count_tasks, run_alone }
+import ./message { Packet }
+import ./node { Charter, Node }
+import ./task_path { TaskPath }
+
+const node_count = 3
+
+type Game {
+  charter: Charter,
+  nodes: List<Node> = [],
+  lives: List<Int> = List.filled(node_count, 0),
+  in_flight: List<Packet> = [],
+  // For each node: the results that it has met in this life, and each peer's latest life.
+  known: List<List<TaskPath>> = List.filled(node_count, []),
+  heard: List<List<Int>> = List.filled(node_count, List.filled(node_count, 0)),
+}
+
+fn Game.new(calculation: Calculation) -> Game {
+  charter = Charter { calculation, node_count, round_trip: 2 }
+  Game { charter, nodes: List.filled_by(node_count, id => Node(id, 0, charter, random.new(id))) }
+}
+
+fn Game.knows(self, id: Int, path: TaskPath) -> Bool {
+  @known[id].any(top => path.starts_with(top))
+}
+
+fn Game.crash(edit self, id: Int) {
+  @lives[id] += 1
+  @nodes[id] = Node(id, @lives[id], @charter, random.stream(id, @lives[id]))
+  @known[id] = []
+  @heard[id] = List.filled(node_count, 0)
+}
+
+fn Game.tick(edit self, id: Int) {
+  @nodes[id].tick()
+  @collect(id)
+}
+
+fn Game.deliver(edit self, packet: Packet) {
+  id = packet.to
+  is_stale = packet.life < @heard[id][packet.from]
+  is_routine = packet.life == @heard[id][packet.from]
+  if not is_stale {
+    @heard[id][packet.from] = packet.life
+    if packet.message is :results(outcomes) | :grant(_, outcomes) {
+      for outcome in outcomes { @known[id].push(outcome.path) }
+    }
+  }
+
+  waiting =
+    @nodes[id].board.tasks.filter(task => task.stage is :waiting).map(task => task.path.size)
+  sent_before = @in_flight.size
+  @nodes[id].receive(packet)
+  @collect(id)
+  if packet.message is :steal and is_routine {
+    granted = @in_flight[sent_before..].filter_map(reply => {
+      if reply.message is :grant(path, _) { path.size } else { none }
+    })
+
+    expect granted.size <= 1 and granted.first() == waiting.min()
+  }
+}
+
+fn Game.collect(edit self, id: Int) {
+  output = @nodes[id].take_output()
+  for event in output.events {
+    if event is :finished(path) | :stole(path, _) { expect not @knows(id, path) }
+    if event is :finished(path) { @known[id].push(path) }
+  }
+
+  for packet in output.packets {
+    if packet.message is :grant(path, carried) {
+      expect not @knows(id, path)
+      expect @known[id].all(part => {
+        not part.starts_with(path) or carried.any(outcome => part.starts_with(outcome.path))
+      })
+    }
+
+    @in_flight.push(packet)
+  }
+}
+
+fn Game.make_trouble(edit self, edit rng: random.Rng) {
+  id = rng.below(node_count)
+  roll = rng.below(200)
+  if roll == 0 { return @crash(id) }
+  if roll == 1 { return for_a_while(() => @tick(id)) }
+  if roll < 50 or @in_flight.is_empty() { return @tick(id) }
+
+  index = rng.below(@in_flight.size)
+  packet = if roll < 65 { @in_flight[index] } else { @in_flight.swap_remove(index) }
+  if roll < 170 { @deliver(packet) }
+}
+
+// This is long enough for a node to give up on all of its peers.
+fn for_a_while(act: fn()) {
+  for _ in 0..30 { act() }
+}
+
+// Delivers every message, and then gives each node a tick.
+fn Game.play_fair(edit self) {
+  for packet in replace(edit @in_flight, []) { @deliver(packet) }
+  for id in 0..node_count { @tick(id) }
+}
+
+type Moves = Int where 0 <= it <= 1500
+
+test "the rules hold against an adversary, and the answer comes once it stops" (
+  sample: Sample,
+  moves: Moves,
+  seed: Int,
+) {
+  set_time_limit(120s)
+  calculation = sample.calculation
+  var game = Game(calculation), rng = random.new(seed)
+  for _ in 0..moves { game.make_trouble(edit rng) }
+
+  // One machine needs two ticks for each task. The rest allows for timeouts.
+  for _ in 0..2 * count_tasks(calculation) + 100 {
+    if game.nodes.any(node => node.board.is_settled([])) { break }
+    game.play_fair()
+  }
+
+  answers = game.nodes.filter_map(node => node.board.result_of([])?.answer)
+  expect not answers.is_empty() and answers.all(answer => answer == run_alone(calculation))
+}
