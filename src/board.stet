@@ -84,7 +84,8 @@ pub fn Board.work(edit self) -> Step? {
     not settles(old @results, done.path) and settles(@results, done.path)
   }
 
-  if @finish_one() is some(done) {
+  if @find_ready() is some((path, children)) {
+    done = outcome.combine(@calculation, path, children)
     @learn(done)
     return :finished(done)
   }
@@ -145,7 +146,7 @@ pub fn Board.has_parent_of(self, path: [Int]) -> Bool {
 
 // Whether every unfinished task is waiting for another node.
 pub fn Board.is_idle(self) -> Bool {
-  @tasks.all(task => task.stage != :waiting) and @finish_one() is none
+  @tasks.all(task => task.stage != :waiting) and @find_ready() is none
 }
 
 // Returns the position of the waiting task whose depth ranks lowest.
@@ -154,14 +155,15 @@ fn Board.find_waiting(self, rank: fn(Size) -> Int) -> Int? {
   if @tasks[index].stage == :waiting { index } else { none }
 }
 
-fn Board.finish_one(self) -> Outcome? {
-  claim if result is some(done) {
-    done.calculation == @calculation and not settles(@results, done.path)
+// Returns a task that can finish now, and its children's results.
+fn Board.find_ready(self) -> (TaskPath, List<Outcome>)? {
+  claim if result is some((path, children)) {
+    are_children(children, @calculation, path) and not settles(@results, path)
   }
 
   for task in @tasks {
     if task.stage == :split and @results_of_children(task.path) is some(children) {
-      return outcome.combine(@calculation, task.path, children)
+      return (task.path, children)
     }
   }
 
