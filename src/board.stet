@@ -32,6 +32,12 @@ pub spec fn settles(results: [Outcome], path: [Int]) -> Bool {
   any known in results { known.path.is_prefix_of(path) }
 }
 
+pub spec fn is_shallowest_waiting(tasks: [Task], path: TaskPath) -> Bool {
+  (any task in tasks { task.stage == :waiting and task.path == path }) and every task in tasks {
+    if task.stage == :waiting { path.size <= task.path.size }
+  }
+}
+
 pub fn Board.new(calculation: Calculation) -> Board { Board { calculation } }
 
 pub fn Board.result_of(self, path: [Int]) -> read Outcome? {
@@ -98,16 +104,7 @@ pub fn Board.work(edit self) -> Step? {
 // Hands a thief the shallowest waiting task, which is likely to be the largest.
 pub fn Board.lend(edit self) -> TaskPath? {
   claim (result is none) == every task in old @tasks { task.stage != :waiting }
-  claim if result is some(path) {
-    any task in old @tasks { task.path == path and task.stage == :waiting }
-  }
-
-  claim if result is some(path) {
-    every task in old @tasks {
-      if task.stage == :waiting { path.size <= task.path.size }
-    }
-  }
-
+  claim if result is some(path) { is_shallowest_waiting(old @tasks, path) }
   claim if result is some(path) { not settles(@results, path) }
 
   index = try @find_waiting(depth => depth)

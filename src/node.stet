@@ -1,6 +1,6 @@
 // The rules that every node follows. A node sees only its own clock and the packets that reach it.
 import random
-import ./board { Board }
+import ./board { Board, is_shallowest_waiting, settles }
 import ./calculation { Calculation }
 import ./event { Event }
 import ./loans { Loans }
@@ -38,6 +38,12 @@ pub type Node {
   root_heard_at: Int = 0,  // when a peer last said that it had the original problem
   output: Output = Output {},
 }
+  // Until it crashes, a node forgets no result, whatever it's told.
+  claim every method {
+    @board.calculation == old @board.calculation and every path: TaskPath {
+      if settles(old @board.results, path) { settles(@board.results, path) }
+    }
+  }
 
 // `life` counts the node's earlier starts. Node 0 begins its first life with the original problem.
 pub fn Node.new(id: NodeId, life: Int, charter: Charter, rng: random.Rng) -> Node {
@@ -107,6 +113,14 @@ fn Node.try_to_steal(edit self) {
 }
 
 fn Node.lend(edit self, thief: NodeId) {
+  // If any task is waiting, the thief is sent the shallowest.
+  claim if any task in old @board.tasks { task.stage == :waiting } {
+    @output.packets.last() is some(packet)
+      and packet.to == thief
+      and packet.message is :grant(granted, _)
+      and is_shallowest_waiting(old @board.tasks, granted)
+  }
+
   path = @board.lend() else return
   @lent.open(path, thief, @now)
   @send(thief, :grant(path, @board.results_within(path)))
