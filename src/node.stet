@@ -216,7 +216,11 @@ fn Node.welcome_back(edit self, id: NodeId, life: Int) {
 }
 
 fn Node.advertise_returned(edit self, dead: NodeId) {
-  for path in @peers[dead].take_returned() { @advertise(path) }
+  for path in @peers[dead].take_returned() {
+    // If it's part of an orphan already, the node that advertised that may have died too soon.
+    is_in_orphan = @board.results.any(known => known.is_orphan() and is_within(path, known.path))
+    if is_in_orphan { @owe_everyone(path) } else { @advertise(path) }
+  }
 }
 
 // Any node may be the one to restart the parent, so they all get the results.
@@ -224,9 +228,12 @@ fn Node.advertise(edit self, top: TaskPath) {
   orphans = @board.mark_orphans(path => is_within(path, top))
   if orphans.is_empty() { return }
   @note(:advertised(top, orphans.size, orphans.sum(orphan => orphan.tasks)))
+  for orphan in orphans { @owe_everyone(orphan.path) }
+}
+
+fn Node.owe_everyone(edit self, path: TaskPath) {
   for id, edit peer in @peers {
-    if id == @id { continue }
-    for orphan in orphans { peer.owe(orphan.path) }
+    if id != @id { peer.owe(path) }
   }
 }
 

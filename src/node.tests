@@ -240,3 +240,14 @@ test "a node that comes back is sent the orphans, whatever it confirmed before" 
   node.wait(1)
   expect node.told(0) == [orphans_for([[1]])]
 }
+
+test "a result that an orphan has replaced is still passed on when its parent's node dies" {
+  var thief = new_node(1)
+  thief.hear(0, :grant([1, 1, 1], []))
+  thief.wait(5)
+
+  // Node 0 advertises a result that includes this one, and dies before node 2 has heard it.
+  thief.hear(0, orphans_for([[1, 1]]))
+  thief.wait_hearing(thief_patience * 2 + 1, 2, Heartbeat { has_root: true })
+  expect thief.told(2) == [orphans_for([[1, 1]])]
+}
