@@ -1,0 +1,73 @@
+// How a node notices that a peer has died or a message was lost, and restarts the work.
+part of node
+
+// A heartbeat goes out once in each round trip. A thief gives up on its victim after this many.
+const thief_patience = 8
+
+// A victim waits longer, so that what a dead thief left behind has been dealt with first.
+const victim_patience = 12
+
+fn Node.send_heartbeat(edit self, to: NodeId) {
+  heartbeat = Heartbeat {
+    lent: @lent.paths_with(to),
+    borrowed: @borrowed.paths_with(to),
+    has_root: @board.has_task([]),
+  }
+
+  @send(to, :heartbeat(heartbeat))
+}
+
+// Only the other end of a loan renews it. Otherwise two nodes that had each lent the same task to
+// the other, in grants that were lost, would wait for each other forever.
+fn Node.hear_heartbeat(edit self, from: NodeId, heartbeat: Heartbeat) {
+  @lent.renew(heartbeat.borrowed, from, @now)
+  @borrowed.renew(heartbeat.lent, from, @now)
+  if not heartbeat.has_root { return }
+  @root_heard_at = @now
+  if from < @id and @board.has_task([]) {
+    @note(:yielded_root(from))
+    @abandon([])
+  }
+}
+
+// Silence can't tell a crash from lost messages, so everything that follows is safe for both.
+fn Node.expire_loans(edit self) {
+  for loan in @borrowed.end_older_than(@ago(thief_patience)) { @abandon(loan.path) }
+
+  for loan in @lent.end_older_than(@ago(victim_patience)) {
+    @board.take_back(loan.path)
+    @note(:gave_up_on(loan.path, loan.peer))
+  }
+}
+
+// A peer has crashed and come back, perhaps too quickly to be missed. It has forgotten the tasks
+// that it lent, and every advertisement that it confirmed.
+fn Node.welcome_back(edit self, id: NodeId, life: Int) {
+  @peers[id].life = life
+  for loan in @borrowed.end_with(id) { @abandon(loan.path) }
+  @advertise_returned(id)
+  for known in @board.results {
+    if known.is_orphan() { @peers[id].owe(known.path) }
+  }
+}
+
+// Nobody lent the original problem, so the lowest-numbered survivor stands in for its victim.
+fn Node.should_take_over(self) -> Bool {
+  if @root_heard_at >= @ago(victim_patience) or @board.has_task([]) { return false }
+  for id in 0..@id {
+    if @seems_alive(id) { return false }
+  }
+
+  true
+}
+
+fn Node.take_over(edit self) {
+  if @board.is_settled([]) { return }
+  @note(:took_over_root)
+  @board.start([])
+  @adopt_children([])
+}
+
+fn Node.seems_alive(self, id: NodeId) -> Bool { @peers[id].heard_at >= @ago(thief_patience) }
+
+fn Node.ago(self, round_trips: Int) -> Int { @now - round_trips * @charter.round_trip }

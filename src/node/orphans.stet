@@ -1,0 +1,41 @@
+// How finished results outlive the parent that was waiting for them.
+part of node
+
+// Stops work on a task that nobody is waiting for, and advertises the parts that are finished. The
+// nodes that have other parts are released, and do the same.
+fn Node.abandon(edit self, path: TaskPath) {
+  if @board.has_parent_of(path) { return }  // Its parent has been restarted here.
+  @board.abandon(path)
+  ended = @lent.end_within(path) + @borrowed.end_within(path)
+  for loan in ended { @send(loan.peer, :release(loan.path)) }
+  @advertise(path)
+}
+
+fn Node.advertise_returned(edit self, dead: NodeId) {
+  for path in @peers[dead].take_returned() {
+    // If it's part of an orphan already, the node that advertised that may have died too soon.
+    is_in_orphan = @board.results.any(known => known.is_orphan() and is_within(path, known.path))
+    if is_in_orphan { @owe_everyone(path) } else { @advertise(path) }
+  }
+}
+
+// Any node may be the one to restart the parent, so they all get the results.
+fn Node.advertise(edit self, top: TaskPath) {
+  orphans = @board.mark_orphans(path => is_within(path, top))
+  if orphans.is_empty() { return }
+  @note(:advertised(top, orphans.size, orphans.sum(orphan => orphan.tasks)))
+  for orphan in orphans { @owe_everyone(orphan.path) }
+}
+
+fn Node.owe_everyone(edit self, path: TaskPath) {
+  for id, edit peer in @peers {
+    if id != @id { peer.owe(path) }
+  }
+}
+
+// A result that's older than its parent can only have come from an earlier run of that parent.
+fn Node.adopt_children(edit self, parent: TaskPath) {
+  for orphan in @board.mark_orphans(path => is_child(path, parent)) {
+    @note(:adopted(orphan.path, orphan.tasks))
+  }
+}

@@ -1,0 +1,82 @@
+// How tasks go from busy nodes to idle ones, and their results come back.
+part of node
+
+fn Node.try_to_steal(edit self) {
+  if @now < @next_steal { return }
+  others =
+    List.filled_by(@charter.node_count, id => id).filter(id => id != @id and @seems_alive(id))
+  victim = @rng.choice(others) else return
+  @send(victim, :steal)
+  @next_steal = @now + @charter.round_trip
+}
+
+fn Node.lend(edit self, thief: NodeId) {
+  // If any task is waiting, the thief is sent the shallowest.
+  claim if any task in old @board.tasks { task.stage == :waiting } {
+    @output.packets.last() is some(packet)
+      and packet.to == thief
+      and packet.message is :grant(granted, _)
+      and is_shallowest_waiting(old @board.tasks, granted)
+  }
+
+  path = @board.lend() else return
+  @lent.open(path, thief, @now)
+  @send(thief, :grant(path, @board.results_within(path)))
+}
+
+// A stolen task is started at once, so it can't be stolen again and go around in a circle.
+fn Node.borrow(edit self, victim: NodeId, path: TaskPath) {
+  if @borrowed.has(path, victim) or @peers[victim].was_returned(path) { return }  // a repeat
+  if @board.is_settled(path) { return @peers[victim].return_result(path) }
+  if @board.has_task(path) or not @board.is_idle() { return @send(victim, :release(path)) }
+
+  @borrowed.open(path, victim, @now)
+  @note(:stole(path, victim))
+  @board.start(path)
+  @adopt_children(path)
+  @next_steal = @now
+}
+
+fn Node.end_loan(edit self, peer: NodeId, path: TaskPath) {
+  if @lent.end(path, peer) { @board.take_back(path) }
+  if @borrowed.end(path, peer) { @abandon(path) }
+}
+
+fn Node.hear_result(edit self, from: NodeId, news: Outcome) {
+  if @board.is_settled(news.path) { return }
+  is_expected = @board.has_task(news.path)
+  @learn(from, news)
+
+  // The sender doesn't know yet that this node has abandoned the task.
+  if not is_expected and not news.is_orphan() { @advertise(news.path) }
+}
+
+fn Node.learn(edit self, from: NodeId, news: Outcome) {
+  if @board.is_settled(news.path) { return }
+  if news.is_orphan() and @board.has_parent_of(news.path) { @note(:adopted(news.path, news.tasks)) }
+  @board.learn(news)
+  @tell_thieves(from, news)
+  @tell_victims(news)
+}
+
+// Spares this node's thieves the work that a new result covers. A result that isn't an orphan, and
+// is for just a part of a lent task, is already on its way up to that task's thief.
+fn Node.tell_thieves(edit self, from: NodeId, news: Outcome) {
+  var thieves = @lent.end_within(news.path).map(loan => loan.peer)
+  if news.is_orphan() { thieves += @lent.peers_over(news.path) }
+  for thief in thieves {
+    if thief != from { @peers[thief].owe(news.path) }
+  }
+}
+
+// Sends a new result to the nodes that are waiting for it.
+fn Node.tell_victims(edit self, news: Outcome) {
+  for loan in @borrowed.end_within(news.path) { @peers[loan.peer].return_result(loan.path) }
+}
+
+// If a result has since become part of a larger one, the larger one goes in its place.
+fn Node.send_results(edit self, to: NodeId) {
+  due = @peers[to].take_due(@now, @charter.round_trip)
+  if due.is_empty() { return }
+  @send(to, :results(@board.results.filter(known => due.any(path => is_within(path, known.path)))))
+}
