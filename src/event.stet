@@ -7,7 +7,7 @@ pub type Event =
   | stole(TaskPath, victim: NodeId)
   | gave_up_on(TaskPath, thief: NodeId)
   | advertised(top: TaskPath, results: Int, tasks: Int)
-  | adopted(TaskPath, tasks: Int)
+  | adopted(List<TaskPath>, tasks: Int)
   | took_over_root
   | yielded_root(to: NodeId)
   | crashed

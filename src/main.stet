@@ -13,7 +13,7 @@ data Options {
   delay: Delay = 3,       // the most ticks that a message takes
   loss: Percent = 0,      // the percentage of messages that are lost
   repeats: Percent = 0,   // the percentage of the rest that arrive twice
-  crashes: List<Outage>,  // crash a node at a tick, for good or until a later one; may be repeated
+  crashes: List<Outage>,  // crash a node at a tick, for good or until a later one
   seed: Int = 1,          // the same seed gives the same run
   calculation: Calculation,
 } where crashes.all(outage => outage.node < nodes), "--crash names a node that doesn't exist"

@@ -45,3 +45,29 @@ test "there's no answer if every node dies for good" with scenarios {
     }
   })
 }
+
+test "the README's example: the first node dies, and its children's results are adopted"
+    with scenarios {
+  expected = """
+    tick 4: node 1 stole /1 from node 0
+    tick 4: node 2 stole /0/0 from node 0
+    tick 40: node 0 crashed
+    tick 65: node 2 stole /1/1/1/0 from node 1
+    tick 86: node 2 advertised 1 result within /0/0 (19 tasks)
+    tick 87: node 1 advertised 1 result within /1 (39 tasks)
+    tick 111: node 1 restarted the original problem
+    tick 111: node 1 adopted /1 (39 tasks)
+    tick 111: node 1 adopted /0/0 (19 tasks)
+    tick 115: node 2 stole /0/1/1 from node 1
+    answer:   2 3 5 7 11 13 17 19 23 29 31 37
+    ticks:    135
+    steals:   4
+    tasks:    79 needed, 98 computed
+    salvaged: 58 tasks
+    messages: 145 sent, 16 lost, 0 repeated
+    """
+  with_tool(() => {
+    expect run_command("primes 40 --nodes 3 --loss 10 --crash 0@40 --seed 2")
+      == CommandResult { stdout: expected + "\n" }
+  })
+}

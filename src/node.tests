@@ -187,7 +187,7 @@ test "a restarted parent adopts an orphan, whether it came before or after the r
   node.hear(0, :grant([1, 1], []))
   if not is_early { node.hear(2, orphans_for([[1, 1, 0]])) }
   node.wait(7)
-  expect node.output.events.filter(event => event is :adopted(_, _)) == [:adopted([1, 1, 0], 3)]
+  expect node.output.events.filter(event => event is :adopted(_, _)) == [:adopted([[1, 1, 0]], 3)]
   expect node.finished() == [[1, 1, 1, 0], [1, 1, 1, 1], [1, 1, 1], [1, 1]]
   expect node.board.results.map(known => (known.tasks, known.salvaged)) == [(7, 3)]
 }

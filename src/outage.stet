@@ -35,6 +35,11 @@ fn parse_tick(text: Str) -> Tick? { Tick.of(try text.parse_digits(10)) }
 expect Outage.read("1@40") == Outage { node: 1, from: 40 }
 expect Outage.read("0@4-9") == Outage { node: 0, from: 4, until: 9 }
 
+test "an outage prints as it was written" {
+  text = each("1@40", "0@4-9")
+  expect Outage.read(text).map(outage => "{outage}") == text
+}
+
 test "a malformed outage is refused" {
   text =
     each("", "1", "@4", "1@", "1@0", "1@4-", "1@4-4", "1@9-4", "-1@4", "1@4294967296", "1@4-5-6")

@@ -1,5 +1,6 @@
 // The words that the command prints.
 import ./cluster { Entry, Summary }
+import ./network { Traffic }
 import ./task_path { show }
 
 // Returns none for an event that's too common to list.
@@ -9,7 +10,8 @@ pub fn describe(entry: Entry) -> Text? {
     :stole(path, victim) => "stole {show(path)} from node {victim}"
     :gave_up_on(path, thief) => "took back {show(path)}, with no word of it from node {thief}"
     :advertised(top, results, tasks) => "advertised {results.with_noun("result", "results")} within {show(top)} ({count_tasks(tasks)})"
-    :adopted(path, tasks) => "adopted {show(path)} ({count_tasks(tasks)})"
+    :adopted(paths, tasks) =>
+      "adopted {paths.map(path => show(path)).join(", ")} ({count_tasks(tasks)})"
     :took_over_root => "restarted the original problem"
     :yielded_root(to) => "left the original problem to node {to}"
     :crashed => "crashed"
@@ -21,14 +23,15 @@ pub fn describe(entry: Entry) -> Text? {
 
 pub fn summarize(summary: Summary) -> Text {
   Summary { outcome, ticks, steals, computed, traffic } = summary
+  Traffic { sent, lost, repeated } = traffic
   numbers = outcome.answer.map(number => "{number}")
   """
     answer:   {if numbers.is_empty() { "none" } else { numbers.join(" ") }}
-    ticks:    {ticks}
-    steals:   {steals}
-    tasks:    {outcome.tasks} needed, {computed} computed
+    ticks:    {ticks.with_commas()}
+    steals:   {steals.with_commas()}
+    tasks:    {outcome.tasks.with_commas()} needed, {computed.with_commas()} computed
     salvaged: {count_tasks(outcome.salvaged)}
-    messages: {traffic.sent} sent, {traffic.lost} lost, {traffic.repeated} repeated
+    messages: {sent.with_commas()} sent, {lost.with_commas()} lost, {repeated.with_commas()} repeated
     """
 }
 

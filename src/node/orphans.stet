@@ -35,7 +35,7 @@ fn Node.owe_everyone(edit self, path: TaskPath) {
 
 // A result that's older than its parent can only have come from an earlier run of that parent.
 fn Node.adopt_children(edit self, parent: TaskPath) {
-  for orphan in @board.mark_orphans(path => is_child(path, parent)) {
-    @note(:adopted(orphan.path, orphan.tasks))
-  }
+  orphans = @board.mark_orphans(path => is_child(path, parent))
+  if orphans.is_empty() { return }
+  @note(:adopted(orphans.map(orphan => orphan.path).sorted(), orphans.sum(orphan => orphan.tasks)))
 }

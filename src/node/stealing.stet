@@ -53,7 +53,10 @@ fn Node.hear_result(edit self, from: NodeId, news: Outcome) {
 
 fn Node.learn(edit self, from: NodeId, news: Outcome) {
   if @board.is_settled(news.path) { return }
-  if news.is_orphan() and @board.has_parent_of(news.path) { @note(:adopted(news.path, news.tasks)) }
+  if news.is_orphan() and @board.has_parent_of(news.path) {
+    @note(:adopted([news.path], news.tasks))
+  }
+
   @board.learn(news)
   @tell_thieves(from, news)
   @tell_victims(news)
