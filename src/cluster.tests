@@ -81,3 +81,31 @@ test "when any one node crashes at any time, only its own work is done again" {
     }
   }
 }
+
+// A lost message can make an advertisement late, and a parent doesn't wait for what it can't know
+// of.
+test "with a third of all messages lost, nearly all of the survivors' work is salvaged" {
+  set_time_limit(120s)
+  var finished_before = 0, done_again = 0
+  for seed in 0..20 {
+    setup = Setup {
+      calculation: :fibonacci(13),
+      node_count: 5,
+      conditions: Conditions { loss: 33 },
+      outages: [Outage { node: 0, from: 250 }],
+      seed,
+    }
+
+    var kept = Set<List<Int>>()
+    _ = run(setup, entry => {
+      if entry.event is :finished(path) {
+        if entry.tick < 250 and entry.node != 0 { kept.add(path) }
+        if entry.tick >= 250 and kept.has(path) { done_again += 1 }
+      }
+    })
+
+    finished_before += kept.size
+  }
+
+  expect finished_before > 2000 and done_again * 100 < finished_before
+}
