@@ -78,6 +78,12 @@ fn Node.work(edit self) {
 }
 
 pub fn Node.receive(edit self, packet: Packet) {
+  // Every result that a peer sends in its latest life is known from then on.
+  claim if packet.life >= (old @peers)[packet.from].life
+      and packet.message is :results(outcomes) | :grant(_, outcomes) {
+    every news in outcomes { settles(@board.results, news.path) }
+  }
+
   // What a peer said before it crashed may no longer be true, as when it confirmed a result.
   if packet.life < @peers[packet.from].life { return }
   if packet.life > @peers[packet.from].life { @welcome_back(packet.from, packet.life) }

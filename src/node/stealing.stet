@@ -43,6 +43,8 @@ fn Node.end_loan(edit self, peer: NodeId, path: TaskPath) {
 }
 
 fn Node.hear_result(edit self, from: NodeId, news: Outcome) {
+  claim settles(@board.results, news.path)
+
   if @board.is_settled(news.path) { return }
   is_expected = @board.has_task(news.path)
   @learn(from, news)
@@ -52,6 +54,8 @@ fn Node.hear_result(edit self, from: NodeId, news: Outcome) {
 }
 
 fn Node.learn(edit self, from: NodeId, news: Outcome) {
+  claim settles(@board.results, news.path)
+
   if @board.is_settled(news.path) { return }
   if news.is_orphan() and @board.has_parent_of(news.path) {
     @note(:adopted([news.path], news.tasks))
