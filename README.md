@@ -1,3 +1,59 @@
 # salvage
 
-Simulated peers steal branches of a recursive calculation, and salvage finished subresults when the node that was waiting for them crashes.
+Simulated nodes steal branches of a recursive calculation, and salvage finished subresults when the node that was waiting for them crashes. The command prints who stole what, the answer, and how much work was salvaged.
+
+## Running it
+`stet build` writes the program to tmp/main. Here node 0, which has the original problem, dies at tick 40, and a tenth of all messages are lost:
+
+    $ tmp/main primes 40 --nodes 3 --loss 10 --crash 0@40 --seed 2
+    tick 4: node 1 stole /1 from node 0
+    tick 4: node 2 stole /0/0 from node 0
+    tick 40: node 0 crashed
+    tick 65: node 2 stole /1/1/1/0 from node 1
+    tick 86: node 2 advertised 1 result within /0/0 (19 tasks)
+    tick 87: node 1 advertised 1 result within /1 (39 tasks)
+    tick 111: node 1 restarted the original problem
+    tick 111: node 1 adopted /1 (39 tasks)
+    tick 111: node 1 adopted /0/0 (19 tasks)
+    tick 115: node 2 stole /0/1/1 from node 1
+    answer:   2 3 5 7 11 13 17 19 23 29 31 37
+    ticks:    135
+    steals:   4
+    tasks:    79 needed, 98 computed
+    salvaged: 58 tasks
+    messages: 145 sent, 16 lost, 0 repeated
+
+A task is named by its path: `/0/1` is the second child of the original problem's first child. The calculations are `fibonacci N`, `queens N`, which counts the solutions, and `primes N`, which lists those up to N and so depends on the order of the children.
+
+| Option | Default | Meaning |
+|-|-|-|
+| `--nodes N` | 4 | How many nodes there are, numbered from 0 |
+| `--delay N` | 3 | A message takes from 1 to N ticks |
+| `--loss N` | 0 | The percentage of messages that are lost |
+| `--repeats N` | 0 | The percentage of the rest that arrive twice |
+| `--crash 1@40` | | Node 1 dies for good at tick 40. With `1@40-90`, it comes back at tick 90. Repeat this for more crashes |
+| `--seed N` | 1 | The same seed gives the same run |
+
+It exits with 0 for an answer, 1 if every node is dead for good, and 2 for a wrong option. A million tasks take about 7 seconds on 8 nodes. Every node sends heartbeats to every other, so memory and the time for a tick grow with the square of `--nodes`, and it suits up to about a thousand.
+
+## How it works
+- **Stealing** (src/node/stealing.stet). A node works on its own deepest task. An idle one asks a random peer, and gets that peer's shallowest waiting task, along with the parts of it that are already known. Results are sent until they're confirmed.
+- **Failures** (src/node/failures.stet). No node is told of a crash. A loan ends when heartbeats stop naming it, and the lender restarts the task. The lowest-numbered survivor restarts the original problem.
+- **Orphans** (src/node/orphans.stet). A thief that loses its lender stops, and advertises to every node what it has finished, including what it had already returned. A restarted parent adopts those results, whether they come before the restart or after.
+
+src/board.stet holds one node's tasks and results, and src/cluster.stet runs the nodes on src/network.stet.
+
+## What's proved
+- Any answer that the simulation returns is the one that plain recursion on one machine gives, whatever is lost, repeated or crashes. That a result belongs to this calculation, and not to another, is checked on every call.
+- Every result is made from exactly one result for each child, in the children's order.
+- When a node lends, it sends the shallowest of its waiting tasks, and it has one to lend whenever any is waiting.
+- A node records every result that reaches it, unless it has heard that the sender has crashed since. It forgets none until it crashes itself.
+- A node never starts, finishes or lends a task whose result it has recorded, nor any part of that task.
+
+## What's only tested
+- That the three calculations split and solve their tasks correctly, since the nodes and the single machine share those definitions.
+- That the answer does arrive, and that every request to steal is answered by that rule for lending.
+- That orphaned results reach the restarted parent despite lost messages, and that a parent passes what it knows to its thieves. Until such a message arrives, its receiver may repeat some work.
+- The counts, the options and the printed report.
+
+src/adversary.tests tries the nodes against an adversary that controls every message, tick and crash.
