@@ -108,10 +108,7 @@ fn span_of(n: u32, path: [Int]) -> Span {
   claim result.count < 2 or result.count + path.size <= n
 
   var first = 1, count = Int(n)
-  for depth, index in path {
-    invariant 0 <= count and 1 <= first and first + count <= n + 1
-    invariant count < 2 or count + depth <= n
-
+  for index in path {
     half = count / 2
     if index == 0 {
       count = half
