@@ -34,7 +34,7 @@ A task is named by its path: `/0/1` is the second child of the original problem'
 | `--crash 1@40` | | Node 1 dies for good at tick 40. With `1@40-90`, it comes back at tick 90. Repeat this for more crashes |
 | `--seed N` | 1 | The same seed gives the same run |
 
-It exits with 0 for an answer, 1 if every node is dead for good, and 2 for a wrong option. A million tasks take about 7 seconds on 8 nodes. Every node sends heartbeats to every other, so memory and the time for a tick grow with the square of `--nodes`, and it suits up to about a thousand.
+It exits with 0 for an answer, 1 if every node is dead for good, and 2 for a wrong option. A million tasks take about 7 seconds on 8 nodes. Every node sends heartbeats to every other, so memory and the time for a tick grow with the square of `--nodes`: `queens 8` takes a second on 300 nodes, but minutes and a gigabyte on 1,000.
 
 ## How it works
 - **Stealing** (src/node/stealing.stet). A node works on its own deepest task. An idle one asks a random peer, and gets that peer's shallowest waiting task, along with the parts of it that are already known. Results are sent until they're confirmed.
