@@ -4,17 +4,28 @@ import ./network { Percent }
 type FewNodes = Int where 1 <= it <= 6
 type ShortDelay = u32 where 1 <= it <= 8
 
+// Runs with no crash or loss, and expects that nothing is done twice, given up or salvaged.
+fn expect_no_waste(setup: Setup) {
+  summary = run(setup, entry => { expect entry.event is :finished(_) | :stole(_, _) })
+  expect summary.outcome.answer == run_alone(setup.calculation)
+  expect summary.computed == count_tasks(setup.calculation) and summary.outcome.salvaged == 0
+}
+
 test "with no faults, each task is computed exactly once" (
   sample: Sample,
   node_count: FewNodes,
   max_delay: ShortDelay,
   seed: Int,
 ) {
-  calculation = sample.calculation
-  summary =
-    run(Setup { calculation, node_count, conditions: Conditions { max_delay }, seed }, _ => {})
-  expect summary.outcome.answer == run_alone(calculation)
-  expect summary.computed == count_tasks(calculation) and summary.outcome.salvaged == 0
+  conditions = Conditions { max_delay }
+  expect_no_waste(Setup { calculation: sample.calculation, node_count, conditions, seed })
+}
+
+// In this run, a result was once sent again too soon, inside a larger one that its receiver then
+// took for an orphan.
+test "a slow confirmation doesn't make an orphan" {
+  conditions = Conditions { max_delay: 9 }
+  expect_no_waste(Setup { calculation: :primes(100), node_count: 4, conditions, seed: 41025 })
 }
 
 test "four nodes are more than three times as fast as one" {

@@ -77,6 +77,17 @@ test "a result is sent again until it's confirmed" {
   expect thief.told(0) == []
 }
 
+test "a new result doesn't hurry an earlier one, whose confirmation may be on its way" {
+  var thief = new_node(1)
+  thief.hear(0, :grant([1, 1, 1, 1], []))
+  thief.wait(1)
+  thief.hear(0, :grant([0, 0, 0, 0], []))
+  thief.wait(3)
+  earlier = results_for([[1, 1, 1, 1]])
+  later = results_for([[0, 0, 0, 0]])
+  expect thief.told(0) == [earlier, later, earlier, later]
+}
+
 test "each copy of a result is confirmed, since the first confirmation may be lost" {
   var victim = new_node(0)
   for _ in 0..2 { victim.hear(1, results_for([[1]])) }

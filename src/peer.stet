@@ -1,21 +1,21 @@
 // What a node remembers about one other node.
 import ./task_path { TaskPath, is_within }
 
+// A result that the peer hasn't confirmed, and when to send it next.
+data Owed { path: TaskPath, due_at: Int = 0 }
+
 pub type Peer {
   pub life: Int = 0,  // the latest of its lives that this node has heard from
   pub heard_at: Int = 0,
-  owed: List<TaskPath> = [],      // the tasks whose results it hasn't confirmed
+  owed: List<Owed> = [],
   returned: List<TaskPath> = [],  // the tasks that this node has finished for it
-  next_send: Int = 0,
 }
 
 pub fn Peer.new() -> Peer { Peer {} }
 
 // Queues a task's result, to be sent until the peer confirms it.
 pub fn Peer.owe(edit self, path: TaskPath) {
-  if @owed.has(path) { return }
-  @owed.push(path)
-  @next_send = 0
+  if @owed.all(owed => owed.path != path) { @owed.push(Owed { path }) }
 }
 
 // A confirmed result is still lost if the peer dies, so the task is remembered.
@@ -28,11 +28,18 @@ pub fn Peer.was_returned(self, path: TaskPath) -> Bool { @returned.has(path) }
 
 pub fn Peer.take_returned(edit self) -> List<TaskPath> { replace(edit @returned, []) }
 
-pub fn Peer.confirm(edit self, path: [Int]) { @owed.retain(owed => not is_within(owed, path)) }
+pub fn Peer.confirm(edit self, path: [Int]) { @owed.retain(owed => not is_within(owed.path, path)) }
 
-// Returns the tasks whose results should be sent now. They're due again after a round trip.
+// Returns the tasks whose results should be sent now. Each is due again after a round trip, and
+// no sooner. An early copy could go inside a larger result, which the peer would take for an
+// orphan.
 pub fn Peer.take_due(edit self, now: Int, round_trip: Int) -> List<TaskPath> {
-  if @owed.is_empty() or now < @next_send { return [] }
-  @next_send = now + round_trip
-  @owed
+  var due = List<TaskPath>()
+  for edit owed in @owed {
+    if now < owed.due_at { continue }
+    owed.due_at = now + round_trip
+    due.push(owed.path)
+  }
+
+  due
 }
