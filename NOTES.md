@@ -13,13 +13,14 @@
 5. When a parent's node dies, the results that its surviving children finished reach the restarted parent, even if messages are lost.
 6. As long as one node stays up, the answer arrives.
 7. The same command prints the same report.
+8. With no crash and no lost message, each task is computed once and nothing is salvaged, however messages are delayed or repeated.
 
 ## Other rules
 - A node does one step in a tick, and a task takes two: one to split it, and one to finish it. A thief splits a stolen task as it arrives.
 - Of equally shallow tasks, a thief gets the one that was created first.
 - A thief that has found other work by the time a task arrives gives it back, and that isn't counted as a steal.
 - A round trip is twice `--delay`. Heartbeats go out once in each. A thief gives up on a silent lender after 8 round trips, and a lender takes a task back after 12, as does a survivor the original problem.
-- Lost messages can make a live node seem dead, so work may be salvaged in a run with no crash.
+- Lost messages can make a live node seem dead, so work may be salvaged in a run with no crash. Repeats alone cost only messages and ticks: a repeated request to steal is answered again, and the thief gives back a task that it can't use.
 - If two nodes have the original problem, the higher-numbered one leaves it to the lower once it hears of that.
 - A crash loses all of a node's memory, apart from a count of its crashes. Messages that it has already sent still arrive.
 - Ticks start at 1. A node is dead while any of its `--crash` times covers the tick, so those may overlap.

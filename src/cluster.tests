@@ -21,6 +21,23 @@ test "with no faults, each task is computed exactly once" (
   expect_no_waste(Setup { calculation: sample.calculation, node_count, conditions, seed })
 }
 
+test "repeated messages alone cost no work" (
+  sample: Sample,
+  node_count: FewNodes,
+  max_delay: ShortDelay,
+  repeats: Percent,
+  seed: Int,
+) {
+  conditions = Conditions { max_delay, repeats }
+  expect_no_waste(Setup { calculation: sample.calculation, node_count, conditions, seed })
+}
+
+// In this run, a thief once gave a task back, and then started it when the grant came again.
+test "a repeated grant isn't taken for a new one" {
+  conditions = Conditions { repeats: 100 }
+  expect_no_waste(Setup { calculation: :fibonacci(13), node_count: 3, conditions, seed: 771342 })
+}
+
 // In this run, a result was once sent again too soon, inside a larger one that its receiver then
 // took for an orphan.
 test "a slow confirmation doesn't make an orphan" {

@@ -21,7 +21,8 @@ pub data Heartbeat {
 
 pub data Packet {
   from: NodeId,
-  life: Int,  // how many times the sender has crashed
+  life: Int,    // how many times the sender has crashed
+  number: Int,  // how many packets it had sent in that life, so only a repeat has the same one
   to: NodeId,
   message: Message,
 }

@@ -28,6 +28,7 @@ pub type Node {
   pub readonly board: Board,
   peers: List<Peer>,  // by id, with an unused one for this node
   now: Int = 0,
+  packets_sent: Int = 0,
   lent: Loans = Loans(),
   borrowed: Loans = Loans(),
   next_steal: Int = 0,
@@ -93,9 +94,9 @@ pub fn Node.receive(edit self, packet: Packet) {
     :steal => @lend(packet.from)
     :grant(path, known) => {
       for news in known { @learn(packet.from, news) }
-      @borrow(packet.from, path)
+      if @is_first_copy(packet) { @borrow(packet.from, path) }
     }
-    :release(path) => @end_loan(packet.from, path)
+    :release(path) => if @is_first_copy(packet) { @end_loan(packet.from, path) }
     :results(outcomes) => {
       for news in outcomes { @hear_result(packet.from, news) }
       @send(packet.from, :confirm(outcomes.map(news => news.path)))
@@ -105,8 +106,15 @@ pub fn Node.receive(edit self, packet: Packet) {
   }
 }
 
+// A repeated grant would start a task that was given back, and a repeated release would end the
+// task's next loan. Any other message does no harm twice.
+fn Node.is_first_copy(edit self, packet: Packet) -> Bool {
+  @peers[packet.from].is_first_copy(packet.number)
+}
+
 fn Node.send(edit self, to: NodeId, take message: Message) {
-  @output.packets.push(Packet { from: @id, life: @life, to, message })
+  @output.packets.push(Packet { from: @id, life: @life, number: @packets_sent, to, message })
+  @packets_sent += 1
 }
 
 fn Node.note(edit self, take event: Event) { @output.events.push(event) }

@@ -7,8 +7,9 @@ fn new_node(id: NodeId) -> Node {
   Node(id, 0, Charter { calculation: primes, node_count: 3, round_trip: 2 }, random.new(1))
 }
 
-fn Node.hear(edit self, from: NodeId, message: Message, life: Int = 0) {
-  @receive(Packet { from, life, to: @id, message })
+// A grant or a release counts as a repeat unless it has a number that its sender hasn't used.
+fn Node.hear(edit self, from: NodeId, message: Message, life: Int = 0, number: Int = 0) {
+  @receive(Packet { from, life, number, to: @id, message })
 }
 
 fn Node.wait(edit self, ticks: Int) {
@@ -48,7 +49,7 @@ test "a thief is granted the shallowest waiting task" {
 
 test "a thief does a task once, and returns its result" {
   var thief = new_node(1)
-  for _ in 0..2 { thief.hear(0, :grant([1, 0, 1], [])) }
+  for number in [0, each(0, 1)] { thief.hear(0, :grant([1, 0, 1], []), number: number) }
   thief.wait(5)
   expect thief.finished() == [[1, 0, 1, 0], [1, 0, 1, 1], [1, 0, 1]]
   expect thief.told(0) == [results_for([[1, 0, 1]])]
@@ -67,6 +68,31 @@ test "a thief that has found other work gives a task back, and it waits again" {
   expect victim.told(2) == [:grant([0], [])]
 }
 
+test "a repeat of a grant that was given back is ignored, but a new one isn't" {
+  var thief = new_node(1)
+  thief.hear(2, :grant([1, 1, 1, 1], []))
+  thief.hear(0, :grant([0], []))
+  thief.wait(1)
+  thief.hear(0, :grant([0], []))
+  expect thief.told(0) == [:release([0])] and thief.board.tasks.is_empty()
+
+  // A node that has come back counts its packets from 0 again.
+  (life, number) = each((0, 1), (1, 0))
+  thief.hear(0, :grant([0], []), life, number)
+  expect thief.board.has_task([0])
+}
+
+test "a repeat of a release doesn't end the task's next loan" {
+  var victim = new_node(0)
+  for _ in 0..2 {
+    victim.hear(1, :steal)
+    victim.hear(1, :release([0]))
+  }
+
+  victim.hear(2, :steal)
+  expect victim.told(1) == List.filled(2, :grant([0], [])) and victim.told(2) == [:grant([1], [])]
+}
+
 test "a result is sent again until it's confirmed" {
   var thief = new_node(1)
   thief.hear(0, :grant([1, 1, 1, 1], []))
@@ -81,7 +107,7 @@ test "a new result doesn't hurry an earlier one, whose confirmation may be on it
   var thief = new_node(1)
   thief.hear(0, :grant([1, 1, 1, 1], []))
   thief.wait(1)
-  thief.hear(0, :grant([0, 0, 0, 0], []))
+  thief.hear(0, :grant([0, 0, 0, 0], []), number: 1)
   thief.wait(3)
   earlier = results_for([[1, 1, 1, 1]])
   later = results_for([[0, 0, 0, 0]])
@@ -127,7 +153,7 @@ test "a thief keeps a released task if it now has the parent too" {
   thief.hear(0, :grant([1, 1, 1], []))
   for _ in 0..2 { thief.hear(2, :steal) }
   thief.hear(2, :grant([1, 1], []))
-  thief.hear(0, :release([1, 1, 1]))
+  thief.hear(0, :release([1, 1, 1]), number: 1)
   thief.hear(2, results_for([[1, 1, 1, 0], [1, 1, 1, 1]]))
   thief.wait(10)
   expect thief.board.is_settled([1, 1])
@@ -179,7 +205,7 @@ test "the finished parts of an abandoned task are advertised" {
   var thief = new_node(1)
   thief.hear(0, :grant([1, 1], []))
   thief.wait(8)
-  thief.hear(0, :release([1, 1]))
+  thief.hear(0, :release([1, 1]), number: 1)
   thief.wait(1)
   expect thief.told(2) == [orphans_for([[1, 1, 0]])]
 }
@@ -236,7 +262,7 @@ test "a crash too short to be missed still orphans the results" {
   thief.hear(0, :grant([1, 1, 1], []))
   thief.wait(5)
   thief.hear(0, :confirm([[1, 1, 1]]))
-  thief.hear(0, :grant([0, 0], []))
+  thief.hear(0, :grant([0, 0], []), number: 1)
   thief.wait(6)
   thief.hear(0, :steal, life: 1)
   thief.wait(1)

@@ -16,10 +16,13 @@ expect_line 'salvaged: [1-9][0-9,]* tasks'
 seq 2 50000 | factor | awk 'NF == 2 { print $2 }' > expected
 sed -n 's/^answer: *//p' out | tr ' ' '\n' | cmp - expected
 
-# With no faults, no work is done twice, however many nodes there are.
-"$PROGRAM" fibonacci 20 --nodes 100 > out
-expect_line 'answer:   6765'
-expect_line 'tasks:    21,891 needed, 21,891 computed'
+# With no crash or loss, no work is done twice, however many nodes or repeats there are.
+for repeats in 0 100; do
+  "$PROGRAM" fibonacci 20 --nodes 100 --repeats $repeats > out
+  expect_line 'answer:   6765'
+  expect_line 'tasks:    21,891 needed, 21,891 computed'
+  expect_line 'salvaged: 0 tasks'
+done
 
 code=0
 "$PROGRAM" queens 8 --nodes 1 --crash 0@10 > out 2> err || code=$?

@@ -43,7 +43,7 @@ fn Node.expire_loans(edit self) {
 // A peer has crashed and come back, perhaps too quickly to be missed. It has forgotten the tasks
 // that it lent, and every advertisement that it confirmed.
 fn Node.welcome_back(edit self, id: NodeId, life: Int) {
-  @peers[id].life = life
+  @peers[id].begin_life(life)
   for loan in @borrowed.end_with(id) { @abandon(loan.path) }
   @advertise_returned(id)
   for known in @board.results {

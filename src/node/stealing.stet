@@ -26,7 +26,8 @@ fn Node.lend(edit self, thief: NodeId) {
 
 // A stolen task is started at once, so it can't be stolen again and go around in a circle.
 fn Node.borrow(edit self, victim: NodeId, path: TaskPath) {
-  if @borrowed.has(path, victim) or @peers[victim].was_returned(path) { return }  // a repeat
+  // The victim took the task back for want of news, and has lent it here again.
+  if @borrowed.has(path, victim) or @peers[victim].was_returned(path) { return }
   if @board.is_settled(path) { return @peers[victim].return_result(path) }
   if @board.has_task(path) or not @board.is_idle() { return @send(victim, :release(path)) }
 
