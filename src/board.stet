@@ -32,10 +32,22 @@ pub spec fn settles(results: [Outcome], path: [Int]) -> Bool {
   any known in results { known.path.is_prefix_of(path) }
 }
 
-pub spec fn is_shallowest_waiting(tasks: [Task], path: TaskPath) -> Bool {
-  (any task in tasks { task.stage == :waiting and task.path == path }) and every task in tasks {
+pub spec fn has_waiting(tasks: [Task]) -> Bool {
+  any task in tasks { task.stage == :waiting }
+}
+
+pub spec fn is_waiting(tasks: [Task], path: TaskPath) -> Bool {
+  any task in tasks { task.stage == :waiting and task.path == path }
+}
+
+pub spec fn none_shallower(tasks: [Task], path: TaskPath) -> Bool {
+  every task in tasks {
     if task.stage == :waiting { path.size <= task.path.size }
   }
+}
+
+pub spec fn is_shallowest_waiting(tasks: [Task], path: TaskPath) -> Bool {
+  is_waiting(tasks, path) and none_shallower(tasks, path)
 }
 
 pub fn Board.new(calculation: Calculation) -> Board { Board { calculation } }

@@ -2,7 +2,9 @@
 part node/stealing, node/failures, node/orphans
 
 import random
-import ./board { Board, is_shallowest_waiting, settles }
+import ./board {
+  Board, Task, has_waiting, is_shallowest_waiting, is_waiting, none_shallower, settles,
+}
 import ./calculation { Calculation }
 import ./event { Event }
 import ./loans { Loans }
@@ -41,16 +43,37 @@ pub type Node {
       if settles(old @board.results, path) { settles(@board.results, path) }
     }
   }
+  // Only `receive` sends a grant, and its claims say when.
+  claim every method except [receive, lend, send, take_output] {
+    grants_in(@output) == grants_in(old @output)
+  }
+
+spec fn grants_in(output: Output) -> [Packet] {
+  output.packets.filter(packet => packet.message is :grant(_, _))
+}
+
+// The task that a thief was sent, if the only grant that a node has added to its output is to it.
+spec fn new_grant(before: Output, after: Output, thief: NodeId) -> TaskPath? {
+  packet = try after.packets.last()
+  :grant(path, _) = packet.message else return none
+  if packet.to == thief and grants_in(after) == grants_in(before) + [packet] { path } else { none }
+}
 
 // `life` counts the node's earlier starts. Node 0 begins its first life with the original problem.
 pub fn Node.new(id: NodeId, life: Int, charter: Charter, rng: random.Rng) -> Node {
+  claim result.output.packets.is_empty()
+
   var board = Board(charter.calculation)
   if id == 0 and life == 0 { board.start([]) }
   Node { id, life, charter, rng, board, peers: List.filled(charter.node_count, Peer()) }
 }
 
 // Returns what the node has sent and done since the last call.
-pub fn Node.take_output(edit self) -> Output { replace(edit @output, Output {}) }
+pub fn Node.take_output(edit self) -> Output {
+  claim result == old @output and @output == Output {}
+
+  replace(edit @output, Output {})
+}
 
 pub fn Node.tick(edit self) {
   @now += 1
@@ -79,10 +102,33 @@ fn Node.work(edit self) {
 }
 
 pub fn Node.receive(edit self, packet: Packet) {
+  spec known_life = (old @peers)[packet.from].life
+  spec is_request = packet.message is :steal and packet.life >= known_life
+
   // Every result that a peer sends in its latest life is known from then on.
-  claim if packet.life >= (old @peers)[packet.from].life
+  claim if packet.life >= known_life
       and packet.message is :results(outcomes) | :grant(_, outcomes) {
     every news in outcomes { settles(@board.results, news.path) }
+  }
+
+  // A request to steal gets one grant, of the shallowest waiting task, and nothing else gets any.
+  claim if is_request and packet.life == known_life and has_waiting(old @board.tasks) {
+    new_grant(old @output, @output, packet.from) is some(granted)
+      and is_shallowest_waiting(old @board.tasks, granted)
+  }
+
+  claim if not (is_request and has_waiting(old @board.tasks)) {
+    grants_in(@output) == grants_in(old @output)
+  }
+
+  // If the request shows that the thief has crashed, what was borrowed from it is dropped first.
+  // The grant is then the shallowest of the rest.
+  claim if is_request {
+    match new_grant(old @output, @output, packet.from) {
+      some(granted) =>
+        is_waiting(old @board.tasks, granted) and none_shallower(@board.tasks, granted)
+      none => not has_waiting(@board.tasks) and grants_in(@output) == grants_in(old @output)
+    }
   }
 
   // What a peer said before it crashed may no longer be true, as when it confirmed a result.

@@ -43,8 +43,15 @@ fn Node.expire_loans(edit self) {
 // A peer has crashed and come back, perhaps too quickly to be missed. It has forgotten the tasks
 // that it lent, and every advertisement that it confirmed.
 fn Node.welcome_back(edit self, id: NodeId, life: Int) {
+  claim adds_no_task(old @board.tasks, @board.tasks)
+
   @peers[id].begin_life(life)
-  for loan in @borrowed.end_with(id) { @abandon(loan.path) }
+  for loan in @borrowed.end_with(id) {
+    invariant adds_no_task(old @board.tasks, @board.tasks)
+
+    @abandon(loan.path)
+  }
+
   @advertise_returned(id)
   for known in @board.results {
     if known.is_orphan() { @peers[id].owe(known.path) }

@@ -1,9 +1,17 @@
 // How finished results outlive the parent that was waiting for them.
 part of node
 
+spec fn adds_no_task(before: [Task], after: [Task]) -> Bool {
+  every task in after {
+    any earlier in before { earlier == task }
+  }
+}
+
 // Stops work on a task that nobody is waiting for, and advertises the parts that are finished. The
 // nodes that have other parts are released, and do the same.
 fn Node.abandon(edit self, path: TaskPath) {
+  claim adds_no_task(old @board.tasks, @board.tasks)
+
   if @board.has_parent_of(path) { return }  // Its parent has been restarted here.
   @board.abandon(path)
   ended = @lent.end_within(path) + @borrowed.end_within(path)

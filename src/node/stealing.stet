@@ -12,11 +12,12 @@ fn Node.try_to_steal(edit self) {
 
 fn Node.lend(edit self, thief: NodeId) {
   // If any task is waiting, the thief is sent the shallowest.
-  claim if any task in old @board.tasks { task.stage == :waiting } {
-    @output.packets.last() is some(packet)
-      and packet.to == thief
-      and packet.message is :grant(granted, _)
+  claim if has_waiting(old @board.tasks) {
+    new_grant(old @output, @output, thief) is some(granted)
       and is_shallowest_waiting(old @board.tasks, granted)
+      and none_shallower(@board.tasks, granted)
+  } else {
+    identical(self, old self)
   }
 
   path = @board.lend() else return
