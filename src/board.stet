@@ -26,6 +26,10 @@ pub type Board {
       if settles(old @results, path) { settles(@results, path) }
     }
   }
+  // And it's never computed again. The limits in package.stet let no other module compute.
+  claim every method {
+    before outcome.combine(_, path, _) { not settles(old @results, path) }
+  }
 
 // Whether one of the results is for this task, or for a task that it's part of.
 pub spec fn settles(results: [Outcome], path: [Int]) -> Bool {

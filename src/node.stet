@@ -59,6 +59,15 @@ spec fn new_grant(before: Output, after: Output, thief: NodeId) -> TaskPath? {
   if packet.to == thief and grants_in(after) == grants_in(before) + [packet] { path } else { none }
 }
 
+// Whether the latest packet is a grant of an unfinished task, with all its parts that are known.
+spec fn spares_thief(output: Output, results: [Outcome]) -> Bool {
+  packet = output.packets.last() else return false
+  :grant(granted, known) = packet.message else return false
+  not settles(results, granted) and every part: TaskPath {
+    if granted.is_prefix_of(part) and settles(results, part) { settles(known, part) }
+  }
+}
+
 // `life` counts the node's earlier starts. Node 0 begins its first life with the original problem.
 pub fn Node.new(id: NodeId, life: Int, charter: Charter, rng: random.Rng) -> Node {
   claim result.output.packets.is_empty()
@@ -130,6 +139,10 @@ pub fn Node.receive(edit self, packet: Packet) {
       none => not has_waiting(@board.tasks) and grants_in(@output) == grants_in(old @output)
     }
   }
+
+  // The thief is sent every part of its task that's known here. By the first claim, it then knows
+  // them too.
+  claim if grants_in(@output) != grants_in(old @output) { spares_thief(@output, @board.results) }
 
   // What a peer said before it crashed may no longer be true, as when it confirmed a result.
   if packet.life < @peers[packet.from].life { return }
