@@ -1,6 +1,12 @@
 // The calculations that the nodes can run. Each says how many children a task has, and how a task's
 // answer follows from theirs.
+part calculation/proofs
+
 import cli
+import ./answers {
+  count_solutions, fibonacci_number, is_peaceful, is_prime_number, primes_between,
+  solutions_left_of,
+}
 import ./task_path { TaskPath }
 
 pub type FibonacciIndex = Int where 0 <= it <= 92  // The next one doesn't fit in an Int.
@@ -14,6 +20,14 @@ Calculation is cli.Cli
 
 // A count is a list of one number.
 pub type Answer = List<Int>
+
+pub spec fn right_answer(calculation: Calculation) -> [Int] {
+  match calculation {
+    :fibonacci(n) => [fibonacci_number(n)]
+    :queens(n) => [count_solutions(n, [])]
+    :primes(n) => primes_between(1, n + 1)
+  }
+}
 
 // What a single machine gets for a task, by plain recursion.
 pub spec fn one_machine(calculation: Calculation, path: TaskPath) -> [Int] {
@@ -89,6 +103,10 @@ fn fibonacci_index(n: FibonacciIndex, path: [Int]) -> Int {
 
 // A path gives each row's column. Only a safe board is split, so the earlier queens are safe.
 fn is_last_queen_safe(columns: [Int]) -> Bool {
+  claim if columns.is_empty() or is_peaceful(columns[..columns.size - 1]) {
+    result == is_peaceful(columns)
+  }
+
   last = columns.last() else return true
   last_row = columns.size - 1
   for row, column in columns[..last_row] {
@@ -122,10 +140,13 @@ fn span_of(n: u32, path: [Int]) -> Span {
 }
 
 fn is_prime(number: Int) -> Bool {
+  claim result == is_prime_number(number)
+
   if number < 2 { return false }
   for divisor in 2..=number.isqrt() {
     if number % divisor == 0 { return false }
   }
 
+  proof no_large_divisor(number, number.isqrt())
   true
 }

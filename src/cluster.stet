@@ -1,6 +1,6 @@
 // Runs the nodes on the simulated network, a tick at a time.
 import random
-import ./calculation { Calculation, one_machine }
+import ./calculation { Calculation, one_machine, right_answer }
 import ./event { Event }
 import ./message { NodeId, Packet }
 import ./network { Conditions, Network, Traffic }
@@ -46,6 +46,9 @@ type Cluster {
 // Runs until some node has the answer, and tells `watch` of each event on the way.
 pub fn run(setup: Setup, watch: fn(Entry)) -> Summary {
   claim if succeeds { result.outcome.answer == one_machine(setup.calculation, []) }
+  claim if succeeds { result.outcome.answer == right_answer(setup.calculation) } by {
+    calculation.one_machine_is_right(setup.calculation)
+  }
 
   var cluster = Cluster(setup)
   loop {
