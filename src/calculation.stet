@@ -46,6 +46,20 @@ pub spec fn first_answers(calculation: Calculation, path: TaskPath, count: Int) 
   first_answers(calculation, path, count - 1) + one_machine(calculation, path + [count - 1])
 }
 
+// How many tasks that recursion has: this one, and all that are below it.
+pub spec fn task_count(calculation: Calculation, path: TaskPath) -> Int {
+  decreases (max(Int(calculation.size()) - path.size, 0), calculation.width(path) + 1)
+
+  1 + first_task_counts(calculation, path, calculation.width(path))
+}
+
+pub spec fn first_task_counts(calculation: Calculation, path: TaskPath, count: Int) -> Int {
+  decreases (max(Int(calculation.size()) - path.size, 0), max(count, 0))
+
+  if count <= 0 or count > calculation.width(path) { return 0 }
+  first_task_counts(calculation, path, count - 1) + task_count(calculation, path + [count - 1])
+}
+
 pub spec fn merged(calculation: Calculation, numbers: [Int]) -> [Int] {
   if calculation is :primes(_) { numbers } else { [numbers.sum()] }
 }

@@ -1,6 +1,6 @@
 // Runs the nodes on the simulated network, a tick at a time.
 import random
-import ./calculation { Calculation, one_machine, right_answer }
+import ./calculation { Calculation, one_machine, right_answer, task_count }
 import ./event { Event }
 import ./message { NodeId, Packet }
 import ./network { Conditions, Network, Traffic }
@@ -49,6 +49,8 @@ pub fn run(setup: Setup, watch: fn(Entry)) -> Summary {
   claim if succeeds { result.outcome.answer == right_answer(setup.calculation) } by {
     calculation.one_machine_is_right(setup.calculation)
   }
+
+  claim if succeeds { result.outcome.tasks == task_count(setup.calculation, []) }
 
   var cluster = Cluster(setup)
   loop {
@@ -123,7 +125,7 @@ fn Cluster.skip_blackout(edit self) {
 
 // Returns the result of the original problem, if any node has it.
 fn Cluster.outcome(self, calculation: Calculation) -> Outcome? {
-  claim if result is some(whole) { whole.answer == one_machine(calculation, []) }
+  claim if result is some(whole) { whole.calculation == calculation and whole.path == [] }
 
   for machine in @machines {
     node = machine.node else continue

@@ -1,6 +1,8 @@
 // A finished task's result. Only this module can make one, so every result that a node holds or a
 // message carries is right, however it got there.
-import ./calculation { Answer, Calculation, first_answers, one_machine }
+import ./calculation {
+  Answer, Calculation, first_answers, first_task_counts, one_machine, task_count,
+}
 import ./task_path { TaskPath }
 
 pub type Outcome {
@@ -12,6 +14,7 @@ pub type Outcome {
 }
   claim 1 <= @tasks and 0 <= @salvaged <= @tasks
   claim @answer == one_machine(@calculation, @path)
+  claim @tasks == task_count(@calculation, @path)
 
 // Whether these are exactly one result for each of a task's children, in the children's order.
 pub spec fn are_children(children: [Outcome], calculation: Calculation, parent: TaskPath) -> Bool {
@@ -24,10 +27,13 @@ pub spec fn are_children(children: [Outcome], calculation: Calculation, parent: 
 pub fn combine(calculation: Calculation, path: TaskPath, children: [Outcome]) -> Outcome {
   proved require are_children(children, calculation, path)
   claim result.calculation == calculation and result.path == path
+  claim result.salvaged == children.sum(child => child.salvaged)
 
   var numbers = List<Int>()
   for index, child in children {
     invariant numbers == first_answers(calculation, path, index)
+    invariant children[..index].sum(done => done.tasks)
+      == first_task_counts(calculation, path, index)
 
     numbers.extend(child.answer)
   }
