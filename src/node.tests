@@ -288,3 +288,16 @@ test "a result that an orphan has replaced is still passed on when its parent's 
   thief.wait_hearing(thief_patience * 2 + 1, 2, Heartbeat { has_root: true })
   expect thief.told(2) == [orphans_for([[1, 1]])]
 }
+
+test "a returned result whose parent is here too is no orphan, until that parent is abandoned" {
+  var node = new_node(1)
+  node.hear(2, :grant([1, 1], []))
+  node.wait(8)
+  node.hear(0, :grant([1, 1, 0], []))
+  node.hear(0, :steal, life: 1)
+  expect node.board.result_of([1, 1, 0])?.salvaged == 0
+
+  node.hear(2, :release([1, 1]), number: 1)
+  node.wait(1)
+  expect node.told(2).has(orphans_for([[1, 1, 0]]))
+}

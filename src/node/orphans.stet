@@ -23,7 +23,11 @@ fn Node.advertise_returned(edit self, dead: NodeId) {
   for path in @peers[dead].take_returned() {
     // If it's part of an orphan already, the node that advertised that may have died too soon.
     is_in_orphan = @board.results.any(known => known.is_orphan() and is_within(path, known.path))
-    if is_in_orphan { @owe_everyone(path) } else { @advertise(path) }
+    if is_in_orphan {
+      @owe_everyone(path)
+    } else if not @board.has_parent_of(path) {
+      @advertise(path)
+    }
   }
 }
 
