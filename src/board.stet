@@ -142,8 +142,20 @@ pub fn Board.abandon(edit self, path: [Int]) {
 
 // Marks the results of the chosen tasks as orphans, and returns them.
 pub fn Board.mark_orphans(edit self, is_chosen: fn([Int]) -> Bool) -> List<Outcome> {
+  claim every known in @results {
+    if is_chosen(known.path) {
+      any orphan in result { orphan.path == known.path }
+    }
+  }
+
   var marked = List<Outcome>()
-  for edit known in @results {
+  for index, edit known in @results {
+    invariant every earlier in @results[..index] {
+      if is_chosen(earlier.path) {
+        any orphan in marked { orphan.path == earlier.path }
+      }
+    }
+
     if not is_chosen(known.path) { continue }
     known = known.orphaned()
     marked.push(known)

@@ -4,7 +4,7 @@ import ./task_path { TaskPath, is_within }
 
 pub data Loan { path: TaskPath, peer: NodeId, renewed_at: Int }
 
-pub type Loans { all: List<Loan> }
+pub type Loans { pub readonly all: List<Loan> }
 
 pub fn Loans.new() -> Loans { Loans { all: [] } }
 

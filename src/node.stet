@@ -43,6 +43,8 @@ pub type Node {
       if settles(old @board.results, path) { settles(@board.results, path) }
     }
   }
+  // A result that's owed to a peer stays owed, until `receive` hears that it has arrived.
+  claim every method except [receive] { still_owes(old @peers, @peers) }
   // Only `receive` sends a grant, and its claims say when.
   claim every method except [receive, lend, send, take_output] {
     grants_in(@output) == grants_in(old @output)
@@ -144,6 +146,18 @@ pub fn Node.receive(edit self, packet: Packet) {
   // them too.
   claim if grants_in(@output) != grants_in(old @output) { spares_thief(@output, @board.results) }
 
+  // Only a peer's own confirmation, in its latest life, ends the sending of a result to it.
+  claim every id, peer in old @peers {
+    every path: TaskPath {
+      if peer.is_owed(path) and not @peers[id].is_owed(path) {
+        id == packet.from
+          and packet.life >= known_life
+          and packet.message is :confirm(paths)
+          and any top in paths { top.is_prefix_of(path) }
+      }
+    }
+  }
+
   // What a peer said before it crashed may no longer be true, as when it confirmed a result.
   if packet.life < @peers[packet.from].life { return }
   if packet.life > @peers[packet.from].life { @welcome_back(packet.from, packet.life) }
@@ -172,6 +186,11 @@ fn Node.is_first_copy(edit self, packet: Packet) -> Bool {
 }
 
 fn Node.send(edit self, to: NodeId, take message: Message) {
+  // A confirmation ends the sending of a result, so it has to be true.
+  proved require if message is :confirm(paths) {
+    every path in paths { settles(@board.results, path) }
+  }
+
   @output.packets.push(Packet { from: @id, life: @life, number: @packets_sent, to, message })
   @packets_sent += 1
 }

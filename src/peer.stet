@@ -12,6 +12,14 @@ pub type Peer {
   returned: List<TaskPath> = [],  // the tasks that this node has finished for it
 }
 
+pub spec fn Peer.is_owed(self, path: TaskPath) -> Bool {
+  any owed in @owed { owed.path == path }
+}
+
+pub spec fn Peer.is_due(self, path: TaskPath, now: Int) -> Bool {
+  any owed in @owed { owed.path == path and owed.due_at <= now }
+}
+
 pub fn Peer.new() -> Peer { Peer {} }
 
 pub fn Peer.begin_life(edit self, life: Int) {
@@ -24,6 +32,8 @@ pub fn Peer.is_first_copy(edit self, number: Int) -> Bool { @handled.add(number)
 
 // Queues a task's result, to be sent until the peer confirms it.
 pub fn Peer.owe(edit self, path: TaskPath) {
+  claim @is_owed(path)
+
   if @owed.all(owed => owed.path != path) { @owed.push(Owed { path }) }
 }
 
@@ -43,6 +53,8 @@ pub fn Peer.confirm(edit self, path: [Int]) { @owed.retain(owed => not is_within
 // no sooner. An early copy could go inside a larger result, which the peer would take for an
 // orphan.
 pub fn Peer.take_due(edit self, now: Int, round_trip: Int) -> List<TaskPath> {
+  claim every path: TaskPath { result.has(path) == (old self).is_due(path, now) }
+
   var due = List<TaskPath>()
   for edit owed in @owed {
     if now < owed.due_at { continue }

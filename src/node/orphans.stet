@@ -7,10 +7,30 @@ spec fn adds_no_task(before: [Task], after: [Task]) -> Bool {
   }
 }
 
+spec fn still_owes(before: [Peer], after: [Peer]) -> Bool {
+  after.size == before.size and every id in 0..before.size {
+    every path: TaskPath {
+      if before[id].is_owed(path) { after[id].is_owed(path) }
+    }
+  }
+}
+
+spec fn Node.owes_everyone(self, path: TaskPath) -> Bool {
+  every id, peer in @peers { id == @id or peer.is_owed(path) }
+}
+
+// Whether every result that's known within a task is on its way to every other node.
+spec fn Node.has_advertised(self, top: TaskPath) -> Bool {
+  every known in @board.results {
+    if top.is_prefix_of(known.path) { @owes_everyone(known.path) }
+  }
+}
+
 // Stops work on a task that nobody is waiting for, and advertises the parts that are finished. The
 // nodes that have other parts are released, and do the same.
 fn Node.abandon(edit self, path: TaskPath) {
   claim adds_no_task(old @board.tasks, @board.tasks)
+  claim (old @board).has_parent_of(path) or @has_advertised(path)
 
   if @board.has_parent_of(path) { return }  // Its parent has been restarted here.
   @board.abandon(path)
@@ -33,13 +53,21 @@ fn Node.advertise_returned(edit self, dead: NodeId) {
 
 // Any node may be the one to restart the parent, so they all get the results.
 fn Node.advertise(edit self, top: TaskPath) {
+  claim @has_advertised(top)
+
   orphans = @board.mark_orphans(path => is_within(path, top))
   if orphans.is_empty() { return }
   @note(:advertised(top, orphans.size, orphans.sum(orphan => orphan.tasks)))
-  for orphan in orphans { @owe_everyone(orphan.path) }
+  for index, orphan in orphans {
+    invariant every earlier in orphans[..index] { @owes_everyone(earlier.path) }
+
+    @owe_everyone(orphan.path)
+  }
 }
 
 fn Node.owe_everyone(edit self, path: TaskPath) {
+  claim @owes_everyone(path)
+
   for id, edit peer in @peers {
     if id != @id { peer.owe(path) }
   }

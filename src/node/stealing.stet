@@ -72,9 +72,21 @@ fn Node.learn(edit self, from: NodeId, news: Outcome) {
 // Spares this node's thieves the work that a new result covers. A result that isn't an orphan, and
 // is for just a part of a lent task, is already on its way up to that task's thief.
 fn Node.tell_thieves(edit self, from: NodeId, news: Outcome) {
+  // A thief hears of an orphan that overlaps its task, though that came after the grant.
+  claim every loan in old @lent.all {
+    overlaps = loan.path.is_prefix_of(news.path) or news.path.is_prefix_of(loan.path)
+    if news.is_orphan() and overlaps and loan.peer != from {
+      loan.peer < @peers.size and @peers[loan.peer].is_owed(news.path)
+    }
+  }
+
   var thieves = @lent.end_within(news.path).map(loan => loan.peer)
   if news.is_orphan() { thieves += @lent.peers_over(news.path) }
-  for thief in thieves {
+  for index, thief in thieves {
+    invariant every told in thieves[..index] {
+      told == from or (told < @peers.size and @peers[told].is_owed(news.path))
+    }
+
     if thief != from { @peers[thief].owe(news.path) }
   }
 }
@@ -86,6 +98,15 @@ fn Node.tell_victims(edit self, news: Outcome) {
 
 // If a result has since become part of a larger one, the larger one goes in its place.
 fn Node.send_results(edit self, to: NodeId) {
+  claim every path: TaskPath {
+    if (old @peers)[to].is_due(path, @now) and settles(@board.results, path) {
+      @output.packets.last() is some(packet)
+        and packet.to == to
+        and packet.message is :results(sent)
+        and settles(sent, path)
+    }
+  }
+
   due = @peers[to].take_due(@now, @charter.round_trip)
   if due.is_empty() { return }
   @send(to, :results(@board.results.filter(known => due.any(path => is_within(path, known.path)))))
