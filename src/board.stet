@@ -20,6 +20,10 @@ pub type Board {
   claim every known in @results { known.calculation == @calculation }
   // There's no work to do on a task whose result is known, nor on any part of it.
   claim every task in @tasks { not settles(@results, task.path) }
+  // No task is in hand twice, as when it's both lent and waiting.
+  claim every index, task in @tasks {
+    every other in 0..index { @tasks[other].path != task.path }
+  }
   // What's known stays known.
   claim every method {
     @calculation == old @calculation and every path: TaskPath {

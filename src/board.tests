@@ -47,3 +47,12 @@ test "thieves get the shallowest tasks, while the board itself takes the deepest
   expect board.lend() == [1] and board.lend() == [0, 0, 0] and board.lend() == [0, 0, 1]
   expect board.lend() is none and board.is_idle()
 }
+
+test "a restarted parent leaves a child that's in hand as it is, and only a loan is taken back" {
+  var board = Board(:primes(4))
+  board.start([0])
+  board.start([])
+  board.take_back([0])
+  expect board.lend() == [1] and board.lend() == [0, 0] and board.lend() == [0, 1]
+  expect board.lend() is none
+}

@@ -139,6 +139,60 @@ test "a loan lasts for as long as the thief says that it has the task" {
   expect victim.output.events.has(:gave_up_on([0], 1)) and victim.board.is_settled([])
 }
 
+test "a thief waits 8 round trips for a silent victim, and a victim or a survivor waits 12" {
+  var thief = new_node(1), victim = new_node(0)
+  thief.hear(0, :grant([1], []))
+  victim.hear(1, :steal)
+  thief.wait(16)
+  expect thief.board.has_task([1])
+  thief.wait(1)
+  expect thief.board.tasks.is_empty()
+
+  thief.wait(7)
+  victim.wait(24)
+  expect not thief.board.has_task([]) and not victim.output.events.has(:gave_up_on([0], 1))
+  thief.wait(1)
+  victim.wait(1)
+  expect thief.board.has_task([]) and victim.output.events.has(:gave_up_on([0], 1))
+}
+
+test "only a task's own thief can renew or end its loan" {
+  var victim = new_node(0)
+  (thief, other) = each((1, 2), (2, 1))
+  victim.hear(thief, :steal)
+  victim.hear(other, :release([0]))
+  victim.wait_hearing(25, other, Heartbeat { borrowed: [[0]] })
+  expect victim.output.events.has(:gave_up_on([0], thief))
+}
+
+test "an idle node asks only the peers that seem alive" {
+  var node = new_node(2)
+  node.wait_hearing(17, 1, Heartbeat { has_root: true })
+  _ = node.take_output()
+  node.wait_hearing(40, 1, Heartbeat { has_root: true })
+  asked = node.output.packets.filter(packet => packet.message is :steal).map(packet => packet.to)
+  expect asked == List.filled(20, 1)
+}
+
+test "an idle thief gives back a task that it has already, for another node" {
+  var thief = new_node(1)
+  thief.hear(0, :grant([1, 1, 1], []))
+  for _ in 0..2 { thief.hear(0, :steal) }
+  path: TaskPath = if each(true, false) { [1, 1, 1] } else { [1, 1, 1, 0] }
+  thief.hear(2, :grant(path, []))
+  expect thief.board.is_idle() and thief.told(2) == [:release(path)]
+}
+
+test "a late grant of a task whose result was confirmed is ignored" {
+  var thief = new_node(1)
+  thief.hear(0, :grant([1, 1, 1, 1], []))
+  thief.wait(1)
+  thief.hear(0, :confirm([[1, 1, 1, 1]]))
+  thief.hear(0, :grant([1, 1, 1, 1], []), number: 1)
+  thief.wait(5)
+  expect thief.told(0) == [results_for([[1, 1, 1, 1]])]
+}
+
 test "a thief whose victim falls silent stops, and releases its own thieves" {
   var thief = new_node(1)
   thief.hear(0, :grant([1], []))
@@ -271,11 +325,12 @@ test "a crash too short to be missed still orphans the results" {
 
 test "a node that comes back is sent the orphans, whatever it confirmed before" {
   var node = new_node(1)
-  node.hear(2, orphans_for([[1]]))
+  paths: List<TaskPath> = [[1], [0, 0, 0, 0]]
+  node.hear(2, orphans_for(paths))
   node.hear(0, :steal, life: 1)
-  node.hear(0, :confirm([[1]]), life: 0)
+  node.hear(0, :confirm(paths), life: 0)
   node.wait(1)
-  expect node.told(0) == [orphans_for([[1]])]
+  expect node.told(0) == [orphans_for(paths)]
 }
 
 test "a result that an orphan has replaced is still passed on when its parent's node dies" {
@@ -300,4 +355,34 @@ test "a returned result whose parent is here too is no orphan, until that parent
   node.hear(2, :release([1, 1]), number: 1)
   node.wait(1)
   expect node.told(2).has(orphans_for([[1, 1, 0]]))
+}
+
+test "a node that leaves the original problem advertises its results, and releases its thieves" {
+  var node = new_node(1)
+  node.wait(32)  // It restarts the problem at tick 25, and finishes /0/0/0 at tick 32.
+  node.hear(2, :steal)
+  node.hear(0, :heartbeat(Heartbeat { has_root: true }))
+  node.wait(1)
+  expect node.told(0) == [orphans_for([[0, 0, 0]])]
+  expect node.told(2) == [:grant([1], []), :release([1]), orphans_for([[0, 0, 0]])]
+}
+
+test "a thief that abandons a task gives back the parts of it that it stole back" {
+  var thief = new_node(1)
+  thief.hear(0, :grant([1, 1], []))
+  for _ in 0..2 { thief.hear(0, :steal) }
+  thief.hear(2, :grant([1, 1, 0, 1], []))
+  thief.hear(0, :release([1, 1]), number: 1)
+  expect thief.told(2) == [:release([1, 1, 0, 1])] and thief.board.tasks.is_empty()
+}
+
+test "a thief that's told its task's result passes it to the victim, until that's confirmed" {
+  var thief = new_node(1)
+  thief.hear(0, :grant([1, 1], []))
+  path: TaskPath = if each(true, false) { [1, 1] } else { [1] }
+  thief.hear(2, orphans_for([path]))
+  thief.wait(3)
+  thief.hear(0, :confirm([path]))
+  thief.wait(5)
+  expect thief.told(0) == List.filled(2, orphans_for([path])) and thief.finished().is_empty()
 }
