@@ -71,3 +71,28 @@ test "the README's example: the first node dies, and its children's results are 
       == CommandResult { stdout: expected + "\n" }
   })
 }
+
+test "every option reaches the simulation, and has its default" with scenarios {
+  chosen = Setup {
+    calculation: :queens(5),
+    node_count: 3,
+    conditions: Conditions { max_delay: 7, loss: 20, repeats: 45 },
+    outages: [Outage { node: 1, from: 30, until: 50 }, Outage { node: 2, from: 90 }],
+    seed: -6,
+  }
+
+  usual = Setup {
+    calculation: :queens(5),
+    node_count: 4,
+    conditions: Conditions { max_delay: 3, loss: 0, repeats: 0 },
+    seed: 1,
+  }
+
+  options = "--nodes 3 --delay 7 --loss 20 --repeats 45 --crash 1@30-50 --crash 2@90 --seed -6"
+  with_tool(() => {
+    for (command, setup) in [("queens 5 {options}", chosen), ("queens 5", usual)] {
+      summary = report.summarize(cluster.run(setup, _ => {}))
+      expect run_command(command).stdout.ends_with(summary + "\n")
+    }
+  })
+}

@@ -1,4 +1,6 @@
 import ./event { Event }
+import ./helpers { outcome_of }
+import ./outcome
 
 fn line_for(event: Event) -> Text { describe(Entry { tick: 9, node: 2, event }) else "no line" }
 
@@ -12,4 +14,24 @@ test line_for {
   :yielded_root(0)              => "tick 9: node 2 left the original problem to node 0"
   :crashed                      => "tick 9: node 2 crashed"
   :came_back                    => "tick 9: node 2 came back, with its memory empty"
+}
+
+test "the summary prints each count in its place" {
+  children = [outcome_of(:primes(12), [0]), outcome_of(:primes(12), [1]).orphaned()]
+  summary = Summary {
+    outcome: outcome.combine(:primes(12), [], children),
+    ticks: 1001,
+    steals: 2002,
+    computed: 3003,
+    traffic: Traffic { sent: 6006, lost: 4004, repeated: 1005 },
+  }
+
+  expect summarize(summary) == """
+    answer:   2 3 5 7 11
+    ticks:    1,001
+    steals:   2,002
+    tasks:    23 needed, 3,003 computed
+    salvaged: 11 tasks
+    messages: 6,006 sent, 4,004 lost, 1,005 repeated
+    """
 }
