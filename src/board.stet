@@ -153,13 +153,7 @@ pub fn Board.mark_orphans(edit self, is_chosen: fn([Int]) -> Bool) -> List<Outco
   }
 
   var marked = List<Outcome>()
-  for index, edit known in @results {
-    invariant every earlier in @results[..index] {
-      if is_chosen(earlier.path) {
-        any orphan in marked { orphan.path == earlier.path }
-      }
-    }
-
+  for edit known in @results {
     if not is_chosen(known.path) { continue }
     known = known.orphaned()
     marked.push(known)

@@ -61,8 +61,7 @@ proof fn no_large_divisor(number: Int, root: Int) {
   prove every divisor in 2..number { number % divisor != 0 } by {
     if divisor > root and number % divisor == 0 {
       spec partner = number / divisor
-      prove partner * divisor == number
-      prove 2 <= partner <= root
+      prove 2 <= partner <= root  // So the search tried it.
       prove number % partner == 0
     }
   }

@@ -46,11 +46,7 @@ fn Node.welcome_back(edit self, id: NodeId, life: Int) {
   claim adds_no_task(old @board.tasks, @board.tasks)
 
   @peers[id].begin_life(life)
-  for loan in @borrowed.end_with(id) {
-    invariant adds_no_task(old @board.tasks, @board.tasks)
-
-    @abandon(loan.path)
-  }
+  for loan in @borrowed.end_with(id) { @abandon(loan.path) }
 
   @advertise_returned(id)
   for known in @board.results {

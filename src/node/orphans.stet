@@ -58,11 +58,7 @@ fn Node.advertise(edit self, top: TaskPath) {
   orphans = @board.mark_orphans(path => is_within(path, top))
   if orphans.is_empty() { return }
   @note(:advertised(top, orphans.size, orphans.sum(orphan => orphan.tasks)))
-  for index, orphan in orphans {
-    invariant every earlier in orphans[..index] { @owes_everyone(earlier.path) }
-
-    @owe_everyone(orphan.path)
-  }
+  for orphan in orphans { @owe_everyone(orphan.path) }
 }
 
 fn Node.owe_everyone(edit self, path: TaskPath) {
