@@ -105,6 +105,7 @@ pub fn Board.learn(edit self, news: Outcome) {
 // Finishes a task if one is ready, or else starts the deepest one that's waiting, which leaves the
 // large ones for thieves. Returns none if there's nothing to do.
 pub fn Board.work(edit self) -> Step? {
+  claim if has_waiting(old @tasks) { result is not none }
   claim if result is some(:started(path)) { not settles(old @results, path) }
   claim if result is some(:finished(done)) {
     not settles(old @results, done.path) and settles(@results, done.path)
@@ -164,6 +165,10 @@ pub fn Board.mark_orphans(edit self, is_chosen: fn([Int]) -> Bool) -> List<Outco
 
 // Whether the task's parent was split here, and so needs its result.
 pub fn Board.has_parent_of(self, path: [Int]) -> Bool {
+  claim result == any task in @tasks {
+    task.stage == :split and not path.is_empty() and task.path == path[..path.size - 1]
+  }
+
   @tasks.any(task => task.stage == :split and is_child(path, task.path))
 }
 

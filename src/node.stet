@@ -31,6 +31,7 @@ pub type Node {
   peers: List<Peer>,  // by id, with an unused one for this node
   now: Int = 0,
   packets_sent: Int = 0,
+  handled: Set<(NodeId, Int, Int)> = Set(),  // each grant's and release's sender, life and number
   lent: Loans = Loans(),
   borrowed: Loans = Loans(),
   next_steal: Int = 0,
@@ -182,7 +183,7 @@ pub fn Node.receive(edit self, packet: Packet) {
 // A repeated grant would start a task that was given back, and a repeated release would end the
 // task's next loan. Any other message does no harm twice.
 fn Node.is_first_copy(edit self, packet: Packet) -> Bool {
-  @peers[packet.from].is_first_copy(packet.number)
+  @handled.add((packet.from, packet.life, packet.number))
 }
 
 fn Node.send(edit self, to: NodeId, take message: Message) {

@@ -5,9 +5,8 @@ import ./task_path { TaskPath, is_within }
 data Owed { path: TaskPath, due_at: Int = 0 }
 
 pub type Peer {
-  pub readonly life: Int = 0,  // the latest of its lives that this node has heard from
+  pub life: Int = 0,  // the latest of its lives that this node has heard from
   pub heard_at: Int = 0,
-  handled: Set<Int> = Set(),  // the numbers of the grants and releases that it sent in that life
   owed: List<Owed> = [],
   returned: List<TaskPath> = [],  // the tasks that this node has finished for it
 }
@@ -21,14 +20,6 @@ pub spec fn Peer.is_due(self, path: TaskPath, now: Int) -> Bool {
 }
 
 pub fn Peer.new() -> Peer { Peer {} }
-
-pub fn Peer.begin_life(edit self, life: Int) {
-  @life = life
-  @handled.clear()
-}
-
-// Returns true only the first time that it's given a packet's number.
-pub fn Peer.is_first_copy(edit self, number: Int) -> Bool { @handled.add(number) }
 
 // Queues a task's result, to be sent until the peer confirms it.
 pub fn Peer.owe(edit self, path: TaskPath) {

@@ -45,7 +45,7 @@ fn Node.expire_loans(edit self) {
 fn Node.welcome_back(edit self, id: NodeId, life: Int) {
   claim adds_no_task(old @board.tasks, @board.tasks)
 
-  @peers[id].begin_life(life)
+  @peers[id].life = life
   for loan in @borrowed.end_with(id) { @abandon(loan.path) }
 
   @advertise_returned(id)
