@@ -21,6 +21,7 @@
 - A thief that has found other work by the time a task arrives gives it back, and that isn't counted as a steal.
 - A round trip is twice `--delay`. Heartbeats go out once in each. A thief gives up on a silent lender after 8 round trips, and a lender takes a task back after 12, as does a survivor the original problem.
 - Lost messages can make a live node seem dead, so work may be salvaged in a run with no crash. Repeats alone cost only messages and ticks: a repeated request to steal is answered again, and the thief gives back a task that it can't use.
+- A result whose parent is alive on the same node isn't an orphan, and isn't advertised, even if another node that asked for it dies.
 - If two nodes have the original problem, the higher-numbered one leaves it to the lower once it hears of that.
 - A crash loses all of a node's memory, apart from a count of its crashes. Messages that it has already sent still arrive.
 - Ticks start at 1. A node is dead while any of its `--crash` times covers the tick, so those may overlap.

@@ -37,23 +37,37 @@ A task is named by its path: `/0/1` is the second child of the original problem'
 It exits with 0 for an answer, 1 if every node is dead for good, and 2 for a wrong option. A million tasks take about 7 seconds on 8 nodes. Every node sends heartbeats to every other, so memory and the time for a tick grow with the square of `--nodes`: `queens 8` takes a second on 300 nodes, but minutes and a gigabyte on 1,000.
 
 ## How it works
-- **Stealing** (src/node/stealing.stet). A node works on its own deepest task. An idle one asks a random peer, and gets that peer's shallowest waiting task, along with the parts of it that are already known. Results are sent until they're confirmed.
+- **Stealing** (src/node/stealing.stet). A node works on its own deepest task. An idle one asks a random peer, and gets that peer's shallowest waiting task, along with the parts of it that are already known. Results are sent until they're confirmed, and packets are numbered so that a repeated one can't start or end a loan.
 - **Failures** (src/node/failures.stet). No node is told of a crash. A loan ends when heartbeats stop naming it, and the lender restarts the task. The lowest-numbered survivor restarts the original problem.
 - **Orphans** (src/node/orphans.stet). A thief that loses its lender stops, and advertises to every node what it has finished, including what it had already returned. A restarted parent adopts those results, whether they come before the restart or after.
 
 src/board.stet holds one node's tasks and results, and src/cluster.stet runs the nodes on src/network.stet.
 
 ## What's proved
+**The answer**
 - Any answer that the simulation returns is the one that plain recursion on one machine gives, whatever is lost, repeated or crashes. That a result belongs to this calculation, and not to another, is checked on every call.
+- That answer is the Nth Fibonacci number, the number of ways to place N queens so that none attacks another, or the primes up to N in rising order. src/answers.stet defines those, and shares no code with the nodes.
 - Every result is made from exactly one result for each child, in the children's order.
-- When a node lends, it sends the shallowest of its waiting tasks, and it has one to lend whenever any is waiting.
+- The count of needed tasks is the number of tasks in that recursion.
+
+**Stealing**
+- A node answers a request to steal with one grant, of its shallowest waiting task, whenever any is waiting. It sends no other grant, and ignores a request if it has heard that the sender has crashed since. If the request itself shows that the sender has crashed and come back, some tasks may be dropped first, and the grant is the shallowest of the rest.
+- No node holds a task twice, as both waiting and lent, say.
+
+**Known results**
 - A node records every result that reaches it, unless it has heard that the sender has crashed since. It forgets none until it crashes itself.
-- A node never starts, finishes or lends a task whose result it has recorded, nor any part of that task.
+- A node never starts, computes or lends a task whose result it has recorded, nor any part of that task.
+- A grant carries every part of its task that the lender knows. So by the two rules above, the thief that accepts it computes none of those parts.
+
+**Orphans**
+- When a node abandons a task, it queues every result that it knows within that task for every other node, unless it has the task's parent itself.
+- A queued result stays queued until its receiver confirms it, or the sender crashes. A node confirms only what it has recorded.
+- The function that sends to a peer includes every known result that's due. The one that tells thieves of a new orphan queues it for each whose task it overlaps, apart from the one that sent it. That the node calls those two at the right times is only tested.
 
 ## What's only tested
-- That the three calculations split and solve their tasks correctly, since the nodes and the single machine share those definitions.
-- That the answer does arrive, and that every request to steal is answered by that rule for lending.
-- That orphaned results reach the restarted parent despite lost messages, and that a parent passes what it knows to its thieves. Until such a message arrives, its receiver may repeat some work.
-- The counts, the options and the printed report.
+- That the answer does arrive.
+- That a node notices a crash in time, and that what it has queued gets through despite lost messages. Until an orphan arrives, its receiver may repeat some work, and so may a thief whose lender learned of it after the grant.
+- That with no crash and no loss, each task is computed once and nothing is salvaged, however many messages are repeated.
+- The simulated network and crashes, the other counts, the options, and the printed report, including how it prints the answer.
 
-src/adversary.tests tries the nodes against an adversary that controls every message, tick and crash.
+src/adversary.tests tries the nodes against an adversary that controls every message, tick and crash. src/audit.tests repeats runs with crashes and blackouts in a plain simulation, which works out the steals, the computed tasks and the salvage for itself.
