@@ -45,6 +45,17 @@ test "a slow confirmation doesn't make an orphan" {
   expect_no_waste(Setup { calculation: :primes(100), node_count: 4, conditions, seed: 41025 })
 }
 
+test "a lost confirmation doesn't make an orphan" {
+  setup = Setup {
+    calculation: :primes(40),
+    node_count: 3,
+    conditions: Conditions { loss: 20 },
+    seed: 296,
+  }
+
+  expect run(setup, _ => {}).outcome.salvaged == 0
+}
+
 test "four nodes are more than three times as fast as one" {
   alone = run(Setup { calculation: :queens(7), node_count: 1 }, _ => {})
   together = run(Setup { calculation: :queens(7), node_count: 4 }, _ => {})
