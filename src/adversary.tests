@@ -5,6 +5,7 @@ import random
 import ./calculation { Calculation }
 import ./helpers { Sample, count_tasks, run_alone }
 import ./message { Packet }
+import ./network { Percent }
 import ./node { Charter, Node }
 import ./task_path { TaskPath }
 
@@ -15,6 +16,7 @@ type Game {
   nodes: List<Node> = [],
   lives: List<Int> = List.filled(node_count, 0),
   in_flight: List<Packet> = [],
+  computed: Int = 0,
   // For each node: the results that it has met in this life, and each peer's latest life.
   known: List<List<TaskPath>> = List.filled(node_count, []),
   heard: List<List<Int>> = List.filled(node_count, List.filled(node_count, 0)),
@@ -70,7 +72,10 @@ fn Game.collect(edit self, id: Int) {
   output = @nodes[id].take_output()
   for event in output.events {
     if event is :finished(path) | :stole(path, _) { expect not @knows(id, path) }
-    if event is :finished(path) { @known[id].push(path) }
+    if event is :finished(path) {
+      @known[id].push(path)
+      @computed += 1
+    }
   }
 
   for packet in output.packets {
@@ -128,4 +133,31 @@ test "the rules hold against an adversary, and the answer comes once it stops" (
 
   answers = game.nodes.filter_map(node => node.board.result_of([])?.answer)
   expect not answers.is_empty() and answers.all(answer => answer == run_alone(calculation))
+}
+
+// Heartbeats get through, and so do the results that a lender is waiting for, so no parent is ever
+// taken for dead. Any other message may be lost, however often it's sent.
+fn Game.is_vital(self, packet: Packet) -> Bool {
+  match packet.message {
+    :heartbeat(_) => true
+    :results(outcomes) => outcomes.any(news => @nodes[packet.to].board.has_task(news.path))
+    else => false
+  }
+}
+
+test "while every parent is alive and heard from, nothing is orphaned or computed twice" (
+  sample: Sample,
+  loss: Percent,
+  seed: Int,
+) {
+  set_time_limit(120s)
+  var game = Game(sample.calculation), rng = random.new(seed)
+  while not game.nodes[0].board.is_settled([]) {
+    game.in_flight =
+      game.in_flight.filter(packet => game.is_vital(packet) or rng.below(100) >= loss)
+    game.play_fair()
+    expect game.nodes.all(node => node.board.results.all(known => known.salvaged == 0))
+  }
+
+  expect game.computed == count_tasks(sample.calculation)
 }
