@@ -49,7 +49,7 @@ fn Game.deliver(edit self, packet: Packet) {
   is_routine = packet.life == @heard[id][packet.from]
   if not is_stale {
     @heard[id][packet.from] = packet.life
-    if packet.message is :results(outcomes) | :grant(_, outcomes) {
+    if packet.message is :results(outcomes, _) | :grant(_, outcomes) {
       for outcome in outcomes { @known[id].push(outcome.path) }
     }
   }
@@ -140,7 +140,7 @@ test "the rules hold against an adversary, and the answer comes once it stops" (
 fn Game.is_vital(self, packet: Packet) -> Bool {
   match packet.message {
     :heartbeat(_) => true
-    :results(outcomes) => outcomes.any(news => @nodes[packet.to].board.has_task(news.path))
+    :results(outcomes, _) => outcomes.any(news => @nodes[packet.to].board.has_task(news.path))
     else => false
   }
 }

@@ -96,7 +96,7 @@ pub fn Node.tick(edit self) {
   @work()
   for id in 0..@peers.size {
     if id == @id { continue }
-    if @seems_alive(id) { @send_results(id) } else { @advertise_returned(id) }
+    if @seems_alive(id) { @send_results(id) } else { @advertise_entrusted(id) }
     if @now % @charter.round_trip == 0 { @send_heartbeat(id) }
   }
 }
@@ -119,7 +119,7 @@ pub fn Node.receive(edit self, packet: Packet) {
 
   // Every result that a peer sends in its latest life is known from then on.
   claim if packet.life >= known_life
-      and packet.message is :results(outcomes) | :grant(_, outcomes) {
+      and packet.message is :results(outcomes, _) | :grant(_, outcomes) {
     every news in outcomes { settles(@board.results, news.path) }
   }
 
@@ -171,8 +171,11 @@ pub fn Node.receive(edit self, packet: Packet) {
       if @is_first_copy(packet) { @borrow(packet.from, path) }
     }
     :release(path) => if @is_first_copy(packet) { @end_loan(packet.from, path) }
-    :results(outcomes) => {
-      for news in outcomes { @hear_result(packet.from, news) }
+    :results(outcomes, returned) => {
+      for news in outcomes { @learn(packet.from, news) }
+
+      // A thief may not know yet that this node has abandoned the task.
+      for path in returned { @advertise_if_parentless(path) }
       @send(packet.from, :confirm(outcomes.map(news => news.path)))
     }
     :confirm(paths) => for path in paths { @peers[packet.from].confirm(path) }

@@ -28,7 +28,7 @@ fn Node.finished(self) -> List<TaskPath> {
 }
 
 fn results_for(paths: [TaskPath]) -> Message {
-  :results(paths.map(path => outcome_of(primes, path)))
+  :results(paths.map(path => outcome_of(primes, path)), paths)
 }
 
 test "only an idle node steals, and it waits for the reply" {
@@ -236,7 +236,7 @@ test "of two nodes with the original problem, the lower keeps it" {
 }
 
 fn orphans_for(paths: [TaskPath]) -> Message {
-  :results(paths.map(path => outcome_of(primes, path).orphaned()))
+  :results(paths.map(path => outcome_of(primes, path).orphaned()), [])
 }
 
 test "a result is advertised when its parent's node dies, even after it was confirmed" {
@@ -267,6 +267,24 @@ test "the finished parts of an abandoned task are advertised" {
 test "a result that comes after its parent was abandoned is advertised" {
   var node = new_node(1)
   node.hear(2, results_for([[1, 0]]))
+  node.wait(1)
+  expect node.told(0) == [orphans_for([[1, 0]])]
+}
+
+test "a result whose parent is elsewhere is no orphan, until its sender dies or returns it here" {
+  var node = new_node(1)
+  node.hear(0, :grant([0], []))
+  spare = outcome_of(primes, [1, 0])
+  node.hear(2, if each(true, false) { :results([spare], []) } else { :grant([1], [spare]) })
+  node.wait(1)
+  expect node.told(0) == []
+
+  if each(true, false) {
+    node.hear(2, :steal, life: 1)
+  } else {
+    node.hear(2, results_for([[1, 0]]))
+  }
+
   node.wait(1)
   expect node.told(0) == [orphans_for([[1, 0]])]
 }

@@ -9,6 +9,7 @@ pub type Peer {
   pub heard_at: Int = 0,
   owed: List<Owed> = [],
   returned: List<TaskPath> = [],  // the tasks that this node has finished for it
+  spares: List<TaskPath> = [],    // the results that it has sent here, whose parents are elsewhere
 }
 
 pub spec fn Peer.is_owed(self, path: TaskPath) -> Bool {
@@ -36,7 +37,13 @@ pub fn Peer.return_result(edit self, path: TaskPath) {
 
 pub fn Peer.was_returned(self, path: TaskPath) -> Bool { @returned.has(path) }
 
-pub fn Peer.take_returned(edit self) -> List<TaskPath> { replace(edit @returned, []) }
+// A result that the peer is taking to a parent elsewhere is no orphan while the peer lives.
+pub fn Peer.keep_spare(edit self, path: TaskPath) { @spares.push(path) }
+
+// Returns the results that may never reach their parents if the peer dies.
+pub fn Peer.take_entrusted(edit self) -> List<TaskPath> {
+  replace(edit @returned, []) + replace(edit @spares, [])
+}
 
 pub fn Peer.confirm(edit self, path: [Int]) { @owed.retain(owed => not is_within(owed.path, path)) }
 

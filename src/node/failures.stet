@@ -48,7 +48,7 @@ fn Node.welcome_back(edit self, id: NodeId, life: Int) {
   @peers[id].life = life
   for loan in @borrowed.end_with(id) { @abandon(loan.path) }
 
-  @advertise_returned(id)
+  @advertise_entrusted(id)
   for known in @board.results {
     if known.is_orphan() { @peers[id].owe(known.path) }
   }

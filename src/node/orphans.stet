@@ -39,16 +39,18 @@ fn Node.abandon(edit self, path: TaskPath) {
   @advertise(path)
 }
 
-fn Node.advertise_returned(edit self, dead: NodeId) {
-  for path in @peers[dead].take_returned() {
+// Advertises the results that a dead peer was to pass up to their parents.
+fn Node.advertise_entrusted(edit self, dead: NodeId) {
+  for path in @peers[dead].take_entrusted() {
     // If it's part of an orphan already, the node that advertised that may have died too soon.
     is_in_orphan = @board.results.any(known => known.is_orphan() and is_within(path, known.path))
-    if is_in_orphan {
-      @owe_everyone(path)
-    } else if not @board.has_parent_of(path) {
-      @advertise(path)
-    }
+    if is_in_orphan { @owe_everyone(path) } else { @advertise_if_parentless(path) }
   }
+}
+
+fn Node.advertise_if_parentless(edit self, path: TaskPath) {
+  known = @board.result_of(path) else return  // It has become part of a larger result.
+  if not known.is_orphan() and not @board.has_parent_of(path) { @advertise(path) }
 }
 
 // Any node may be the one to restart the parent, so they all get the results.

@@ -45,24 +45,13 @@ fn Node.end_loan(edit self, peer: NodeId, path: TaskPath) {
   if @borrowed.end(path, peer) { @abandon(path) }
 }
 
-fn Node.hear_result(edit self, from: NodeId, news: Outcome) {
-  claim settles(@board.results, news.path)
-
-  if @board.is_settled(news.path) { return }
-  is_expected = @board.has_task(news.path)
-  @learn(from, news)
-
-  // The sender doesn't know yet that this node has abandoned the task.
-  if not is_expected and not news.is_orphan() { @advertise(news.path) }
-}
-
 fn Node.learn(edit self, from: NodeId, news: Outcome) {
   claim settles(@board.results, news.path)
 
   if @board.is_settled(news.path) { return }
-  if news.is_orphan() and @board.has_parent_of(news.path) {
-    @note(:adopted([news.path], news.tasks))
-  }
+  has_parent = @board.has_parent_of(news.path)
+  if news.is_orphan() and has_parent { @note(:adopted([news.path], news.tasks)) }
+  if not news.is_orphan() and not has_parent { @peers[from].keep_spare(news.path) }
 
   @board.learn(news)
   @tell_thieves(from, news)
@@ -102,12 +91,16 @@ fn Node.send_results(edit self, to: NodeId) {
     if (old @peers)[to].is_due(path, @now) and settles(@board.results, path) {
       @output.packets.last() is some(packet)
         and packet.to == to
-        and packet.message is :results(sent)
+        and packet.message is :results(sent, _)
         and settles(sent, path)
     }
   }
 
   due = @peers[to].take_due(@now, @charter.round_trip)
   if due.is_empty() { return }
-  @send(to, :results(@board.results.filter(known => due.any(path => is_within(path, known.path)))))
+  outcomes = @board.results.filter(known => due.any(path => is_within(path, known.path)))
+  returned = outcomes
+    .filter(known => not known.is_orphan() and @peers[to].was_returned(known.path))
+    .map(known => known.path)
+  @send(to, :results(outcomes, returned))
 }
