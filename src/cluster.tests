@@ -103,6 +103,18 @@ test "the work starts over after a long blackout" {
   expect summary.outcome.answer == [2] and summary.ticks > 4_294_967_295
 }
 
+// Runs with one crash, and expects that only what the crash wiped out is computed again.
+fn expect_survivors_work_kept(setup: Setup) {
+  crash = setup.outages[0]
+  var kept = Set<List<Int>>()
+  _ = run(setup, entry => {
+    if entry.event is :finished(path) {
+      expect not kept.has(path)
+      if entry.node != crash.node or entry.tick >= crash.from { kept.add(path) }
+    }
+  })
+}
+
 test "when any one node crashes at any time, only its own work is done again" {
   set_time_limit(120s)
   calculation = each(Calculation.fibonacci(9), Calculation.queens(4))
@@ -110,15 +122,19 @@ test "when any one node crashes at any time, only its own work is done again" {
   for from in 1..90 by 4 {
     for until in [none, some(u32(from + 1)), some(u32(from + 30)), some(u32(from + 60))] {
       outages = [Outage { node: victim, from: u32(from), until }]
-      var kept = Set<List<Int>>()
-      _ = run(Setup { calculation, node_count: 4, outages, seed: from }, entry => {
-        if entry.event is :finished(path) {
-          expect not kept.has(path)
-          if entry.node != victim or entry.tick >= from { kept.add(path) }
-        }
-      })
+      expect_survivors_work_kept(Setup { calculation, node_count: 4, outages, seed: from })
     }
   }
+}
+
+test "a grant that's overtaken by its release costs no work" {
+  outages = [Outage { node: 0, from: 243 }]
+  expect_survivors_work_kept(Setup {
+    calculation: :primes(393),
+    node_count: 4,
+    outages,
+    seed: 4734,
+  })
 }
 
 // A lost message can make an advertisement late, and a parent doesn't wait for what it can't know
