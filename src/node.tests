@@ -93,6 +93,28 @@ test "a repeat of a release doesn't end the task's next loan" {
   expect victim.told(1) == List.filled(2, :grant([0], [])) and victim.told(2) == [:grant([1], [])]
 }
 
+type Word = grant | release
+type Words = List<Word> where 1 <= it.size <= 6
+
+test "a thief follows its victim's last word on a task, however the words arrive" (
+  words: Words,
+  seed: Int,
+) {
+  var thief = new_node(1), rng = random.new(seed)
+  var numbers =
+    List.filled_by(words.size, number => List.filled(1 + rng.below(2), number)).flatten()
+  rng.shuffle(edit numbers)
+  for number in numbers {
+    thief.hear(
+      0,
+      if words[number] is :grant { :grant([1], []) } else { :release([1]) },
+      number: number,
+    )
+  }
+
+  expect thief.board.has_task([1]) == (words.last() == :grant)
+}
+
 test "a result is sent again until it's confirmed" {
   var thief = new_node(1)
   thief.hear(0, :grant([1, 1, 1, 1], []))
