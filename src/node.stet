@@ -31,7 +31,8 @@ pub type Node {
   peers: List<Peer>,  // by id, with an unused one for this node
   now: Int = 0,
   packets_sent: Int = 0,
-  handled: Set<(NodeId, Int, Int)> = Set(),  // each grant's and release's sender, life and number
+  // The number of the latest grant or release, by its sender, that sender's life, and its task.
+  last_words: Map<(NodeId, Int, TaskPath), Int> = Map(),
   lent: Loans = Loans(),
   borrowed: Loans = Loans(),
   next_steal: Int = 0,
@@ -168,9 +169,9 @@ pub fn Node.receive(edit self, packet: Packet) {
     :steal => @lend(packet.from)
     :grant(path, known) => {
       for news in known { @learn(packet.from, news) }
-      if @is_first_copy(packet) { @borrow(packet.from, path) }
+      if @record_if_latest(packet, path) { @borrow(packet.from, path) }
     }
-    :release(path) => if @is_first_copy(packet) { @end_loan(packet.from, path) }
+    :release(path) => if @record_if_latest(packet, path) { @end_loan(packet.from, path) }
     :results(outcomes, returned) => {
       for news in outcomes { @learn(packet.from, news) }
 
@@ -183,10 +184,13 @@ pub fn Node.receive(edit self, packet: Packet) {
   }
 }
 
-// A repeated grant would start a task that was given back, and a repeated release would end the
-// task's next loan. Any other message does no harm twice.
-fn Node.is_first_copy(edit self, packet: Packet) -> Bool {
-  @handled.add((packet.from, packet.life, packet.number))
+// A grant that's repeated or overtaken would start a loan that's over, and such a release would end
+// the task's next loan. So only news counts: what was sent after the last word on that task.
+fn Node.record_if_latest(edit self, packet: Packet, path: TaskPath) -> Bool {
+  key = (packet.from, packet.life, path)
+  if @last_words.get(key) is some(latest) and packet.number <= latest { return false }
+  @last_words[key] = packet.number
+  true
 }
 
 fn Node.send(edit self, to: NodeId, take message: Message) {
