@@ -1,3 +1,4 @@
+import sim
 import ./helpers { Sample, count_tasks, outcome_of, run_alone }
 
 // Works until there's nothing to do, and returns the tasks that were finished.
@@ -55,4 +56,13 @@ test "a restarted parent leaves a child that's in hand as it is, and only a loan
   board.take_back([0])
   expect board.lend() == [1] and board.lend() == [0, 0] and board.lend() == [0, 1]
   expect board.lend() is none
+}
+
+test "a step costs no more when a sibling's answer is long" {
+  calculation = Calculation.primes(4000)
+  var board = Board(calculation)
+  board.start([])
+  board.learn(outcome_of(calculation, [0]))
+  answer_bytes = 8 * board.results[0].answer.size
+  expect sim.bytes_allocated(() => { _ = board.work() }) < answer_bytes
 }
