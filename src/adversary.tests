@@ -131,7 +131,7 @@ test "the rules hold against an adversary, and the answer comes once it stops" (
     game.play_fair()
   }
 
-  answers = game.nodes.filter_map(node => node.board.result_of([])?.answer)
+  answers = game.nodes.filter_map(node => node.board.result_of([])?.answer.value)
   expect not answers.is_empty() and answers.all(answer => answer == run_alone(calculation))
 }
 

@@ -45,8 +45,13 @@ type Cluster {
 
 // Runs until some node has the answer, and tells `watch` of each event on the way.
 pub fn run(setup: Setup, watch: fn(Entry)) -> Summary {
-  claim if succeeds { result.outcome.answer == one_machine(setup.calculation, []) }
-  claim if succeeds { result.outcome.answer == right_answer(setup.calculation) } by {
+  claim if succeeds {
+    result.outcome.answer.value == one_machine(setup.calculation, [])
+  }
+
+  claim if succeeds {
+    result.outcome.answer.value == right_answer(setup.calculation)
+  } by {
     calculation.one_machine_is_right(setup.calculation)
   }
 

@@ -7,7 +7,7 @@ type ShortDelay = u32 where 1 <= it <= 8
 // Runs with no crash or loss, and expects that nothing is done twice, given up or salvaged.
 fn expect_no_waste(setup: Setup) {
   summary = run(setup, entry => { expect entry.event is :finished(_) | :stole(_, _) })
-  expect summary.outcome.answer == run_alone(setup.calculation)
+  expect summary.outcome.answer.value == run_alone(setup.calculation)
   expect summary.computed == count_tasks(setup.calculation) and summary.outcome.salvaged == 0
 }
 
@@ -94,13 +94,13 @@ test "crashes, and lost and repeated messages, don't change the answer" (
   conditions = Conditions { max_delay, loss, repeats }
   outages = outages_from(crashes, node_count, survivor)
   summary = run(Setup { calculation, node_count, conditions, outages, seed }, _ => {})
-  expect summary.outcome.answer == run_alone(calculation)
+  expect summary.outcome.answer.value == run_alone(calculation)
 }
 
 test "the work starts over after a long blackout" {
   outages = [Outage { node: 0, from: 20 }, Outage { node: 1, from: 20, until: 4_294_967_295 }]
   summary = run(Setup { calculation: :queens(4), node_count: 2, outages }, _ => {})
-  expect summary.outcome.answer == [2] and summary.ticks > 4_294_967_295
+  expect summary.outcome.answer.value == [2] and summary.ticks > 4_294_967_295
 }
 
 // Runs with one crash, and expects that only what the crash wiped out is computed again.

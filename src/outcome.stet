@@ -8,12 +8,12 @@ import ./task_path { TaskPath }
 pub type Outcome {
   pub readonly calculation: Calculation,
   pub readonly path: TaskPath,
-  pub readonly answer: Answer,
-  pub readonly tasks: Int,     // This counts the task itself, and all that are below it.
-  pub readonly salvaged: Int,  // how many of those came inside orphaned results
+  pub readonly answer: Frozen<Answer>,  // It may be long, so copies share it.
+  pub readonly tasks: Int,              // This counts the task itself, and all that are below it.
+  pub readonly salvaged: Int,           // how many of those came inside orphaned results
 }
   claim 1 <= @tasks and 0 <= @salvaged <= @tasks
-  claim @answer == one_machine(@calculation, @path)
+  claim @answer.value == one_machine(@calculation, @path)
   claim @tasks == task_count(@calculation, @path)
 
 // Whether these are exactly one result for each of a task's children, in the children's order.
@@ -35,12 +35,13 @@ pub fn combine(calculation: Calculation, path: TaskPath, children: [Outcome]) ->
     invariant children[..index].sum(done => done.tasks)
       == first_task_counts(calculation, path, index)
 
-    numbers.extend(child.answer)
+    numbers.extend(child.answer.value)
   }
 
   answer = if children.is_empty() { calculation.solve(path) } else { calculation.merge(numbers) }
   tasks = 1 + children.sum(child => child.tasks)
-  Outcome { calculation, path, answer, tasks, salvaged: children.sum(child => child.salvaged) }
+  salvaged = children.sum(child => child.salvaged)
+  Outcome { calculation, path, answer: Frozen.of(answer), tasks, salvaged }
 }
 
 // An orphan is a result that has outlived the parent that asked for it. All of its work is salvage.

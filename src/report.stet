@@ -24,7 +24,7 @@ pub fn describe(entry: Entry) -> Text? {
 pub fn summarize(summary: Summary) -> Text {
   Summary { outcome, ticks, steals, computed, traffic } = summary
   Traffic { sent, lost, repeated } = traffic
-  numbers = outcome.answer.map(number => "{number}")
+  numbers = outcome.answer.value.map(number => "{number}")
   """
     answer:   {if numbers.is_empty() { "none" } else { numbers.join(" ") }}
     ticks:    {ticks.with_commas()}
