@@ -134,7 +134,9 @@ fn Cluster.outcome(self, calculation: Calculation) -> Outcome? {
 
   for machine in @machines {
     node = machine.node else continue
-    if node.board.result_of([]) is some(whole) and whole.calculation == calculation { return whole }
+    whole = node.board.result_of([]) else continue
+    if whole.calculation != calculation { panic("every node has the same calculation") }
+    return whole
   }
 
   none
