@@ -34,10 +34,10 @@ A task is named by its path: `/0/1` is the second child of the original problem'
 | `--crash 1@40` | | Node 1 dies for good at tick 40. With `1@40-90`, it comes back at tick 90. Repeat this for more crashes |
 | `--seed N` | 1 | The same seed gives the same run |
 
-It exits with 0 for an answer, 1 if every node is dead for good, and 2 for a wrong option. A million tasks take about 7 seconds on 8 nodes. Every node sends heartbeats to every other, so memory and the time for a tick grow with the square of `--nodes`: `queens 8` takes a second on 300 nodes, but minutes and a gigabyte on 1,000.
+It exits with 0 for an answer, 1 if every node is dead for good, 2 for a wrong option, and 102 if memory runs out. A million tasks take about 7 seconds on 8 nodes. Every node sends heartbeats to every other, so memory and the time for a tick grow with the square of `--nodes`: `queens 8` takes a few seconds on 300 nodes, or half a minute with a crash and lost messages, but minutes and a gigabyte on 1,000. Idle ticks are simulated too, so noticing a crash takes about 5 seconds for each million of `--delay`.
 
 ## How it works
-- **Stealing** (src/node/stealing.stet). A node works on its own deepest task. An idle one asks a random peer, and gets that peer's shallowest waiting task, along with the parts of it that are already known. Results are sent until they're confirmed, and packets are numbered so that a repeated one can't start or end a loan.
+- **Stealing** (src/node/stealing.stet). A node works on its own deepest task. An idle one asks a random peer, and gets that peer's shallowest waiting task, along with the parts of it that are already known. Results are sent until they're confirmed, and packets are numbered so that one that's repeated or overtaken can't start or end a loan.
 - **Failures** (src/node/failures.stet). No node is told of a crash. A loan ends when heartbeats stop naming it, and the lender restarts the task. The lowest-numbered survivor restarts the original problem.
 - **Orphans** (src/node/orphans.stet). A thief that loses its lender stops, and advertises to every node what it has finished, including what it had already returned. A restarted parent adopts those results, whether they come before the restart or after.
 
@@ -68,6 +68,8 @@ src/board.stet holds one node's tasks and results, and src/cluster.stet runs the
 - That the answer does arrive.
 - That a node notices a crash in time, and that what it has queued gets through despite lost messages. Until an orphan arrives, its receiver may repeat some work, and so may a thief whose lender learned of it after the grant.
 - That with no crash and no loss, each task is computed once and nothing is salvaged, however many messages are repeated.
+- That a result becomes an orphan only when a node has died or seems to have. Of the salvaged count, the proofs say only that it's the sum of its parts, and never more than the needed tasks.
+- That a thief follows its lender's last word on a task, in whatever order messages arrive.
 - The simulated network and crashes, the other counts, the options, and the printed report, including how it prints the answer.
 
 src/adversary.tests tries the nodes against an adversary that controls every message, tick and crash. src/audit.tests repeats runs with crashes and blackouts in a plain simulation, which works out the steals, the computed tasks and the salvage for itself.
