@@ -96,3 +96,21 @@ test "every option reaches the simulation, and has its default" with scenarios {
     }
   })
 }
+
+test "a result isn't thrown away because its sender came back" with scenarios {
+  expected = """
+    tick 6: node 1 stole /1 from node 0
+    tick 36: node 1 crashed
+    tick 37: node 1 came back, with its memory empty
+    answer:   2 3 5 7 11 13
+    ticks:    41
+    steals:   1
+    tasks:    31 needed, 31 computed
+    salvaged: 0 tasks
+    messages: 10 sent, 0 lost, 0 repeated
+    """
+  with_tool(() => {
+    expect run_command("primes 16 --nodes 2 --delay 9 --crash 1@36-37 --seed 2")
+      == CommandResult { stdout: expected + "\n" }
+  })
+}
