@@ -45,13 +45,10 @@ fn Game.tick(edit self, id: Int) {
 
 fn Game.deliver(edit self, packet: Packet) {
   id = packet.to
-  is_stale = packet.life < @heard[id][packet.from]
   is_routine = packet.life == @heard[id][packet.from]
-  if not is_stale {
-    @heard[id][packet.from] = packet.life
-    if packet.message is :results(outcomes, _) | :grant(_, outcomes) {
-      for outcome in outcomes { @known[id].push(outcome.path) }
-    }
+  @heard[id][packet.from] = max(@heard[id][packet.from], packet.life)
+  if packet.message is :results(outcomes, _) | :grant(_, outcomes) {
+    for outcome in outcomes { @known[id].push(outcome.path) }
   }
 
   waiting =

@@ -118,9 +118,8 @@ pub fn Node.receive(edit self, packet: Packet) {
   spec known_life = (old @peers)[packet.from].life
   spec is_request = packet.message is :steal and packet.life >= known_life
 
-  // Every result that a peer sends in its latest life is known from then on.
-  claim if packet.life >= known_life
-      and packet.message is :results(outcomes, _) | :grant(_, outcomes) {
+  // Every result that arrives is known from then on, whatever has happened to its sender.
+  claim if packet.message is :results(outcomes, _) | :grant(_, outcomes) {
     every news in outcomes { settles(@board.results, news.path) }
   }
 

@@ -426,3 +426,54 @@ test "a thief that's told its task's result passes it to the victim, until that'
   thief.wait(5)
   expect thief.told(0) == List.filled(2, orphans_for([path])) and thief.finished().is_empty()
 }
+
+// What node 1 has to do with the task /1/1/0 when its result comes from node 2.
+type Role = bystander | parent | lender_to_sender | lender_to_third | lender_of_parent
+
+fn node_in(role: Role) -> Node {
+  var node = new_node(1)
+  if role is :bystander { return node }
+  node.hear(0, :grant(if role is :lender_of_parent { [1] } else { [1, 1] }, []))
+  match role {
+    :lender_to_sender => node.hear(2, :steal)
+    :lender_to_third => node.hear(0, :steal)
+    :lender_of_parent => for _ in 0..2 { node.hear(0, :steal) }
+    else => {}
+  }
+
+  node
+}
+
+// Each way in which a result can arrive.
+fn messages_carrying(path: TaskPath) -> List<Message> {
+  plain = outcome_of(primes, path)
+  parent = copy path[..path.size - 1]
+  [
+    results_for([path]),
+    orphans_for([path]),
+    :results([plain], []),
+    :grant(parent, [plain]),
+    :grant(parent, [plain.orphaned()]),
+  ]
+}
+
+// What it has told its peers about results.
+fn Node.news_sent(self) -> List<(NodeId, Message)> {
+  @output.packets
+    .filter(packet => packet.message is :results(_, _) | :confirm(_))
+    .map(packet => (packet.to, packet.message))
+}
+
+test "a result is kept, confirmed and passed on alike, before or after its sender comes back" {
+  role = each(Role.all)
+  message = each(messages_carrying([1, 1, 0]))
+  var early = node_in(role), late = node_in(role)
+  early.hear(2, message)
+  early.hear(2, :heartbeat(Heartbeat {}), life: 1)
+  early.wait(1)
+  late.hear(2, :heartbeat(Heartbeat {}), life: 1)
+  late.hear(2, message)
+  late.wait(1)
+  expect late.board.is_settled([1, 1, 0]) and late.board.results == early.board.results
+  expect early.news_sent().all(sent => late.news_sent().has(sent))
+}
