@@ -5,19 +5,19 @@
 - What happens when the node with the original problem dies? Nothing above it can restart it, so the lowest-numbered node that still seems alive does.
 - How is salvaged work measured? In tasks: those in the final answer that came inside an adopted result. Each counts once, however often it was adopted.
 - Should a restarted parent wait for orphans that it hasn't heard of? It doesn't, so it may repeat a survivor's work, mostly when messages are lost or crashes come close together. `fibonacci 14 --nodes 6 --loss 31 --crash 0@186 --seed 9162` repeats 17 such tasks. Asking every node first would save some, and delay each restart.
-- Should a result count if its sender has since crashed, come back and been heard from? It's dropped like a lost message, though it's right. `primes 16 --nodes 2 --delay 9 --crash 1@36-37 --seed 2` computes 15 of its 31 tasks again for that reason. Nodes could keep such results, and still ignore the other old messages.
 - Should `--nodes` and `--delay` have limits? The spec gives none, so too many nodes run out of memory, and a crash with the longest delay would take hours to notice. A limit would refuse those runs at once.
 
 ## Rules that must always hold
 1. The answer is the one that a single machine gives, whatever is lost, repeated or crashes.
 2. A parent combines exactly one result for each child, in the children's order.
 3. A thief gets the shallowest task that's waiting at the node it asked.
-4. A node never computes or lends a task whose result it knows, nor any part of that task.
+4. A node never computes or lends a task, or any part of one, whose result it has computed or received since it last came up, whatever has happened to the sender.
 5. When a parent's node dies, the results that its surviving children finished reach the restarted parent, even if messages are lost.
 6. As long as one node stays up, the answer arrives.
 7. The same command prints the same report.
 8. With no crash and no lost message, each task is computed once and nothing is salvaged, however messages are delayed or repeated.
 9. While every parent's node is alive, and heartbeats and awaited results get through, nothing is salvaged or computed twice, whatever else is lost.
+10. Once a node has heard that a peer has come back, what that peer sent before its crash counts only for the results that it carries. It gets no grant, starts no task, renews or releases no loan, confirms nothing, and is no sign of life.
 
 ## Other rules
 - A node does one step in a tick, and a task takes two: one to split it, and one to finish it. A thief splits a stolen task as it arrives.
@@ -27,6 +27,7 @@
 - Lost messages can make a live node seem dead, so work may be salvaged in a run with no crash. Repeats alone cost only messages and ticks: a repeated request to steal is answered again, and the thief gives back a task that it can't use.
 - A result whose parent is alive on the same node isn't an orphan, and isn't advertised, even if another node that asked for it dies.
 - A node that's sent a result whose parent is on a third node keeps it, and advertises it only if the sender seems to have died.
+- A result that arrives after its sender is known to have come back is confirmed, adopted and passed on like any other of its kind. If its parent isn't at that node, and the node hasn't borrowed its task, it's advertised at once. An orphan from an advertisement isn't advertised again, but is sent back to its sender, which has forgotten it.
 - A thief doesn't start a task if it has already heard that the lender has since ended that loan, and that isn't counted as a steal.
 - If two nodes have the original problem, the higher-numbered one leaves it to the lower once it hears of that.
 - A crash loses all of a node's memory, apart from a count of its crashes. Messages that it has already sent still arrive.

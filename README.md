@@ -38,7 +38,7 @@ It exits with 0 for an answer, 1 if every node is dead for good, 2 for a wrong o
 
 ## How it works
 - **Stealing** (src/node/stealing.stet). A node works on its own deepest task. An idle one asks a random peer, and gets that peer's shallowest waiting task, along with the parts of it that are already known. Results are sent until they're confirmed, and packets are numbered so that one that's repeated or overtaken can't start or end a loan.
-- **Failures** (src/node/failures.stet). No node is told of a crash. A loan ends when heartbeats stop naming it, and the lender restarts the task. The lowest-numbered survivor restarts the original problem.
+- **Failures** (src/node/failures.stet). No node is told of a crash. A loan ends when heartbeats stop naming it, and the lender restarts the task. The lowest-numbered survivor restarts the original problem. Once a node is known to have come back, what it sent before its crash counts only for the results in it.
 - **Orphans** (src/node/orphans.stet). A thief that loses its lender stops, and advertises to every node what it has finished, including what it had already returned. A restarted parent adopts those results, whether they come before the restart or after.
 
 src/board.stet holds one node's tasks and results, and src/cluster.stet runs the nodes on src/network.stet.
@@ -55,20 +55,21 @@ src/board.stet holds one node's tasks and results, and src/cluster.stet runs the
 - No node holds a task twice, as both waiting and lent, say.
 
 **Known results**
-- A node records every result that reaches it, unless it has heard that the sender has crashed since. It forgets none until it crashes itself.
+- A node records every result that reaches it, even if it has heard that the sender has crashed since. It forgets none until it crashes itself.
 - A node never starts, computes or lends a task whose result it has recorded, nor any part of that task.
 - A grant carries every part of its task that the lender knows. So by the two rules above, the thief that accepts it computes none of those parts.
 
 **Orphans**
 - When a node abandons a task, it queues every result that it knows within that task for every other node, unless it has the task's parent itself.
 - A queued result stays queued until its receiver confirms it, or the sender crashes. A node confirms only what it has recorded.
-- The function that sends to a peer includes every known result that's due. The one that tells thieves of a new orphan queues it for each whose task it overlaps, apart from the one that sent it. That the node calls those two at the right times is only tested.
+- The function that sends to a peer includes every known result that's due. The one that tells thieves of a new orphan queues it for each whose task it overlaps, apart from the one that sent it, unless that has come back and is known to hold the task since. That the node calls those two at the right times is only tested.
 
 ## What's only tested
 - That the answer does arrive.
 - That a node notices a crash in time, and that what it has queued gets through despite lost messages. Until an orphan arrives, its receiver may repeat some work, and so may a thief whose lender learned of it after the grant.
 - That with no crash and no loss, each task is computed once and nothing is salvaged, however many messages are repeated.
 - That a result becomes an orphan only when a node has died or seems to have. Of the salvaged count, the proofs say only that it's the sum of its parts, and never more than the needed tasks.
+- That a result whose sender has come back is confirmed and passed on, as it would have been had it arrived sooner.
 - That a thief follows its lender's last word on a task, in whatever order messages arrive.
 - The simulated network and crashes, the other counts, the options, and the printed report, including how it prints the answer.
 

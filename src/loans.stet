@@ -2,14 +2,19 @@
 import ./message { NodeId }
 import ./task_path { TaskPath, is_within }
 
-pub data Loan { path: TaskPath, peer: NodeId, renewed_at: Int }
+pub data Loan {
+  path: TaskPath,
+  peer: NodeId,
+  life: Int,  // the peer's, when the loan was opened or last renewed
+  renewed_at: Int,
+}
 
 pub type Loans { pub readonly all: List<Loan> }
 
 pub fn Loans.new() -> Loans { Loans { all: [] } }
 
-pub fn Loans.open(edit self, path: TaskPath, peer: NodeId, now: Int) {
-  @all.push(Loan { path, peer, renewed_at: now })
+pub fn Loans.open(edit self, path: TaskPath, peer: NodeId, life: Int, now: Int) {
+  @all.push(Loan { path, peer, life, renewed_at: now })
 }
 
 pub fn Loans.has(self, path: [Int], peer: NodeId) -> Bool {
@@ -20,14 +25,17 @@ pub fn Loans.paths_with(self, peer: NodeId) -> List<TaskPath> {
   @all.filter_map(loan => if loan.peer == peer { loan.path } else { none })
 }
 
-// Returns the peers whose tasks have this one as a part.
-pub fn Loans.peers_over(self, path: [Int]) -> List<NodeId> {
-  @all.filter_map(loan => if is_within(path, loan.path) { loan.peer } else { none })
+// Returns the loans whose tasks have this one as a part.
+pub fn Loans.over(self, path: [Int]) -> List<Loan> {
+  @all.filter(loan => is_within(path, loan.path))
 }
 
-pub fn Loans.renew(edit self, paths: [TaskPath], peer: NodeId, now: Int) {
+pub fn Loans.renew(edit self, paths: [TaskPath], peer: NodeId, life: Int, now: Int) {
   for edit loan in @all {
-    if loan.peer == peer and paths.has(loan.path) { loan.renewed_at = now }
+    if loan.peer == peer and paths.has(loan.path) {
+      loan.life = life
+      loan.renewed_at = now
+    }
   }
 }
 

@@ -159,28 +159,50 @@ pub fn Node.receive(edit self, packet: Packet) {
     }
   }
 
-  // What a peer said before it crashed may no longer be true, as when it confirmed a result.
-  if packet.life < @peers[packet.from].life { return }
+  if packet.life < @peers[packet.from].life { return @receive_late(packet) }
   if packet.life > @peers[packet.from].life { @welcome_back(packet.from, packet.life) }
   @peers[packet.from].heard_at = @now
 
   match packet.message {
     :steal => @lend(packet.from)
     :grant(path, known) => {
-      for news in known { @learn(packet.from, news) }
+      for news in known { @learn(packet.from, packet.life, news) }
       if @record_if_latest(packet, path) { @borrow(packet.from, path) }
     }
     :release(path) => if @record_if_latest(packet, path) { @end_loan(packet.from, path) }
     :results(outcomes, returned) => {
-      for news in outcomes { @learn(packet.from, news) }
-
-      // A thief may not know yet that this node has abandoned the task.
-      for path in returned { @advertise_if_parentless(path) }
-      @send(packet.from, :confirm(outcomes.map(news => news.path)))
+      for news in outcomes { @learn(packet.from, packet.life, news) }
+      @acknowledge(packet.from, outcomes, returned)
     }
     :confirm(paths) => for path in paths { @peers[packet.from].confirm(path) }
     :heartbeat(heartbeat) => @hear_heartbeat(packet.from, heartbeat)
   }
+}
+
+// What a peer said before it crashed may no longer be true, as when it confirmed a result. But the
+// results that it sent are still right.
+fn Node.receive_late(edit self, packet: Packet) {
+  match packet.message {
+    :grant(_, known) => for news in known {
+      // Had the task been started and then abandoned, these would have been advertised again.
+      if news.is_orphan() and not @board.is_settled(news.path) { @owe_everyone(news.path) }
+      @inherit(packet.from, packet.life, news)
+    }
+    :results(outcomes, returned) => {
+      for news in outcomes { @inherit(packet.from, packet.life, news) }
+      @acknowledge(packet.from, outcomes, returned)
+    }
+    :steal | :release(_) | :confirm(_) | :heartbeat(_) => {}
+  }
+}
+
+// Answers a message of results, once they've been recorded.
+fn Node.acknowledge(edit self, sender: NodeId, outcomes: [Outcome], returned: [TaskPath]) {
+  proved require every news in outcomes { settles(@board.results, news.path) }
+
+  // A thief may not know yet that this node has abandoned the task.
+  for path in returned { @advertise_if_parentless(path) }
+  @send(sender, :confirm(outcomes.map(news => news.path)))
 }
 
 // A grant that's repeated or overtaken would start a loan that's over, and such a release would end

@@ -477,3 +477,82 @@ test "a result is kept, confirmed and passed on alike, before or after its sende
   expect late.board.is_settled([1, 1, 0]) and late.board.results == early.board.results
   expect early.news_sent().all(sent => late.news_sent().has(sent))
 }
+
+test "a late result with no parent here reaches a restarted parent on a third node" {
+  var node = new_node(1), third = new_node(0)
+  node.hear(2, :heartbeat(Heartbeat {}), life: 1)
+
+  // An advertised orphan is the exception: the third node was sent its own copy.
+  node.hear(2, each(messages_carrying([1]).filter(message => message != orphans_for([[1]]))))
+  node.wait(1)
+  for message in node.told(0) { third.hear(1, message) }
+  third.wait(40)
+  expect third.finished().size == 16 and third.board.result_of([])?.salvaged == 15
+}
+
+test "a late result that's returned to its living parent isn't salvage, and isn't sent back" {
+  var victim = new_node(0)
+  victim.hear(1, :steal)
+  victim.hear(1, :heartbeat(Heartbeat {}), life: 1)
+  for _ in 0..2 { victim.hear(1, results_for([[0]])) }
+  victim.wait(40)
+  expect victim.news_sent() == List.filled(2, (1, :confirm([[0]])))
+  expect victim.finished().size == 16 and victim.board.result_of([])?.salvaged == 0
+}
+
+test "a late result for a borrowed task goes to the victim, and isn't salvage" {
+  var thief = new_node(1)
+  thief.hear(0, :grant([1, 1], []))
+  thief.hear(2, :heartbeat(Heartbeat {}), life: 1)
+  plain = outcome_of(primes, [1, 1])
+  thief.hear(2, if each(true, false) { :results([plain], []) } else { :grant([1], [plain]) })
+  thief.wait(1)
+  expect thief.told(0) == [results_for([[1, 1]])] and thief.told(2) == []
+}
+
+test "a node that has come back and stolen the same task is sent its own late result" {
+  var victim = new_node(0)
+  if each(true, false) {
+    victim.hear(1, :steal, life: 1)
+  } else {
+    // It asked before its crash, and the grant reached it afterwards.
+    victim.hear(1, :steal)
+    victim.hear(1, :heartbeat(Heartbeat { borrowed: [[0]] }), life: 1)
+  }
+
+  victim.hear(1, results_for([[0]]))
+  victim.wait(1)
+  expect victim.told(1) == [:grant([0], []), :results([outcome_of(primes, [0])], [])]
+}
+
+test "a late result doesn't orphan what its sender has been entrusted with since" {
+  var node = new_node(1)
+  node.hear(2, :grant([0, 0, 0, 0], []), life: 1)
+  node.hear(2, :results([outcome_of(primes, [0, 1])], []), life: 1)
+  node.wait(1)
+  node.hear(2, each(messages_carrying([1, 1])))
+  node.wait(1)
+  expect node.board.results.map(known => (known.path, known.is_orphan()))
+    == [([0, 1], false), ([0, 0, 0, 0], false), ([1, 1], true)]
+}
+
+test "a late message gets no grant, starts no task, touches no loan and is no sign of life" {
+  var node = new_node(1)
+  node.hear(0, :grant([0], []), life: 1)
+  node.hear(0, :steal, life: 1)
+  if each(true, false) { node.hear(2, :steal) }  // It's then idle, and could take a task.
+  node.wait(1)
+  others: List<Message> = [
+    :steal,
+    :grant([1], []),
+    :release([0]),
+    :release([0, 0]),
+    :heartbeat(Heartbeat { lent: [[0]], borrowed: [[0, 0]], has_root: true }),
+  ]
+
+  before = copy node
+  node.hear(0, each(others + messages_carrying([1, 1])), number: 9)
+  expect node.board.tasks == before.board.tasks and node.told(0) == [:grant([0, 0], [])]
+  expect node.lent.all == before.lent.all and node.borrowed.all == before.borrowed.all
+  expect node.peers[0].heard_at == 0 and node.root_heard_at == 0
+}

@@ -20,8 +20,8 @@ fn Node.send_heartbeat(edit self, to: NodeId) {
 // Only the other end of a loan renews it. Otherwise two nodes that had each lent the same task to
 // the other, in grants that were lost, would wait for each other forever.
 fn Node.hear_heartbeat(edit self, from: NodeId, heartbeat: Heartbeat) {
-  @lent.renew(heartbeat.borrowed, from, @now)
-  @borrowed.renew(heartbeat.lent, from, @now)
+  @lent.renew(heartbeat.borrowed, from, @peers[from].life, @now)
+  @borrowed.renew(heartbeat.lent, from, @peers[from].life, @now)
   if not heartbeat.has_root { return }
   @root_heard_at = @now
   if from < @id and @board.has_task([]) {

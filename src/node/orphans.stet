@@ -48,6 +48,21 @@ fn Node.advertise_entrusted(edit self, dead: NodeId) {
   }
 }
 
+// Records a result whose sender has already been welcomed back, and does for it what the welcome
+// would have done. What the sender has been entrusted with in its new life is left alone.
+fn Node.inherit(edit self, from: NodeId, life: Int, news: Outcome) {
+  claim settles(@board.results, news.path)
+
+  if @board.is_settled(news.path) { return }
+  is_borrowed = @borrowed.all.any(loan => loan.path == news.path)
+  @learn(from, life, news)
+  if news.is_orphan() {
+    @peers[from].owe(news.path)
+  } else if not is_borrowed {  // A borrowed task's result goes to its living parent.
+    @advertise_if_parentless(news.path)
+  }
+}
+
 fn Node.advertise_if_parentless(edit self, path: TaskPath) {
   known = @board.result_of(path) else return  // It has become part of a larger result.
   if not known.is_orphan() and not @board.has_parent_of(path) { @advertise(path) }

@@ -22,7 +22,7 @@ fn Node.lend(edit self, thief: NodeId) {
   }
 
   path = @board.lend() else return
-  @lent.open(path, thief, @now)
+  @lent.open(path, thief, @peers[thief].life, @now)
   @send(thief, :grant(path, @board.results_within(path)))
 }
 
@@ -33,7 +33,7 @@ fn Node.borrow(edit self, victim: NodeId, path: TaskPath) {
   if @board.is_settled(path) { return @peers[victim].return_result(path) }
   if @board.has_task(path) or not @board.is_idle() { return @send(victim, :release(path)) }
 
-  @borrowed.open(path, victim, @now)
+  @borrowed.open(path, victim, @peers[victim].life, @now)
   @note(:stole(path, victim))
   @board.start(path)
   @adopt_children(path)
@@ -45,38 +45,43 @@ fn Node.end_loan(edit self, peer: NodeId, path: TaskPath) {
   if @borrowed.end(path, peer) { @abandon(path) }
 }
 
-fn Node.learn(edit self, from: NodeId, news: Outcome) {
+// Records a result that a peer sent in the given life.
+fn Node.learn(edit self, from: NodeId, life: Int, news: Outcome) {
   claim settles(@board.results, news.path)
 
   if @board.is_settled(news.path) { return }
   has_parent = @board.has_parent_of(news.path)
   if news.is_orphan() and has_parent { @note(:adopted([news.path], news.tasks)) }
-  if not news.is_orphan() and not has_parent { @peers[from].keep_spare(news.path) }
+  is_spare = not news.is_orphan() and not has_parent and life == @peers[from].life
+  if is_spare { @peers[from].keep_spare(news.path) }
 
   @board.learn(news)
-  @tell_thieves(from, news)
+  @tell_thieves(from, life, news)
   @tell_victims(news)
 }
 
 // Spares this node's thieves the work that a new result covers. A result that isn't an orphan, and
 // is for just a part of a lent task, is already on its way up to that task's thief.
-fn Node.tell_thieves(edit self, from: NodeId, news: Outcome) {
+fn Node.tell_thieves(edit self, from: NodeId, life: Int, news: Outcome) {
   // A thief hears of an orphan that overlaps its task, though that came after the grant.
   claim every loan in old @lent.all {
     overlaps = loan.path.is_prefix_of(news.path) or news.path.is_prefix_of(loan.path)
-    if news.is_orphan() and overlaps and loan.peer != from {
+    if news.is_orphan() and overlaps and (loan.peer != from or loan.life > life) {
       loan.peer < @peers.size and @peers[loan.peer].is_owed(news.path)
     }
   }
 
-  var thieves = @lent.end_within(news.path).map(loan => loan.peer)
-  if news.is_orphan() { thieves += @lent.peers_over(news.path) }
-  for index, thief in thieves {
-    invariant every told in thieves[..index] {
-      told == from or (told < @peers.size and @peers[told].is_owed(news.path))
+  var loans = @lent.end_within(news.path)
+  if news.is_orphan() { loans += @lent.over(news.path) }
+  for index, loan in loans {
+    invariant every told in loans[..index] {
+      if told.peer != from or told.life > life {
+        told.peer < @peers.size and @peers[told.peer].is_owed(news.path)
+      }
     }
 
-    if thief != from { @peers[thief].owe(news.path) }
+    // The sender knows the result, unless it has crashed since and stolen the task afresh.
+    if loan.peer != from or loan.life > life { @peers[loan.peer].owe(news.path) }
   }
 }
 
