@@ -59,6 +59,9 @@ src/board.stet holds one node's tasks and results, and src/cluster.stet runs the
 - A node never starts, computes or lends a task whose result it has recorded, nor any part of that task.
 - A grant carries every part of its task that the lender knows. So by the two rules above, the thief that accepts it computes none of those parts.
 
+**Messages from before a crash**
+- Once a node has heard that a peer has come back, a message from before that crash gets no grant, starts no task, opens or renews no loan, confirms nothing and is no sign of life. The only tasks and loans that it ends are those whose results are then known.
+
 **Orphans**
 - When a node abandons a task, it queues every result that it knows within that task for every other node, unless it has the task's parent itself.
 - A queued result stays queued until its receiver confirms it, or the sender crashes. A node confirms only what it has recorded.

@@ -7,7 +7,7 @@ import ./board {
 }
 import ./calculation { Calculation }
 import ./event { Event }
-import ./loans { Loans }
+import ./loans { Loan, Loans }
 import ./message { Heartbeat, Message, NodeId, Packet }
 import ./outcome { Outcome }
 import ./peer { Peer }
@@ -70,6 +70,29 @@ spec fn spares_thief(output: Output, results: [Outcome]) -> Bool {
   not settles(results, granted) and every part: TaskPath {
     if granted.is_prefix_of(part) and settles(results, part) { settles(known, part) }
   }
+}
+
+// No task or loan is new or changed, and the only ones that are gone are those with a known result.
+spec fn only_settled_work_ends(before: Node, after: Node) -> Bool {
+  adds_no_task(before.board.tasks, after.board.tasks)
+    and only_settled_loans_end(before.lent.all, after.lent.all, after.board.results)
+    and only_settled_loans_end(before.borrowed.all, after.borrowed.all, after.board.results)
+    and every task in before.board.tasks {
+      after.board.tasks.has(task) or settles(after.board.results, task.path)
+    }
+}
+
+spec fn only_settled_loans_end(before: [Loan], after: [Loan], results: [Outcome]) -> Bool {
+  (every loan in after { before.has(loan) })
+    and every loan in before { after.has(loan) or settles(results, loan.path) }
+}
+
+spec fn heard_from_nobody(before: Node, after: Node) -> Bool {
+  after.root_heard_at == before.root_heard_at
+    and after.peers.size == before.peers.size
+    and every id, peer in before.peers {
+      after.peers[id].heard_at == peer.heard_at and after.peers[id].life == peer.life
+    }
 }
 
 // `life` counts the node's earlier starts. Node 0 begins its first life with the original problem.
@@ -159,6 +182,16 @@ pub fn Node.receive(edit self, packet: Packet) {
     }
   }
 
+  // What a peer sent before a crash that's known here counts only for the results in it. By the
+  // claims above, it gets no grant and confirms nothing.
+  claim if packet.life < known_life {
+    only_settled_work_ends(old self, self) and heard_from_nobody(old self, self)
+  }
+
+  claim if packet.life < known_life and packet.message is not :results(_, _) | :grant(_, [_, ..]) {
+    identical(self, old self)
+  }
+
   if packet.life < @peers[packet.from].life { return @receive_late(packet) }
   if packet.life > @peers[packet.from].life { @welcome_back(packet.from, packet.life) }
   @peers[packet.from].heard_at = @now
@@ -182,6 +215,8 @@ pub fn Node.receive(edit self, packet: Packet) {
 // What a peer said before it crashed may no longer be true, as when it confirmed a result. But the
 // results that it sent are still right.
 fn Node.receive_late(edit self, packet: Packet) {
+  claim only_settled_work_ends(old self, self) and heard_from_nobody(old self, self)
+
   match packet.message {
     :grant(_, known) => for news in known {
       // Had the task been started and then abandoned, these would have been advertised again.
@@ -199,6 +234,7 @@ fn Node.receive_late(edit self, packet: Packet) {
 // Answers a message of results, once they've been recorded.
 fn Node.acknowledge(edit self, sender: NodeId, outcomes: [Outcome], returned: [TaskPath]) {
   proved require every news in outcomes { settles(@board.results, news.path) }
+  claim only_settled_work_ends(old self, self) and heard_from_nobody(old self, self)
 
   // A thief may not know yet that this node has abandoned the task.
   for path in returned { @advertise_if_parentless(path) }

@@ -52,6 +52,7 @@ fn Node.advertise_entrusted(edit self, dead: NodeId) {
 // would have done. What the sender has been entrusted with in its new life is left alone.
 fn Node.inherit(edit self, from: NodeId, life: Int, news: Outcome) {
   claim settles(@board.results, news.path)
+  claim only_settled_work_ends(old self, self) and heard_from_nobody(old self, self)
 
   if @board.is_settled(news.path) { return }
   is_borrowed = @borrowed.all.any(loan => loan.path == news.path)

@@ -48,6 +48,7 @@ fn Node.end_loan(edit self, peer: NodeId, path: TaskPath) {
 // Records a result that a peer sent in the given life.
 fn Node.learn(edit self, from: NodeId, life: Int, news: Outcome) {
   claim settles(@board.results, news.path)
+  claim only_settled_work_ends(old self, self) and heard_from_nobody(old self, self)
 
   if @board.is_settled(news.path) { return }
   has_parent = @board.has_parent_of(news.path)
@@ -63,6 +64,9 @@ fn Node.learn(edit self, from: NodeId, life: Int, news: Outcome) {
 // Spares this node's thieves the work that a new result covers. A result that isn't an orphan, and
 // is for just a part of a lent task, is already on its way up to that task's thief.
 fn Node.tell_thieves(edit self, from: NodeId, life: Int, news: Outcome) {
+  proved require settles(@board.results, news.path)
+  claim only_settled_loans_end(old @lent.all, @lent.all, @board.results)
+
   // A thief hears of an orphan that overlaps its task, though that came after the grant.
   claim every loan in old @lent.all {
     overlaps = loan.path.is_prefix_of(news.path) or news.path.is_prefix_of(loan.path)
@@ -87,6 +91,9 @@ fn Node.tell_thieves(edit self, from: NodeId, life: Int, news: Outcome) {
 
 // Sends a new result to the nodes that are waiting for it.
 fn Node.tell_victims(edit self, news: Outcome) {
+  proved require settles(@board.results, news.path)
+  claim only_settled_loans_end(old @borrowed.all, @borrowed.all, @board.results)
+
   for loan in @borrowed.end_within(news.path) { @peers[loan.peer].return_result(loan.path) }
 }
 
