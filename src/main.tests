@@ -114,3 +114,44 @@ test "a result isn't thrown away because its sender came back" with scenarios {
       == CommandResult { stdout: expected + "\n" }
   })
 }
+
+test "too many nodes, or too long a delay, is refused" with scenarios {
+  (options, complaint) = each(
+    ("1 --nodes 257", "--nodes must be 1 to 256"),
+    ("1 --delay 1001", "--delay must be 1 to 1000"),
+    ("10 --nodes 99999999999", "--nodes must be 1 to 256"),
+    ("10 --delay 4294967295 --crash 0@3", "--delay must be 1 to 1000"),
+  )
+
+  with_tool(() => {
+    expect run_command("fibonacci {options}")
+      == CommandResult { exit_code: 2, stderr: "salvage: {complaint} (see --help)\n" }
+  })
+}
+
+test "the most nodes and the longest delay give an answer" with scenarios {
+  most_nodes = """
+    answer:   1
+    ticks:    1
+    steals:   0
+    tasks:    1 needed, 1 computed
+    salvaged: 0 tasks
+    messages: 255 sent, 0 lost, 0 repeated
+    """
+  longest_delay = """
+    tick 4: node 0 crashed
+    tick 10: node 0 came back, with its memory empty
+    tick 24010: node 0 restarted the original problem
+    answer:   2
+    ticks:    24,018
+    steals:   0
+    tasks:    5 needed, 6 computed
+    salvaged: 0 tasks
+    messages: 0 sent, 0 lost, 0 repeated
+    """
+  with_tool(() => {
+    expect run_command("fibonacci 1 --nodes 256") == CommandResult { stdout: most_nodes + "\n" }
+    expect run_command("fibonacci 3 --nodes 1 --delay 1000 --crash 0@4-10")
+      == CommandResult { stdout: longest_delay + "\n" }
+  })
+}
