@@ -155,3 +155,31 @@ test "the most nodes and the longest delay give an answer" with scenarios {
       == CommandResult { stdout: longest_delay + "\n" }
   })
 }
+
+table Ranged | low: Int | high: Int {
+  nodes      | 1        | 256
+  delay      | 1        | 1000
+  loss       | 0        | 100
+  repeats    | 0        | 100
+}
+
+test "any value of an option gives an answer, or is outside its range in --help and refused" (
+  drawn: Int,
+) with scenarios {
+  option = each(Ranged.all)
+  range = "{option.low} to {option.high}"
+  with_tool(() => {
+    for value in [drawn, option.low - 1, option.low, option.high, option.high + 1] {
+      run = run_command("fibonacci 1 --{option.name} {value}")
+      if option.low <= value <= option.high {
+        expect run.exit_code == 0 and run.stdout.starts_with("answer:   1\n")
+      } else {
+        complaint = "salvage: --{option.name} must be {range} (see --help)\n"
+        expect run == CommandResult { exit_code: 2, stderr: complaint }
+      }
+    }
+
+    help = run_command("--help").stdout
+    expect help.lines().any(line => line.contains("--{option.name} ") and line.contains(range))
+  })
+}
