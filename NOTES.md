@@ -5,7 +5,6 @@
 - What happens when the node with the original problem dies? Nothing above it can restart it, so the lowest-numbered node that still seems alive does.
 - How is salvaged work measured? In tasks: those in the final answer that came inside an adopted result. Each counts once, however often it was adopted.
 - Should a restarted parent wait for orphans that it hasn't heard of? It doesn't, so it may repeat a survivor's work, mostly when messages are lost or crashes come close together. `fibonacci 14 --nodes 6 --loss 31 --crash 0@186 --seed 9162` repeats 17 such tasks. Asking every node first would save some, and delay each restart.
-- Should `--nodes` and `--delay` have limits? The spec gives none, so too many nodes run out of memory, and a crash with the longest delay would take hours to notice. A limit would refuse those runs at once.
 
 ## Rules that must always hold
 1. The answer is the one that a single machine gives, whatever is lost, repeated or crashes.
@@ -34,4 +33,4 @@
 - Ticks start at 1. A node is dead while any of its `--crash` times covers the tick, so those may overlap.
 - The run ends as soon as any node has the answer, and crashes that were set for later don't happen.
 - `computed` counts every time that any node finished a task, including work that a crash then lost.
-- `fibonacci` takes up to 92, the largest that fits in 64 bits. `queens` takes a 16-bit number, and `primes`, `--delay` and ticks take 32-bit ones. `--nodes` has no upper limit.
+- `fibonacci` takes up to 92, the largest that fits in 64 bits. `queens` takes a 16-bit number, and `primes` and ticks take 32-bit ones.

@@ -27,14 +27,14 @@ A task is named by its path: `/0/1` is the second child of the original problem'
 
 | Option | Default | Meaning |
 |-|-|-|
-| `--nodes N` | 4 | How many nodes there are, numbered from 0 |
-| `--delay N` | 3 | A message takes from 1 to N ticks |
+| `--nodes N` | 4 | How many nodes there are, 1 to 256. They're numbered from 0 |
+| `--delay N` | 3 | The most ticks that a message takes, 1 to 1000 |
 | `--loss N` | 0 | The percentage of messages that are lost |
 | `--repeats N` | 0 | The percentage of the rest that arrive twice |
 | `--crash 1@40` | | Node 1 dies for good at tick 40. With `1@40-90`, it comes back at tick 90. Repeat this for more crashes |
 | `--seed N` | 1 | The same seed gives the same run |
 
-It exits with 0 for an answer, 1 if every node is dead for good, 2 for a wrong option, and 102 if memory runs out. A million tasks take about 7 seconds on 8 nodes. Every node sends heartbeats to every other, so memory and the time for a tick grow with the square of `--nodes`: `queens 8` takes a few seconds on 300 nodes, or half a minute with a crash and lost messages, but minutes and a gigabyte on 1,000. Idle ticks are simulated too, so noticing a crash takes about 5 seconds for each million of `--delay`.
+It exits with 0 for an answer, 1 if every node is dead for good, 2 for a wrong option, and 102 if memory runs out. A million tasks take about 7 seconds on 8 nodes. Every node sends heartbeats to every other, so memory and the time for a tick grow with the square of `--nodes`: `queens 8` takes about a second on 256 nodes, or 15 seconds and 80 MB with a crash and lost messages. Idle ticks are simulated too, so noticing a crash takes about 15 seconds with `--nodes 256 --delay 1000`.
 
 ## How it works
 - **Stealing** (src/node/stealing.stet). A node works on its own deepest task. An idle one asks a random peer, and gets that peer's shallowest waiting task, along with the parts of it that are already known. Results are sent until they're confirmed, and packets are numbered so that one that's repeated or overtaken can't start or end a loan.

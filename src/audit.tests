@@ -27,7 +27,7 @@ type Desk {
 
 fn Desk.new(setup: Setup, id: Int, life: Int) -> Desk {
   Setup { calculation, node_count, conditions, seed, .. } = setup
-  charter = Charter { calculation, node_count, round_trip: 2 * Int(conditions.max_delay) }
+  charter = Charter { calculation, node_count, round_trip: 2 * conditions.max_delay }
   Desk { node: Node(id, life, charter, random.stream(seed, 1 + id + life * node_count)) }
 }
 

@@ -8,7 +8,7 @@ import ./node { Charter, Node }
 import ./outage { Outage }
 import ./outcome { Outcome }
 
-pub type NodeCount = Int where it >= 1
+pub type NodeCount = Int where 1 <= it <= 256
 
 pub data Setup {
   calculation: Calculation,
@@ -80,7 +80,7 @@ fn boot(setup: Setup, id: NodeId, life: Int) -> Node {
   charter = Charter {
     calculation: setup.calculation,
     node_count: setup.node_count,
-    round_trip: 2 * Int(setup.conditions.max_delay),
+    round_trip: 2 * setup.conditions.max_delay,
   }
 
   Node(id, life, charter, random.stream(setup.seed, 1 + id + life * setup.node_count))

@@ -2,7 +2,7 @@
 import random
 
 pub type Percent = Int where 0 <= it <= 100
-pub type Delay = u32 where it >= 1
+pub type Delay = Int where 1 <= it <= 1000
 
 pub data Conditions {
   max_delay: Delay = 3,  // in ticks
