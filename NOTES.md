@@ -1,10 +1,7 @@
 # Notes
 
 ## Open questions
-- Is "the shallowest waiting task" the shallowest in the whole cluster? No node can see that, so it's the shallowest at the node that the thief asked.
-- What happens when the node with the original problem dies? Nothing above it can restart it, so the lowest-numbered node that still seems alive does.
-- How is salvaged work measured? In tasks: those in the final answer that came inside an adopted result. Each counts once, however often it was adopted.
-- Should a restarted parent wait for orphans that it hasn't heard of? It doesn't, so it may repeat a survivor's work, mostly when messages are lost or crashes come close together. `fibonacci 14 --nodes 6 --loss 31 --crash 0@186 --seed 9162` repeats 17 such tasks. Asking every node first would save some, and delay each restart.
+None.
 
 ## Rules that must always hold
 1. The answer is the one that a single machine gives, whatever is lost, repeated or crashes.
@@ -19,6 +16,9 @@
 10. Once a node has heard that a peer has come back, what that peer sent before its crash counts only for the results that it carries. It gets no grant, starts no task, renews or releases no loan, confirms nothing, and is no sign of life.
 
 ## Other rules
+- The lowest-numbered node that seems alive restarts the original problem.
+- Salvage is counted in tasks of the final answer: those that came inside an adopted result. Each counts once, however often it was adopted.
+- A restarted parent doesn't wait for orphans that it hasn't heard of, so it may repeat a survivor's work.
 - A node does one step in a tick, and a task takes two: one to split it, and one to finish it. A thief splits a stolen task as it arrives.
 - Of equally shallow tasks, a thief gets the one that was created first.
 - A thief that has found other work by the time a task arrives gives it back, and that isn't counted as a steal.

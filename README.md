@@ -39,7 +39,7 @@ It exits with 0 for an answer, 1 if every node is dead for good, 2 for a wrong o
 ## How it works
 - **Stealing** (src/node/stealing.stet). A node works on its own deepest task. An idle one asks a random peer, and gets that peer's shallowest waiting task, along with the parts of it that are already known. Results are sent until they're confirmed, and packets are numbered so that one that's repeated or overtaken can't start or end a loan.
 - **Failures** (src/node/failures.stet). No node is told of a crash. A loan ends when heartbeats stop naming it, and the lender restarts the task. The lowest-numbered survivor restarts the original problem. Once a node is known to have come back, what it sent before its crash counts only for the results in it.
-- **Orphans** (src/node/orphans.stet). A thief that loses its lender stops, and advertises to every node what it has finished, including what it had already returned. A restarted parent adopts those results, whether they come before the restart or after.
+- **Orphans** (src/node/orphans.stet). A thief that loses its lender stops, and advertises to every node what it has finished, including what it had already returned. A restarted parent adopts those results, whether they come before the restart or after. It doesn't wait for orphans that it hasn't heard of, so some work may be repeated.
 
 src/board.stet holds one node's tasks and results, and src/cluster.stet runs the nodes on src/network.stet.
 
