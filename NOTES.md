@@ -1,7 +1,7 @@
 # Notes
 
 ## Open questions
-None.
+- Should a node advertise an orphan again if its advertiser has crashed? It doesn't, whether or not the advertiser came back, so a restarted parent on a third node may miss it if its own copy was lost. Advertising it again would close that gap, for a message from every node to every other.
 
 ## Rules that must always hold
 1. The answer is the one that a single machine gives, whatever is lost, repeated or crashes.
