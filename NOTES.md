@@ -1,32 +1,38 @@
 # Notes
 
 ## Open questions
-- Should a node advertise an orphan again if its advertiser has crashed? It doesn't, whether or not the advertiser came back, so a restarted parent on a third node may miss it if its own copy was lost. Advertising it again would close that gap, for a message from every node to every other.
+None.
 
 ## Rules that must always hold
-1. The answer is the one that a single machine gives, whatever is lost, repeated or crashes.
+1. The answer is the one that a single machine gives for the calculation or the file, whatever is lost, repeated or crashes.
 2. A parent combines exactly one result for each child, in the children's order.
 3. A thief gets the shallowest task that's waiting at the node it asked.
-4. A node never computes or lends a task, or any part of one, whose result it has computed or received since it last came up, whatever has happened to the sender.
+4. A node never lends or spends a tick on a task, or any part of one, whose result it has computed or received since it last came up, whatever has happened to the sender.
 5. When a parent's node dies, the results that its surviving children finished reach the restarted parent, even if messages are lost.
 6. As long as one node stays up, the answer arrives.
 7. The same command prints the same report.
-8. With no crash and no lost message, each task is computed once and nothing is salvaged, however messages are delayed or repeated.
+8. With no crash and no lost message, each task is computed once, the work spent is the work needed and nothing is salvaged, however long a task takes and however messages are delayed or repeated.
 9. While every parent's node is alive, and heartbeats and awaited results get through, nothing is salvaged or computed twice, whatever else is lost.
 10. Once a node has heard that a peer has come back, what that peer sent before its crash counts only for the results that it carries. It gets no grant, starts no task, renews or releases no loan, confirms nothing, and is no sign of life.
+11. A task is finished only by one node spending its whole cost, in ticks in a row.
 
 ## Other rules
 - The lowest-numbered node that seems alive restarts the original problem.
 - Salvage is counted in tasks of the final answer: those that came inside an adopted result. Each counts once, however often it was adopted.
 - A restarted parent doesn't wait for orphans that it hasn't heard of, so it may repeat a survivor's work.
-- A node does one step in a tick, and a task takes two: one to split it, and one to finish it. A thief splits a stolen task as it arrives.
+- A node does one step in a tick. A task takes one to split it, and as many as its cost to finish it. A thief splits a stolen task as it arrives. Every task of a built-in calculation costs 1.
+- A node that's partway through finishing a task does no other work, asks for no task and gives back any that arrives. It still answers messages, lends waiting tasks, sends heartbeats and restarts the original problem when that's due.
+- It stops at once if the result of that task, or of one that contains it, arrives, and is free in that same tick. Its own crash loses the progress.
+- If it abandons the work around that task, it carries on with that one task. The result is an orphan, all of whose tasks are salvage. It's adopted if its parent has been restarted on that node, and otherwise advertised. Meanwhile that parent doesn't lend the task or start it again.
+- A node that leaves the original problem while finishing it carries on in the same way. If it finishes first, the whole answer is salvage.
 - Of equally shallow tasks, a thief gets the one that was created first.
 - A thief that has found other work by the time a task arrives gives it back, and that isn't counted as a steal.
 - A round trip is twice `--delay`. Heartbeats go out once in each. A thief gives up on a silent lender after 8 round trips, and a lender takes a task back after 12, as does a survivor the original problem.
 - Lost messages can make a live node seem dead, so work may be salvaged in a run with no crash. Repeats alone cost only messages and ticks: a repeated request to steal is answered again, and the thief gives back a task that it can't use.
 - A result whose parent is alive on the same node isn't an orphan, and isn't advertised, even if another node that asked for it dies.
 - A node that's sent a result whose parent is on a third node keeps it, and advertises it only if the sender seems to have died.
-- A result that arrives after its sender is known to have come back is confirmed, adopted and passed on like any other of its kind. If its parent isn't at that node, and the node hasn't borrowed its task, it's advertised at once. An orphan from an advertisement isn't advertised again, but is sent back to its sender, which has forgotten it.
+- A result that arrives after its sender is known to have come back is confirmed, adopted and passed on like any other of its kind. If its parent isn't at that node, and the node hasn't borrowed its task, it's advertised at once. An orphan from an advertisement is only sent back to its sender, which has forgotten it.
+- An orphan isn't advertised again when its advertiser crashes, whether or not that comes back. A node whose own copy was lost may then repeat the work.
 - A thief doesn't start a task if it has already heard that the lender has since ended that loan, and that isn't counted as a steal.
 - If two nodes have the original problem, the higher-numbered one leaves it to the lower once it hears of that.
 - A crash loses all of a node's memory, apart from a count of its crashes. Messages that it has already sent still arrive.
@@ -34,3 +40,7 @@
 - The run ends as soon as any node has the answer, and crashes that were set for later don't happen.
 - `computed` counts every time that any node finished a task, including work that a crash then lost.
 - `fibonacci` takes up to 92, the largest that fits in 64 bits. `queens` takes a 16-bit number, and `primes` and ticks take 32-bit ones.
+- A file with several faults is refused for the first of these that it has: a malformed line or a second definition, an undefined name, a circle, a definition that's never reached, a path that's too long, and too high a total cost.
+- In a file, a number is plain digits, with a minus sign if it's negative. `+5` and `1,000` are malformed, and so is `a=1`, which is one word. A cost of any size is well formed, and counts toward the total.
+- A comment needn't be UTF-8, and a byte order mark at the start of a file is ignored.
+- In a file's report, the original problem's path is `/:NAME`.
