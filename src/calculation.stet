@@ -2,21 +2,20 @@
 // answer follows from theirs.
 part calculation/proofs
 
-import cli
 import ./answers {
-  count_solutions, fibonacci_number, is_peaceful, is_prime_number, primes_between,
-  solutions_left_of,
+  applied, count_solutions, defined_answer, first_defined_answers, fibonacci_number, is_peaceful,
+  is_prime_number, primes_between, solutions_left_of,
 }
+import ./job { Job, position_of }
 import ./task_path { TaskPath }
 
 pub type FibonacciIndex = Int where 0 <= it <= 92  // The next one doesn't fit in an Int.
 
 pub type Calculation =
-  | fibonacci(n: FibonacciIndex)  // the Nth Fibonacci number
-  | queens(n: u16)                // count the ways to place N queens on an N by N board
-  | primes(n: u32)                // list the primes up to N
-
-Calculation is cli.Cli
+  | fibonacci(n: FibonacciIndex)
+  | queens(n: u16)
+  | primes(n: u32)
+  | file(Frozen<Job>)  // Every result names its calculation, so they all share one copy.
 
 // A count is a list of one number.
 pub type Answer = List<Int>
@@ -26,6 +25,7 @@ pub spec fn right_answer(calculation: Calculation) -> [Int] {
     :fibonacci(n) => [fibonacci_number(n)]
     :queens(n) => [count_solutions(n, [])]
     :primes(n) => primes_between(1, n + 1)
+    :file(job) => defined_answer(job.value, 0)
   }
 }
 
@@ -35,7 +35,7 @@ pub spec fn one_machine(calculation: Calculation, path: TaskPath) -> [Int] {
 
   width = calculation.width(path)
   if width == 0 { return calculation.solve(path) }
-  merged(calculation, first_answers(calculation, path, width))
+  merged(calculation, path, first_answers(calculation, path, width))
 }
 
 // What it gets for a task's first few children, one after another.
@@ -60,8 +60,15 @@ pub spec fn first_task_counts(calculation: Calculation, path: TaskPath, count: I
   first_task_counts(calculation, path, count - 1) + task_count(calculation, path + [count - 1])
 }
 
-pub spec fn merged(calculation: Calculation, numbers: [Int]) -> [Int] {
-  if calculation is :primes(_) { numbers } else { [numbers.sum()] }
+pub spec fn merged(calculation: Calculation, path: TaskPath, numbers: [Int]) -> [Int] {
+  match calculation {
+    :fibonacci(_) | :queens(_) => [numbers.sum()]
+    :primes(_) => numbers
+    :file(job) => {
+      some(:parent(operation, _)) = job.definition_of(path)?.body else return []
+      applied(operation, numbers)
+    }
+  }
 }
 
 pub fn Calculation.size(self) -> u32 {
@@ -69,6 +76,7 @@ pub fn Calculation.size(self) -> u32 {
     :fibonacci(n) => u32(n)
     :queens(n) => n
     :primes(n) => n
+    :file(job) => u32(job.definitions[0].height)
   }
 }
 
@@ -81,6 +89,11 @@ pub fn Calculation.width(self, path: [Int]) -> Size {
     :fibonacci(n) => if fibonacci_index(n, path) >= 2 { 2 } else { 0 }
     :queens(n) => if path.size < n and is_last_queen_safe(path) { n } else { 0 }
     :primes(n) => if span_of(n, path).count >= 2 { 2 } else { 0 }
+    :file(job) => if job.definition_of(path) is some(found) {
+      found.body.children().size
+    } else {
+      0
+    }
   }
 }
 
@@ -96,18 +109,29 @@ pub fn Calculation.solve(self, path: [Int]) -> Answer {
       span = span_of(n, path)
       if span.count == 1 and is_prime(span.first) { [span.first] } else { [] }
     }
+    :file(job) => if job.definition_of(path)?.body is some(:leaf(number)) { [number] } else { [] }
   }
 }
 
-// Returns a parent's answer, given its children's one after another. For primes, their order
-// matters.
-pub fn Calculation.merge(self, numbers: List<Int>) -> Answer {
-  claim result == merged(self, numbers)
+// Returns a parent's answer, given its children's one after another. For primes and `join`, their
+// order matters.
+pub fn Calculation.merge(self, path: TaskPath, numbers: List<Int>) -> Answer {
+  claim result == merged(self, path, numbers)
 
   match self {
     :fibonacci(_) | :queens(_) => [numbers.sum()]
     :primes(_) => numbers
+    :file(job) => {
+      some(:parent(operation, _)) = job.definition_of(path)?.body else panic("it has children")
+      operation.apply(numbers)
+    }
   }
+}
+
+// Only a file's tasks have names.
+pub fn Calculation.name(self, path: [Int]) -> Str? {
+  :file(job) = self else return none
+  job.definition_of(path)?.name
 }
 
 // The children of F(n) are F(n - 1) and F(n - 2).

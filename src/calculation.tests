@@ -1,4 +1,4 @@
-import ./helpers { run_alone }
+import ./helpers { from_file, run_alone }
 
 test "Fibonacci numbers" {
   answers = List.filled_by(11, n => run_alone(:fibonacci(n)))
@@ -23,4 +23,11 @@ test "the ends of the largest range of primes" {
   largest = Calculation.primes(4_294_967_295)
   expect run_alone(largest, List.filled(29, 1)) == [4_294_967_291]
   expect run_alone(largest, List.filled(29, 0)) == [2, 3, 5, 7]
+}
+
+test "an operation takes all the numbers in its children's lists" {
+  (operation, answer) =
+    each(("join", "[3, -9, 3, 3]"), ("sum", "[0]"), ("min", "[-9]"), ("max", "[3]"))
+  job = from_file("top = {operation} list a\nlist = join a b a\na = 3\nb = -9")
+  expect "{run_alone(job)}" == answer
 }

@@ -6,8 +6,10 @@ pub type Height = Int where 0 <= it <= 100
 
 pub type Operation = join | sum | min | max
 
+pub type Children<Child> = List<Child> where 1 <= it.size <= 1000
+
 // A file gives each child by its name, and a job by its position.
-pub type Body<Child> = leaf(Number) | parent(Operation, List<Child>)
+pub type Body<Child> = leaf(Number) | parent(Operation, Children<Child>)
 
 pub data Definition {
   name: Text,
@@ -28,4 +30,40 @@ pub data Job { definitions: List<Definition> }
 
 pub fn Body.children(self) -> [Child] {
   if self is :parent(_, children) { children } else { [] }
+}
+
+// The position of a task's definition, or none if the job has no such task.
+pub spec fn position_of(job: Job, path: [Int]) -> Size? {
+  claim if result is some(at) {
+    at < job.definitions.size
+      and path.size + job.definitions[at].height <= job.definitions[0].height
+  }
+
+  index = path.last() else return 0
+  job.definitions[try position_of(job, path[..path.size - 1])].body.children().get(index)
+}
+
+fn Job.find(self, path: [Int]) -> Size? {
+  claim result == position_of(self, path)
+
+  var found: Size? = 0
+  for step, index in path {
+    invariant found == position_of(self, path[..step])
+
+    if found is some(at) { found = @definitions[at].body.children().get(index) }
+  }
+
+  found
+}
+
+pub fn Job.definition_of(self, path: [Int]) -> read Definition? { @definitions[try @find(path)] }
+
+// Returns a parent's answer, given its children's one after another.
+pub fn Operation.apply(self, numbers: List<Int>) -> List<Int> {
+  match self {
+    :join => numbers
+    :sum => [numbers.sum()]
+    :min => [numbers.min() else panic("every answer in a job has a number")]
+    :max => [numbers.max() else panic("every answer in a job has a number")]
+  }
 }

@@ -84,6 +84,7 @@ fn children_first(entries: [Entry], bodies: [Body<Size>]) -> List<u32> {
     fail Refusal.part_of_itself(entry.number, entry.line.name)
   }
 
+  // allow(slow-guard): It checks only the one starting point.
   if links.reached([0]).find(false) is some(at) {
     fail Refusal.never_reached(entries[at].number, entries[at].line.name)
   }

@@ -1,7 +1,5 @@
 // Reads one line of a job's file, such as `both = join east west cost=5  # a comment`.
-import ./job { Body, Cost, Number, Operation }
-
-const max_children = 1000
+import ./job { Body, Children, Cost, Number, Operation }
 
 pub data Line { name: Text, body: Body<Text>, cost: Cost }
 
@@ -31,8 +29,8 @@ pub fn read(text: Str) -> Line? {
 
 fn read_body(first: Str, rest: [Str]) -> Body<Text> {
   if Operation.from_name(first) is some(operation) {
-    if not 1 <= rest.size <= max_children { fail Malformed.child_count }
-    return :parent(operation, rest.map(word => read_name(word)))
+    names = Children<Text>.of(rest.map(word => read_name(word))) else fail Malformed.child_count
+    return :parent(operation, names)
   }
 
   if rest.is_empty() { return :leaf(read_number(first) else fail Malformed.number) }

@@ -1,5 +1,5 @@
 // These tests run the real main on a simulated machine.
-import server/scenarios { CommandResult, run_command }
+import server/scenarios { CommandResult, run_command, write_file }
 
 fn with_tool(scene: fn()) { scenarios.run(main, autostart: false, scene) }
 
@@ -181,5 +181,52 @@ test "any value of an option gives an answer, or is outside its range in --help 
 
     help = run_command("--help").stdout
     expect help.lines().any(line => line.contains("--{option.name} ") and line.contains(range))
+  })
+}
+
+// Runs `file job.txt` on some text.
+fn run_file(text: [u8], options: Str = "") -> CommandResult {
+  write_file("job.txt", text)
+  run_command("file job.txt {options}")
+}
+
+test "a file's answer is printed, and its paths have names" with scenarios {
+  with_tool(() => {
+    job = concat(["both = join east west # caf", [0xe9], "\neast = 1\nwest = sum east east"])
+    run = run_file(job, "--nodes 2 --delay 1")
+    expect run.exit_code == 0
+    expect run.stdout.lines().first_items(3) == [
+      "tick 3: node 1 stole /1:west from node 0",
+      "tick 5: node 0 stole /1/1:east from node 1",
+      "answer:   1 2",
+    ]
+  })
+}
+
+test "a file that can't be run is refused in one line that names it" with scenarios {
+  doubling = List.filled_by(70, n => "t{n} = sum t{n + 1} t{n + 1}\n").join("") + "t70 = 1\n"
+  (text, complaint) = each(
+    ("# Totals\nall = sum a b\na = 1\n\nb = join a b\n", "line 5: b is part of itself"),
+    (doubling, "the total cost is above 10,000,000"),
+    ("", "it has no definition"),
+  )
+
+  with_tool(() => {
+    expect run_file(text)
+      == CommandResult { exit_code: 2, stderr: "salvage: job.txt: {complaint}\n" }
+  })
+}
+
+test "a file that can't be read is refused" with scenarios {
+  with_tool(() => {
+    expect run_command("file gone.txt")
+      == CommandResult { exit_code: 2, stderr: "salvage: gone.txt: no such file or folder\n" }
+  })
+}
+
+test "--help describes the file" with scenarios {
+  with_tool(() => {
+    help = run_command("--help").stdout
+    expect ["file PATH", "NAME = NUMBER", "join|sum|min|max"].all(words => help.contains(words))
   })
 }

@@ -38,7 +38,12 @@ pub fn combine(calculation: Calculation, path: TaskPath, children: [Outcome]) ->
     numbers.extend(child.answer.value)
   }
 
-  answer = if children.is_empty() { calculation.solve(path) } else { calculation.merge(numbers) }
+  answer = if children.is_empty() {
+    calculation.solve(path)
+  } else {
+    calculation.merge(path, numbers)
+  }
+
   tasks = 1 + children.sum(child => child.tasks)
   salvaged = children.sum(child => child.salvaged)
   Outcome { calculation, path, answer: Frozen.of(answer), tasks, salvaged }

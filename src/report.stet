@@ -1,17 +1,19 @@
 // The words that the command prints.
+import ./calculation { Calculation }
 import ./cluster { Entry, Summary }
 import ./network { Traffic }
 import ./task_path { show }
 
 // Returns none for an event that's too common to list.
-pub fn describe(entry: Entry) -> Text? {
+pub fn describe(calculation: Calculation, entry: Entry) -> Text? {
   deed = match entry.event {
     :finished(_) => return none
-    :stole(path, victim) => "stole {show(path)} from node {victim}"
-    :gave_up_on(path, thief) => "took back {show(path)}, with no word of it from node {thief}"
-    :advertised(top, results, tasks) => "advertised {results.with_noun("result", "results")} within {show(top)} ({count_tasks(tasks)})"
+    :stole(path, victim) => "stole {label(calculation, path)} from node {victim}"
+    :gave_up_on(path, thief) =>
+      "took back {label(calculation, path)}, with no word of it from node {thief}"
+    :advertised(top, results, tasks) => "advertised {results.with_noun("result", "results")} within {label(calculation, top)} ({count_tasks(tasks)})"
     :adopted(paths, tasks) =>
-      "adopted {paths.map(path => show(path)).join(", ")} ({count_tasks(tasks)})"
+      "adopted {paths.map(path => label(calculation, path)).join(", ")} ({count_tasks(tasks)})"
     :took_over_root => "restarted the original problem"
     :yielded_root(to) => "left the original problem to node {to}"
     :crashed => "crashed"
@@ -33,6 +35,10 @@ pub fn summarize(summary: Summary) -> Text {
     salvaged: {count_tasks(outcome.salvaged)}
     messages: {sent.with_commas()} sent, {lost.with_commas()} lost, {repeated.with_commas()} repeated
     """
+}
+
+fn label(calculation: Calculation, path: [Int]) -> Text {
+  if calculation.name(path) is some(name) { "{show(path)}:{name}" } else { show(path) }
 }
 
 fn count_tasks(count: Int) -> Text { count.with_noun("task", "tasks") }

@@ -1,8 +1,10 @@
 import ./event { Event }
-import ./helpers { outcome_of }
+import ./helpers { from_file, outcome_of }
 import ./outcome
 
-fn line_for(event: Event) -> Text { describe(Entry { tick: 9, node: 2, event }) else "no line" }
+fn line_for(event: Event) -> Text {
+  describe(:queens(4), Entry { tick: 9, node: 2, event }) else "no line"
+}
 
 test line_for {
   :finished([1])                => "no line"
@@ -14,6 +16,18 @@ test line_for {
   :yielded_root(0)              => "tick 9: node 2 left the original problem to node 0"
   :crashed                      => "tick 9: node 2 crashed"
   :came_back                    => "tick 9: node 2 came back, with its memory empty"
+}
+
+test "a file's paths are followed by their names" {
+  job = from_file("top = join mid leaf\nmid = sum leaf\nleaf = 1")
+  (event, deed) = each(
+    (Event.stole([0, 0], 3), "stole /0/0:leaf from node 3"),
+    (Event.gave_up_on([0], 3), "took back /0:mid, with no word of it from node 3"),
+    (Event.advertised([], 2, 3), "advertised 2 results within /:top (3 tasks)"),
+    (Event.adopted([[0], [1]], 3), "adopted /0:mid, /1:leaf (3 tasks)"),
+  )
+
+  expect describe(job, Entry { tick: 9, node: 2, event }) == "tick 9: node 2 {deed}"
 }
 
 test "the summary prints each count in its place" {

@@ -8,6 +8,7 @@ pub proof fn one_machine_is_right(calculation: Calculation) {
     :fibonacci(n) => fibonacci_is_right(n, [])
     :queens(n) => queens_are_right(n, [])
     :primes(n) => primes_are_right(n, [])
+    :file(job) => file_is_right(job, [], 0)
   }
 }
 
@@ -108,5 +109,23 @@ proof fn attack_spoils_all(n: Int, columns: [Int]) {
     }
 
     prove every limit in 0..=n { solutions_left_of(n, columns, limit) == 0 }
+  }
+}
+
+proof fn file_is_right(job: Frozen<Job>, path: TaskPath, at: Size) {
+  require position_of(job.value, path) == at
+  decreases job.definitions[at].height
+  claim one_machine(:file(job), path) == defined_answer(job.value, at)
+
+  if job.definitions[at].body is :parent(_, children) {
+    prove every index, child in children {
+      one_machine(:file(job), path + [index]) == defined_answer(job.value, child)
+    } by {
+      file_is_right(job, path + [index], child)
+    }
+
+    prove every count in 0..=children.size {
+      first_answers(:file(job), path, count) == first_defined_answers(job.value, at, count)
+    }
   }
 }
