@@ -10,12 +10,17 @@ pub type Stage =
 
 pub data Task { path: TaskPath, stage: Stage }
 
-pub type Step = started(TaskPath) | finished(Outcome)
+// A task that's partway through being finished.
+pub data Progress { path: TaskPath, children: List<Outcome>, spent: Int = 0 }
+
+// What one tick of work did. A task that has only advanced needs more ticks.
+pub type Step = started(TaskPath) | advanced(TaskPath) | finished(Outcome)
 
 pub type Board {
   pub readonly calculation: Calculation,
   pub readonly tasks: List<Task> = [],
   pub readonly results: List<Outcome> = [],  // A result replaces those of its task's parts.
+  pub readonly finishing: Progress? = none,
 }
   claim every known in @results { known.calculation == @calculation }
   // There's no work to do on a task whose result is known, nor on any part of it.
@@ -100,10 +105,12 @@ pub fn Board.learn(edit self, news: Outcome) {
   @tasks.retain(task => not is_within(task.path, news.path))
   @results.retain(known => not is_within(known.path, news.path))
   @results.push(news)
+  if @is_finishing_within(news.path) { @finishing = none }
 }
 
-// Finishes a task if one is ready, or else starts the deepest one that's waiting, which leaves the
-// large ones for thieves. Returns none if there's nothing to do.
+// Spends a tick on finishing a task if one is ready, and keeps to that task until it's done. Or
+// else starts the deepest one that's waiting, which leaves the large ones for thieves. Returns none
+// if there's nothing to do.
 pub fn Board.work(edit self) -> Step? {
   claim if has_waiting(old @tasks) { result is not none }
   claim if result is some(:started(path)) { not settles(old @results, path) }
@@ -111,8 +118,14 @@ pub fn Board.work(edit self) -> Step? {
     not settles(old @results, done.path) and settles(@results, done.path)
   }
 
-  if @find_ready() is some((path, children)) {
-    done = outcome.combine(@calculation, path, children)
+  if @finishing is none and @find_ready() is some((path, children)) {
+    @finishing = Progress { path, children }
+  }
+
+  if edit @finishing is some(progress) {
+    progress.spent += 1
+    if progress.spent < @calculation.cost(progress.path) { return :advanced(progress.path) }
+    done = outcome.combine(@calculation, progress.path, progress.children)
     @learn(done)
     return :finished(done)
   }
@@ -143,6 +156,7 @@ pub fn Board.take_back(edit self, path: [Int]) {
 // Drops a task and its unfinished parts, but keeps their results.
 pub fn Board.abandon(edit self, path: [Int]) {
   @tasks.retain(task => not is_within(task.path, path))
+  if @is_finishing_within(path) { @finishing = none }
 }
 
 // Marks the results of the chosen tasks as orphans, and returns them.
@@ -174,7 +188,11 @@ pub fn Board.has_parent_of(self, path: [Int]) -> Bool {
 
 // Whether every unfinished task is waiting for another node.
 pub fn Board.is_idle(self) -> Bool {
-  @tasks.all(task => task.stage != :waiting) and @find_ready() is none
+  @finishing is none and @tasks.all(task => task.stage != :waiting) and @find_ready() is none
+}
+
+fn Board.is_finishing_within(self, top: [Int]) -> Bool {
+  @finishing is some(progress) and is_within(progress.path, top)
 }
 
 // Returns the position of the waiting task whose depth ranks lowest.

@@ -1,5 +1,5 @@
 import sim
-import ./helpers { Sample, count_tasks, outcome_of, run_alone }
+import ./helpers { Sample, count_tasks, from_file, outcome_of, run_alone }
 
 // Works until there's nothing to do, and returns the tasks that were finished.
 fn Board.drain(edit self) -> List<TaskPath> {
@@ -65,4 +65,16 @@ test "a step costs no more when a sibling's answer is long" {
   board.learn(outcome_of(calculation, [0]))
   answer_bytes = 8 * board.results[0].answer.value.size
   expect sim.bytes_allocated(() => { _ = board.work() }) < answer_bytes
+}
+
+test "a task takes its cost in ticks in a row, though another becomes ready meanwhile" {
+  job = from_file("top = join a b\na = sum c\nb = 2 cost=3\nc = 1")
+  var board = Board(job)
+  board.start([0])
+  expect board.lend() == [0, 0]
+  board.start([1])
+  expect board.work() == :advanced([1]) and not board.is_idle()
+  board.learn(outcome_of(job, [0, 0]))
+  expect board.work() == :advanced([1]) and board.work() == :finished(outcome_of(job, [1]))
+  expect board.work() == :finished(outcome_of(job, [0]))
 }

@@ -6,7 +6,7 @@ import ./answers {
   applied, count_solutions, defined_answer, first_defined_answers, fibonacci_number, is_peaceful,
   is_prime_number, primes_between, solutions_left_of,
 }
-import ./job { Job, position_of }
+import ./job { Cost, Job, position_of }
 import ./task_path { TaskPath }
 
 pub type FibonacciIndex = Int where 0 <= it <= 92  // The next one doesn't fit in an Int.
@@ -95,6 +95,13 @@ pub fn Calculation.width(self, path: [Int]) -> Size {
       0
     }
   }
+}
+
+// Returns how many ticks it takes to finish a task, once its children's results are there.
+pub fn Calculation.cost(self, path: [Int]) -> Cost {
+  claim never panics
+
+  if self is :file(job) and job.definition_of(path) is some(found) { found.cost } else { 1 }
 }
 
 // Returns a leaf's answer.

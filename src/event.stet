@@ -3,6 +3,7 @@ import ./message { NodeId }
 import ./task_path { TaskPath }
 
 pub type Event =
+  | advanced(TaskPath)  // It spent a tick on finishing a task, which needs more.
   | finished(TaskPath)
   | stole(TaskPath, victim: NodeId)
   | gave_up_on(TaskPath, thief: NodeId)

@@ -129,6 +129,7 @@ pub fn Node.tick(edit self) {
 fn Node.work(edit self) {
   match @board.work() {
     some(:started(path)) => @adopt_children(path)
+    some(:advanced(path)) => @note(:advanced(path))
     some(:finished(done)) => {
       @note(:finished(done.path))
       @tell_victims(done)

@@ -1,5 +1,5 @@
 // Each test plays a node's peers by hand.
-import ./helpers { outcome_of }
+import ./helpers { from_file, outcome_of }
 
 const primes = Calculation.primes(16)
 
@@ -555,4 +555,52 @@ test "a late message gets no grant, starts no task, touches no loan and is no si
   expect node.board.tasks == before.board.tasks and node.told(0) == [:grant([0, 0], [])]
   expect node.lent.all == before.lent.all and node.borrowed.all == before.borrowed.all
   expect node.peers[0].heard_at == 0 and node.root_heard_at == 0
+}
+
+// /1/0 takes long enough for any timeout, and so does /1 once its children are done.
+fn slow_job() -> Calculation {
+  from_file("""
+    top = join quick pair quick cost=50
+    pair = sum slow quick cost=50
+    slow = 2 cost=50
+    quick = 1
+    """)
+}
+
+fn slow_node(id: NodeId) -> Node {
+  Node(id, 0, Charter { calculation: slow_job(), node_count: 3, round_trip: 2 }, random.new(1))
+}
+
+fn slow_orphan(path: TaskPath) -> Message {
+  :results([outcome_of(slow_job(), path).orphaned()], [])
+}
+
+fn Node.ticks_spent_on(self, path: TaskPath) -> Int {
+  @output.events.count(event => event == :advanced(path) or event == :finished(path))
+}
+
+test "a node that's finishing a task lends and sends heartbeats, but asks for no task and takes none" {
+  var node = slow_node(1)
+  node.hear(0, :grant([1], []))
+  node.wait(2)
+  node.hear(2, :steal)
+  node.hear(2, :grant([0], []))
+  node.wait_hearing(48, 0, Heartbeat { lent: [[1]], has_root: true })
+  expect node.told(2) == [:grant([1, 1], []), :release([0])]
+  expect node.output.packets.count(packet => packet.message is :heartbeat(_)) == 25
+  expect node.output.packets.all(packet => packet.message is not :steal)
+  expect node.finished().is_empty() and node.ticks_spent_on([1, 0]) == 49
+  node.wait(1)
+  expect node.finished() == [[1, 0]]
+}
+
+test "a node stops finishing a task when a result covers it, and is free in that same tick" {
+  var node = slow_node(1)
+  node.hear(0, :grant([1, 0], []))
+  node.wait(5)
+  node.hear(2, :heartbeat(Heartbeat {}), life: each(0, 1))  // So the result may be late.
+  node.hear(2, slow_orphan(if each(true, false) { [1, 0] } else { [1] }))
+  node.hear(0, :grant([2], []), number: 1)
+  node.wait(1)
+  expect node.ticks_spent_on([1, 0]) == 5 and node.finished() == [[2]]
 }

@@ -7,7 +7,7 @@ import ./task_path { show }
 // Returns none for an event that's too common to list.
 pub fn describe(calculation: Calculation, entry: Entry) -> Text? {
   deed = match entry.event {
-    :finished(_) => return none
+    :advanced(_) | :finished(_) => return none
     :stole(path, victim) => "stole {label(calculation, path)} from node {victim}"
     :gave_up_on(path, thief) =>
       "took back {label(calculation, path)}, with no word of it from node {thief}"

@@ -7,6 +7,7 @@ fn line_for(event: Event) -> Text {
 }
 
 test line_for {
+  :advanced([1])                => "no line"
   :finished([1])                => "no line"
   :stole([0, 1], 3)             => "tick 9: node 2 stole /0/1 from node 3"
   :gave_up_on([1], 3)           => "tick 9: node 2 took back /1, with no word of it from node 3"
