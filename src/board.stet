@@ -11,7 +11,12 @@ pub type Stage =
 pub data Task { path: TaskPath, stage: Stage }
 
 // A task that's partway through being finished.
-pub data Progress { path: TaskPath, children: List<Outcome>, spent: Int = 0 }
+pub data Progress {
+  path: TaskPath,
+  children: List<Outcome>,
+  spent: Int = 0,
+  is_abandoned: Bool = false,  // The work around it was dropped, so its result will be an orphan.
+}
 
 // What one tick of work did. A task that has only advanced needs more ticks.
 pub type Step = started(TaskPath) | advanced(TaskPath) | finished(Outcome)
@@ -89,7 +94,8 @@ pub fn Board.start(edit self, path: TaskPath) {
   @tasks.push(Task { path, stage: :split })
   for index in 0..@calculation.width(path) {
     child = task_path.child(path, index)
-    if not @is_settled(child) and not @has_task(child) {
+    is_in_hand = @has_task(child) or (@finishing is some(progress) and progress.path == child)
+    if not is_in_hand and not @is_settled(child) {
       @tasks.push(Task { path: child, stage: :waiting })
     }
   }
@@ -105,7 +111,7 @@ pub fn Board.learn(edit self, news: Outcome) {
   @tasks.retain(task => not is_within(task.path, news.path))
   @results.retain(known => not is_within(known.path, news.path))
   @results.push(news)
-  if @is_finishing_within(news.path) { @finishing = none }
+  if @finishing is some(progress) and is_within(progress.path, news.path) { @finishing = none }
 }
 
 // Spends a tick on finishing a task if one is ready, and keeps to that task until it's done. Or
@@ -125,7 +131,8 @@ pub fn Board.work(edit self) -> Step? {
   if edit @finishing is some(progress) {
     progress.spent += 1
     if progress.spent < @calculation.cost(progress.path) { return :advanced(progress.path) }
-    done = outcome.combine(@calculation, progress.path, progress.children)
+    var done = outcome.combine(@calculation, progress.path, progress.children)
+    if progress.is_abandoned { done = done.orphaned() }
     @learn(done)
     return :finished(done)
   }
@@ -153,10 +160,13 @@ pub fn Board.take_back(edit self, path: [Int]) {
   }
 }
 
-// Drops a task and its unfinished parts, but keeps their results.
+// Drops a task and its unfinished parts, but keeps their results. A part that's partway through
+// being finished is carried on with.
 pub fn Board.abandon(edit self, path: [Int]) {
   @tasks.retain(task => not is_within(task.path, path))
-  if @is_finishing_within(path) { @finishing = none }
+  if edit @finishing is some(progress) and is_within(progress.path, path) {
+    progress.is_abandoned = true
+  }
 }
 
 // Marks the results of the chosen tasks as orphans, and returns them.
@@ -189,10 +199,6 @@ pub fn Board.has_parent_of(self, path: [Int]) -> Bool {
 // Whether every unfinished task is waiting for another node.
 pub fn Board.is_idle(self) -> Bool {
   @finishing is none and @tasks.all(task => task.stage != :waiting) and @find_ready() is none
-}
-
-fn Board.is_finishing_within(self, top: [Int]) -> Bool {
-  @finishing is some(progress) and is_within(progress.path, top)
 }
 
 // Returns the position of the waiting task whose depth ranks lowest.

@@ -133,6 +133,7 @@ fn Node.work(edit self) {
     some(:finished(done)) => {
       @note(:finished(done.path))
       @tell_victims(done)
+      if done.is_orphan() { @adopt_or_advertise(done) }
     }
     none => @try_to_steal()
   }

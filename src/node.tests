@@ -604,3 +604,62 @@ test "a node stops finishing a task when a result covers it, and is free in that
   node.wait(1)
   expect node.ticks_spent_on([1, 0]) == 5 and node.finished() == [[2]]
 }
+
+test "a node that abandons its work does all that it would, but finishes the task that it's on" {
+  var node = slow_node(1)
+  node.hear(0, :grant([1], []))
+  node.wait(2)
+  node.hear(2, :steal)
+  node.hear(0, :release([1]), number: 1)
+  node.hear(0, :grant([1, 0], []), number: 2)
+  node.wait_hearing(48, 0, Heartbeat { has_root: true })
+  expect node.told(2) == [:grant([1, 1], []), :release([1, 1])] and node.board.tasks.is_empty()
+  expect node.told(0) == [:release([1, 0])]
+  node.wait(1)
+  expect node.told(0) == [slow_orphan([1, 0])] and node.ticks_spent_on([1, 0]) == 50
+}
+
+test "an abandoned parent's children are advertised at once, and it follows when it's finished" {
+  var node = slow_node(1)
+  node.hear(0, :grant([1], []))
+  node.wait_hearing(60, 0, Heartbeat { lent: [[1]], has_root: true })
+  _ = node.take_output()
+  node.hear(0, :release([1]), number: 1)
+  expect node.output.events == [:advertised([1], 2, 2)]
+  node.wait_hearing(43, 0, Heartbeat { has_root: true })
+  expect node.output.events.last_items(2) == [:finished([1]), :advertised([1], 1, 3)]
+}
+
+test "a parent that's restarted here doesn't lend the task that's being finished, and adopts it" {
+  var node = slow_node(1)
+  node.hear(0, :grant([1], [outcome_of(slow_job(), [1, 0])]))
+  node.wait(30)
+  for _ in 0..3 { node.hear(2, :steal) }
+  expect node.told(2).filter(message => message is :grant(_, _))
+    == [:grant([0], []), :grant([2], [])]
+  node.wait(22)
+  expect node.output.events.last_items(2) == [:finished([1]), :adopted([[1]], 3)]
+  expect node.ticks_spent_on([1]) == 50 and node.board.result_of([1])?.salvaged == 3
+}
+
+test "an abandoned task is dropped too when its result arrives" {
+  var node = slow_node(1)
+  node.hear(0, :grant([1, 0], []))
+  node.wait(20)
+  node.hear(2, slow_orphan([1, 0]))
+  node.wait(1)
+  expect node.ticks_spent_on([1, 0]) == 20 and node.board.is_idle()
+}
+
+test "a node that leaves the original problem while finishing it says so once, and carries on" {
+  var node = slow_node(1)
+  for index in 0..3 { node.hear(2, slow_orphan([index])) }
+  node.wait(30)  // It restarts the problem at tick 25.
+  _ = node.take_output()
+  node.wait_hearing(44, 0, Heartbeat { has_root: true })
+  expect node.output.events.count(event => event is :yielded_root(_)) == 1
+  expect node.output.packets.all(
+    packet => packet.message is not :heartbeat(Heartbeat { has_root: true, .. })
+  )
+  expect node.board.result_of([]) is some(whole) and whole.is_orphan()
+}

@@ -64,6 +64,15 @@ fn Node.inherit(edit self, from: NodeId, life: Int, news: Outcome) {
   }
 }
 
+// Finds a parent for the result of a task that this node carried on with after abandoning it.
+fn Node.adopt_or_advertise(edit self, orphan: Outcome) {
+  if @board.has_parent_of(orphan.path) {
+    @note(:adopted([orphan.path], orphan.tasks))
+  } else {
+    @advertise(orphan.path)
+  }
+}
+
 fn Node.advertise_if_parentless(edit self, path: TaskPath) {
   known = @board.result_of(path) else return  // It has become part of a larger result.
   if not known.is_orphan() and not @board.has_parent_of(path) { @advertise(path) }
