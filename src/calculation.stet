@@ -60,6 +60,20 @@ pub spec fn first_task_counts(calculation: Calculation, path: TaskPath, count: I
   first_task_counts(calculation, path, count - 1) + task_count(calculation, path + [count - 1])
 }
 
+// The cost of those same tasks.
+pub spec fn total_cost(calculation: Calculation, path: TaskPath) -> Int {
+  decreases (max(Int(calculation.size()) - path.size, 0), calculation.width(path) + 1)
+
+  calculation.cost(path) + first_total_costs(calculation, path, calculation.width(path))
+}
+
+pub spec fn first_total_costs(calculation: Calculation, path: TaskPath, count: Int) -> Int {
+  decreases (max(Int(calculation.size()) - path.size, 0), max(count, 0))
+
+  if count <= 0 or count > calculation.width(path) { return 0 }
+  first_total_costs(calculation, path, count - 1) + total_cost(calculation, path + [count - 1])
+}
+
 pub spec fn merged(calculation: Calculation, path: TaskPath, numbers: [Int]) -> [Int] {
   match calculation {
     :fibonacci(_) | :queens(_) => [numbers.sum()]

@@ -1,6 +1,6 @@
 // Runs the nodes on the simulated network, a tick at a time.
 import random
-import ./calculation { Calculation, one_machine, right_answer, task_count }
+import ./calculation { Calculation, one_machine, right_answer, task_count, total_cost }
 import ./event { Event }
 import ./message { NodeId, Packet }
 import ./network { Conditions, Network, Traffic }
@@ -25,6 +25,7 @@ pub data Summary {
   ticks: Int,
   steals: Int,
   computed: Int,  // how many times any node finished a task
+  spent: Int,     // the ticks that any node put into finishing a task, even in vain
   traffic: Traffic,
 }
 
@@ -41,6 +42,7 @@ type Cluster {
   now: Int = 0,
   steals: Int = 0,
   computed: Int = 0,
+  spent: Int = 0,
 }
 
 // Runs until some node has the answer, and tells `watch` of each event on the way.
@@ -56,14 +58,15 @@ pub fn run(setup: Setup, watch: fn(Entry)) -> Summary {
   }
 
   claim if succeeds { result.outcome.tasks == task_count(setup.calculation, []) }
+  claim if succeeds { result.outcome.cost == total_cost(setup.calculation, []) }
 
   var cluster = Cluster(setup)
   loop {
     cluster.skip_blackout()
     cluster.tick(watch)
     if cluster.outcome(setup.calculation) is some(outcome) {
-      Cluster { now, steals, computed, network, .. } = cluster
-      return Summary { outcome, ticks: now, steals, computed, traffic: network.traffic }
+      Cluster { now, steals, computed, spent, network, .. } = cluster
+      return Summary { outcome, ticks: now, steals, computed, spent, traffic: network.traffic }
     }
   }
 }
@@ -100,6 +103,7 @@ fn Cluster.tick(edit self, watch: fn(Entry)) {
     for packet in output.packets { @network.send(@now, packet) }
     for event in output.events {
       if event is :finished(_) { @computed += 1 }
+      if event is :advanced(_) | :finished(_) { @spent += 1 }
       if event is :stole(_, _) { @steals += 1 }
       watch(Entry { tick: @now, node: id, event })
     }

@@ -230,3 +230,133 @@ test "--help describes the file" with scenarios {
     expect ["file PATH", "NAME = NUMBER", "join|sum|min|max"].all(words => help.contains(words))
   })
 }
+
+fn east_and_west(cost: Int) -> Text {
+  "both = join east west\neast = 1 cost=5\nwest = 2 cost={cost}\n"
+}
+
+test "a file with comments, tabs, CRLF and names that are used twice" with scenarios {
+  job = """
+    # Nightly figures
+    report = join low high sum days cost=4
+
+    low = min days
+    high\t=\tmax days\r
+    sum = sum days tue_2  # Tuesday counts twice
+    days = join mon tue_2 Mon cost=2
+    mon = 30 cost=300
+    tue_2 = -7
+    Mon = 1000000000
+    """
+  expected = """
+    answer:   -7 1000000000 1000000016 30 -7 1000000000
+    ticks:    1,244
+    steals:   0
+    tasks:    21 needed, 21 computed
+    salvaged: 0 tasks
+    work:     1,224 needed, 1,224 spent, 0 salvaged
+    messages: 0 sent, 0 lost, 0 repeated
+    """
+  with_tool(() => {
+    expect run_file(job, "--nodes 1") == CommandResult { stdout: expected + "\n" }
+  })
+}
+
+test "a crash loses the progress on a task" with scenarios {
+  expected = """
+    tick 6: node 0 crashed
+    tick 10: node 0 came back, with its memory empty
+    tick 34: node 0 restarted the original problem
+    answer:   7
+    ticks:    43
+    steals:   0
+    tasks:    1 needed, 1 computed
+    salvaged: 0 tasks
+    work:     10 needed, 15 spent, 0 salvaged
+    messages: 0 sent, 0 lost, 0 repeated
+    """
+  with_tool(() => {
+    expect run_file("solo = 7 cost=10\n", "--nodes 1 --delay 1 --crash 0@6-10")
+      == CommandResult { stdout: expected + "\n" }
+  })
+}
+
+test "a long task is stolen, and no work is wasted" with scenarios {
+  expected = """
+    tick 3: node 1 stole /1:west from node 0
+    answer:   1 2
+    ticks:    103
+    steals:   1
+    tasks:    3 needed, 3 computed
+    salvaged: 0 tasks
+    work:     106 needed, 106 spent, 0 salvaged
+    messages: 155 sent, 0 lost, 0 repeated
+    """
+  with_tool(() => {
+    expect run_file(east_and_west(100), "--nodes 2 --delay 1")
+      == CommandResult { stdout: expected + "\n" }
+  })
+}
+
+test "an abandoned task is finished and advertised" with scenarios {
+  expected = """
+    tick 3: node 1 stole /1:west from node 0
+    tick 10: node 0 crashed
+    tick 30: node 1 advertised 1 result within /1:west (1 task)
+    tick 33: node 1 restarted the original problem
+    tick 33: node 1 adopted /1:west (1 task)
+    answer:   1 2
+    ticks:    39
+    steals:   1
+    tasks:    3 needed, 4 computed
+    salvaged: 1 task
+    work:     34 needed, 39 spent, 28 salvaged
+    messages: 27 sent, 0 lost, 0 repeated
+    """
+  with_tool(() => {
+    expect run_file(east_and_west(28), "--nodes 2 --delay 1 --crash 0@10")
+      == CommandResult { stdout: expected + "\n" }
+  })
+}
+
+test "a node stops a task when its orphan arrives" with scenarios {
+  expected = """
+    tick 3: node 1 stole /1:west from node 0
+    tick 10: node 0 crashed
+    tick 11: node 0 came back, with its memory empty
+    tick 35: node 0 restarted the original problem
+    tick 102: node 1 advertised 1 result within /1:west (1 task)
+    tick 103: node 0 adopted /1:west (1 task)
+    answer:   1 2
+    ticks:    103
+    steals:   1
+    tasks:    3 needed, 4 computed
+    salvaged: 1 task
+    work:     106 needed, 172 spent, 100 salvaged
+    messages: 120 sent, 0 lost, 0 repeated
+    """
+  with_tool(() => {
+    expect run_file(east_and_west(100), "--nodes 2 --delay 1 --crash 0@10-11")
+      == CommandResult { stdout: expected + "\n" }
+  })
+}
+
+test "an abandoned task is adopted by the node that finishes it" with scenarios {
+  expected = """
+    tick 3: node 1 stole /1:west from node 0
+    tick 10: node 0 crashed
+    tick 33: node 1 restarted the original problem
+    tick 102: node 1 adopted /1:west (1 task)
+    answer:   1 2
+    ticks:    109
+    steals:   1
+    tasks:    3 needed, 4 computed
+    salvaged: 1 task
+    work:     106 needed, 111 spent, 100 salvaged
+    messages: 62 sent, 0 lost, 0 repeated
+    """
+  with_tool(() => {
+    expect run_file(east_and_west(100), "--nodes 2 --delay 1 --crash 0@10")
+      == CommandResult { stdout: expected + "\n" }
+  })
+}

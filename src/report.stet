@@ -24,7 +24,7 @@ pub fn describe(calculation: Calculation, entry: Entry) -> Text? {
 }
 
 pub fn summarize(summary: Summary) -> Text {
-  Summary { outcome, ticks, steals, computed, traffic } = summary
+  Summary { outcome, ticks, steals, computed, traffic, .. } = summary
   Traffic { sent, lost, repeated } = traffic
   numbers = outcome.answer.value.map(number => "{number}")
   """
@@ -32,9 +32,17 @@ pub fn summarize(summary: Summary) -> Text {
     ticks:    {ticks.with_commas()}
     steals:   {steals.with_commas()}
     tasks:    {outcome.tasks.with_commas()} needed, {computed.with_commas()} computed
-    salvaged: {count_tasks(outcome.salvaged)}
+    salvaged: {count_tasks(outcome.salvaged)}{work_line(summary)}
     messages: {sent.with_commas()} sent, {lost.with_commas()} lost, {repeated.with_commas()} repeated
     """
+}
+
+// Only a file's report has this line. It comes with the line break before it.
+fn work_line(summary: Summary) -> Text {
+  if summary.outcome.calculation is not :file(_) { return "" }
+  needed = summary.outcome.cost.with_commas()
+  salvaged = summary.outcome.salvaged_cost.with_commas()
+  "\nwork:     {needed} needed, {summary.spent.with_commas()} spent, {salvaged} salvaged"
 }
 
 fn label(calculation: Calculation, path: [Int]) -> Text {

@@ -38,6 +38,7 @@ test "the summary prints each count in its place" {
     ticks: 1001,
     steals: 2002,
     computed: 3003,
+    spent: 3003,
     traffic: Traffic { sent: 6006, lost: 4004, repeated: 1005 },
   }
 
@@ -49,4 +50,23 @@ test "the summary prints each count in its place" {
     salvaged: 11 tasks
     messages: 6,006 sent, 4,004 lost, 1,005 repeated
     """
+}
+
+test "a file's summary has the work too" {
+  job = from_file("top = join a b\na = 1 cost=1000\nb = sum a cost=2000")
+  children = [outcome_of(job, [0]), outcome_of(job, [1]).orphaned()]
+  summary = Summary {
+    outcome: outcome.combine(job, [], children),
+    ticks: 1,
+    steals: 2,
+    computed: 5,
+    spent: 7007,
+    traffic: Traffic {},
+  }
+
+  expect summarize(summary).lines().last_items(3) == [
+    "salvaged: 2 tasks",
+    "work:     4,001 needed, 7,007 spent, 3,000 salvaged",
+    "messages: 0 sent, 0 lost, 0 repeated",
+  ]
 }
