@@ -1,7 +1,7 @@
 # Notes
 
 ## Open questions
-None.
+- May the built-in calculations' runs change a little, to end a standoff sooner? With `--delay 1 --repeats 100`, two nodes could pass their last tasks back and forth forever, against rule 6. A node now misses one request to steal after it has turned down 1,000 tasks without working. That's high so that runs which ended before stay the same, but it leaves a pause of 1,000 ticks or more in a report. A count of 2 or 3 would remove the pause.
 
 ## Rules that must always hold
 1. The answer is the one that a single machine gives for the calculation or the file, whatever is lost, repeated or crashes.
@@ -26,6 +26,7 @@ None.
 - If it abandons the work around that task, it carries on with that one task. The result is an orphan, all of whose tasks are salvage. It's adopted if its parent has been restarted on that node, and otherwise advertised. Meanwhile that parent doesn't lend the task or start it again.
 - A node that leaves the original problem while finishing it carries on in the same way. If it finishes first, the whole answer is salvage.
 - Of equally shallow tasks, a thief gets the one that was created first.
+- A node that has turned down 1,000 tasks for being busy, without doing any work in between, misses one request to steal.
 - A thief that has found other work by the time a task arrives gives it back, and that isn't counted as a steal.
 - A round trip is twice `--delay`. Heartbeats go out once in each. A thief gives up on a silent lender after 8 round trips, and a lender takes a task back after 12, as does a survivor the original problem.
 - Lost messages can make a live node seem dead, so work may be salvaged in a run with no crash. Repeats alone cost only messages and ticks: a repeated request to steal is answered again, and the thief gives back a task that it can't use.

@@ -1,4 +1,4 @@
-import ./helpers { Sample, count_tasks, run_alone }
+import ./helpers { Sample, count_tasks, from_file, run_alone }
 import ./network { Percent }
 
 type FewNodes = Int where 1 <= it <= 6
@@ -163,4 +163,15 @@ test "with a third of all messages lost, nearly all of the survivors' work is sa
   }
 
   expect finished_before > 2000 and done_again * 100 < finished_before
+}
+
+// These runs once never ended.
+test "two nodes don't pass their last tasks back and forth forever" {
+  conditions = Conditions { max_delay: 1, repeats: 100 }
+  outages = [Outage { node: 0, from: 27, until: 33 }]
+  setup = Setup { calculation: :fibonacci(6), node_count: 2, conditions, outages }
+  expect run(setup, _ => {}).outcome.answer.value == [8]
+
+  chains = from_file("top = join a a\na = sum b\nb = sum c c\nc = 1")
+  expect_no_waste(Setup { calculation: chains, node_count: 2, conditions })
 }

@@ -36,6 +36,7 @@ pub type Node {
   lent: Loans = Loans(),
   borrowed: Loans = Loans(),
   next_steal: Int = 0,
+  turned_down: Int = 0,    // the grants that it was too busy for, since it last did any work
   root_heard_at: Int = 0,  // when a peer last said that it had the original problem
   output: Output = Output {},
 }
@@ -127,15 +128,16 @@ pub fn Node.tick(edit self) {
 
 // Does one step of work, or else looks for some.
 fn Node.work(edit self) {
-  match @board.work() {
-    some(:started(path)) => @adopt_children(path)
-    some(:advanced(path)) => @note(:advanced(path))
-    some(:finished(done)) => {
+  step = @board.work() else return @try_to_steal()
+  @turned_down = 0
+  match step {
+    :started(path) => @adopt_children(path)
+    :advanced(path) => @note(:advanced(path))
+    :finished(done) => {
       @note(:finished(done.path))
       @tell_victims(done)
       if done.is_orphan() { @adopt_or_advertise(done) }
     }
-    none => @try_to_steal()
   }
 }
 

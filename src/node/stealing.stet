@@ -1,8 +1,19 @@
 // How tasks go from busy nodes to idle ones, and their results come back.
 part of node
 
+// Two nodes can fall into step forever: each gets its own task back, turns down the other's, and
+// lends its own again, all in one tick. Missing one request lets the other keep its task and start
+// it. This is so high that any chance in the network will have broken the cycle first.
+const max_turned_down = 1000
+
 fn Node.try_to_steal(edit self) {
   if @now < @next_steal { return }
+  if @turned_down >= max_turned_down {
+    @turned_down = 0
+    @next_steal = @now + @charter.round_trip
+    return
+  }
+
   others =
     List.filled_by(@charter.node_count, id => id).filter(id => id != @id and @seems_alive(id))
   victim = @rng.choice(others) else return
@@ -31,7 +42,9 @@ fn Node.borrow(edit self, victim: NodeId, path: TaskPath) {
   // The victim took the task back for want of news, and has lent it here again.
   if @borrowed.has(path, victim) or @peers[victim].was_returned(path) { return }
   if @board.is_settled(path) { return @peers[victim].return_result(path) }
-  if @board.has_task(path) or not @board.is_idle() { return @send(victim, :release(path)) }
+  is_busy = not @board.is_idle()
+  if is_busy { @turned_down += 1 }
+  if is_busy or @board.has_task(path) { return @send(victim, :release(path)) }
 
   @borrowed.open(path, victim, @peers[victim].life, @now)
   @note(:stole(path, victim))
