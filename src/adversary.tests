@@ -3,13 +3,17 @@
 // referee keeps its own record of what each node has been told, and checks each thing that it does.
 import random
 import ./calculation { Calculation }
-import ./helpers { Sample, count_tasks, run_alone }
+import ./event { Event }
+import ./helpers { Sample, add_up_costs, count_tasks, draw_file, from_file, run_alone }
 import ./message { Packet }
 import ./network { Percent }
 import ./node { Charter, Node }
 import ./task_path { TaskPath }
 
 const node_count = 3
+
+// A task, and how many ticks in a row a node has spent on it.
+data Streak { path: TaskPath, ticks: Int }
 
 type Game {
   charter: Charter,
@@ -20,6 +24,8 @@ type Game {
   // For each node: the results that it has met in this life, and each peer's latest life.
   known: List<List<TaskPath>> = List.filled(node_count, []),
   heard: List<List<Int>> = List.filled(node_count, List.filled(node_count, 0)),
+  streaks: List<Streak?> = List.filled(node_count, none),
+  spent: Int = 0,
 }
 
 fn Game.new(calculation: Calculation) -> Game {
@@ -35,12 +41,27 @@ fn Game.crash(edit self, id: Int) {
   @lives[id] += 1
   @nodes[id] = Node(id, @lives[id], @charter, random.stream(id, @lives[id]))
   @known[id] = []
+  @streaks[id] = none
   @heard[id] = List.filled(node_count, 0)
 }
 
 fn Game.tick(edit self, id: Int) {
   @nodes[id].tick()
-  @collect(id)
+  busy_with = @streaks[id]?.path
+  worked_on = @collect(id).filter_map(event => {
+    if event is :advanced(path) | :finished(path) { path } else { none }
+  })
+
+  // Whatever else happens, only a crash or a result stops a task that's been begun.
+  expect worked_on.size <= 1 and (busy_with is none or worked_on.first() == busy_with)
+}
+
+// A task is finished on the tick that uses up its cost, and on no other.
+fn Game.spend(edit self, id: Int, path: TaskPath, is_finished: Bool) {
+  ticks = 1 + (@streaks[id]?.ticks else 0)
+  expect is_finished == (ticks == @charter.calculation.cost(path))
+  @streaks[id] = if is_finished { none } else { Streak { path, ticks } }
+  @spent += 1
 }
 
 fn Game.deliver(edit self, packet: Packet) {
@@ -51,11 +72,13 @@ fn Game.deliver(edit self, packet: Packet) {
     for outcome in outcomes { @known[id].push(outcome.path) }
   }
 
+  if @streaks[id] is some(streak) and @knows(id, streak.path) { @streaks[id] = none }
+
   waiting =
     @nodes[id].board.tasks.filter(task => task.stage is :waiting).map(task => task.path.size)
   sent_before = @in_flight.size
   @nodes[id].receive(packet)
-  @collect(id)
+  expect @collect(id).all(event => event is not :advanced(_) | :finished(_))
   if packet.message is :steal and is_routine {
     granted = @in_flight[sent_before..].filter_map(reply => {
       if reply.message is :grant(path, _) { path.size } else { none }
@@ -65,10 +88,12 @@ fn Game.deliver(edit self, packet: Packet) {
   }
 }
 
-fn Game.collect(edit self, id: Int) {
+fn Game.collect(edit self, id: Int) -> List<Event> {
   output = @nodes[id].take_output()
   for event in output.events {
-    if event is :finished(path) | :stole(path, _) { expect not @knows(id, path) }
+    if event is :advanced(path) | :finished(path) | :stole(path, _) { expect not @knows(id, path) }
+    if event is :advanced(path) | :finished(path) { @spend(id, path, event is :finished(_)) }
+    if event is :stole(_, _) { expect @streaks[id] is none }
     if event is :finished(path) {
       @known[id].push(path)
       @computed += 1
@@ -83,8 +108,11 @@ fn Game.collect(edit self, id: Int) {
       })
     }
 
+    if packet.message is :steal { expect @streaks[id] is none }
     @in_flight.push(packet)
   }
+
+  output.events
 }
 
 fn Game.make_trouble(edit self, edit rng: random.Rng) {
@@ -118,12 +146,20 @@ test "the rules hold against an adversary, and the answer comes once it stops" (
   seed: Int,
 ) {
   set_time_limit(120s)
-  calculation = sample.calculation
+  play_against_adversary(sample.calculation, moves, seed)
+}
+
+test "the rules hold against an adversary when tasks take time" (moves: Moves, seed: Int) {
+  set_time_limit(120s)
+  play_against_adversary(from_file(draw_file(seed).text), moves, seed)
+}
+
+fn play_against_adversary(calculation: Calculation, moves: Moves, seed: Int) {
   var game = Game(calculation), rng = random.new(seed)
   for _ in 0..moves { game.make_trouble(edit rng) }
 
-  // One machine needs two ticks for each task. The rest allows for timeouts.
-  for _ in 0..2 * count_tasks(calculation) + 100 {
+  // One machine needs a tick to split each task, and its cost. The rest allows for timeouts.
+  for _ in 0..count_tasks(calculation) + add_up_costs(calculation) + 100 {
     if game.nodes.any(node => node.board.is_settled([])) { break }
     game.play_fair()
   }
@@ -148,7 +184,19 @@ test "while every parent is alive and heard from, nothing is orphaned or compute
   seed: Int,
 ) {
   set_time_limit(120s)
-  var game = Game(sample.calculation), rng = random.new(seed)
+  play_with_harmless_loss(sample.calculation, loss, seed)
+}
+
+test "while every parent is alive and heard from, no tick is spent in vain" (
+  loss: Percent,
+  seed: Int,
+) {
+  set_time_limit(120s)
+  play_with_harmless_loss(from_file(draw_file(seed).text), loss, seed)
+}
+
+fn play_with_harmless_loss(calculation: Calculation, loss: Percent, seed: Int) {
+  var game = Game(calculation), rng = random.new(seed)
   while not game.nodes[0].board.is_settled([]) {
     game.in_flight =
       game.in_flight.filter(packet => game.is_vital(packet) or rng.below(100) >= loss)
@@ -156,5 +204,5 @@ test "while every parent is alive and heard from, nothing is orphaned or compute
     expect game.nodes.all(node => node.board.results.all(known => known.salvaged == 0))
   }
 
-  expect game.computed == count_tasks(sample.calculation)
+  expect game.computed == count_tasks(calculation) and game.spent == add_up_costs(calculation)
 }

@@ -1,4 +1,4 @@
-import ./helpers { Sample, count_tasks, from_file, run_alone }
+import ./helpers { Sample, count_tasks, draw_file, from_file, run_alone }
 import ./network { Percent }
 
 type FewNodes = Int where 1 <= it <= 6
@@ -6,9 +6,13 @@ type ShortDelay = u32 where 1 <= it <= 8
 
 // Runs with no crash or loss, and expects that nothing is done twice, given up or salvaged.
 fn expect_no_waste(setup: Setup) {
-  summary = run(setup, entry => { expect entry.event is :finished(_) | :stole(_, _) })
+  summary = run(setup, entry => {
+    expect entry.event is :advanced(_) | :finished(_) | :stole(_, _)
+  })
+
   expect summary.outcome.answer.value == run_alone(setup.calculation)
   expect summary.computed == count_tasks(setup.calculation) and summary.outcome.salvaged == 0
+  expect summary.spent == summary.outcome.cost
 }
 
 test "with no faults, each task is computed exactly once" (
@@ -30,6 +34,22 @@ test "repeated messages alone cost no work" (
 ) {
   conditions = Conditions { max_delay, repeats }
   expect_no_waste(Setup { calculation: sample.calculation, node_count, conditions, seed })
+}
+
+test "with no crash or loss, a file's work is spent just once, however long its tasks take" (
+  node_count: FewNodes,
+  max_delay: ShortDelay,
+  repeats: Percent,
+  seed: Int,
+) {
+  set_time_limit(120s)
+  conditions = Conditions { max_delay, repeats }
+  expect_no_waste(Setup {
+    calculation: from_file(draw_file(seed).text),
+    node_count,
+    conditions,
+    seed,
+  })
 }
 
 // In this run, a thief once gave a task back, and then started it when the grant came again.
@@ -95,6 +115,57 @@ test "crashes, and lost and repeated messages, don't change the answer" (
   outages = outages_from(crashes, node_count, survivor)
   summary = run(Setup { calculation, node_count, conditions, outages, seed }, _ => {})
   expect summary.outcome.answer.value == run_alone(calculation)
+}
+
+test "a file's answer and cost are those that its writer worked out, whatever goes wrong" (
+  node_count: FewNodes,
+  max_delay: ShortDelay,
+  loss: Percent,
+  repeats: Percent,
+  crashes: Crashes,
+  survivor: u8,
+  seed: Int,
+) {
+  set_time_limit(120s)
+  file = draw_file(seed)
+  conditions = Conditions { max_delay, loss, repeats }
+  outages = outages_from(crashes, node_count, survivor)
+  summary =
+    run(Setup { calculation: from_file(file.text), node_count, conditions, outages, seed }, _ => {})
+  expect summary.outcome.answer.value == file.answer and summary.outcome.cost == file.cost
+}
+
+type SmallIndex = Int where 0 <= it <= 9
+
+fn spell_out_fibonacci(n: SmallIndex) -> Text {
+  var text = ""
+  for k in reverse 2..=n { text.add("f{k} = sum f{k - 1} f{k - 2}\n") }
+  if n != 0 { text.add("f1 = 1\n") }
+  if n != 1 { text.add("f0 = 0\n") }
+  text
+}
+
+test "a file that spells out fibonacci gives the same run" (
+  n: SmallIndex,
+  node_count: FewNodes,
+  loss: Percent,
+  repeats: Percent,
+  crashes: Crashes,
+  seed: Int,
+) {
+  set_time_limit(120s)
+  conditions = Conditions { loss, repeats }
+  outages = outages_from(crashes, node_count, 0)
+  runs = [Calculation.fibonacci(n), from_file(spell_out_fibonacci(n))].map(calculation => {
+    var entries = List<Entry>()
+    Summary { outcome, ticks, spent, traffic, .. } = run(
+      Setup { calculation, node_count, conditions, outages, seed },
+      entry => entries.push(entry),
+    )
+    (entries, outcome.answer, outcome.salvaged, ticks, spent, traffic)
+  })
+
+  expect runs[0] == runs[1]
 }
 
 test "the work starts over after a long blackout" {

@@ -1,4 +1,5 @@
 // A single machine, which the tests compare the nodes with.
+import random
 import ./calculation { Answer, Calculation }
 import ./job_file
 import ./outcome { Outcome }
@@ -17,6 +18,15 @@ pub fn count_tasks(calculation: Calculation, path: TaskPath = []) -> Int {
   count
 }
 
+pub fn add_up_costs(calculation: Calculation, path: TaskPath = []) -> Int {
+  var total = Int(calculation.cost(path))
+  for index in 0..calculation.width(path) {
+    total += add_up_costs(calculation, copy path + [index])
+  }
+
+  total
+}
+
 pub fn outcome_of(calculation: Calculation, path: TaskPath) -> Outcome {
   width = calculation.width(path)
   children = List.filled_by(width, index => outcome_of(calculation, copy path + [index]))
@@ -25,6 +35,44 @@ pub fn outcome_of(calculation: Calculation, path: TaskPath) -> Outcome {
 
 pub fn from_file(text: Str) -> Calculation {
   :file(Frozen.of(job_file.read(text) catch refusal { panic("{refusal.message()}") }))
+}
+
+// A file, with the answer and the total cost that its writer worked out.
+pub data DrawnFile { text: Text, answer: Answer, cost: Int }
+
+// Its tasks share definitions, and some take longer than any timeout.
+pub fn draw_file(seed: Int) -> DrawnFile {
+  var rng = random.new(seed)
+  draw_definition(edit rng, "t", 3)
+}
+
+fn draw_definition(edit rng: random.Rng, name: Str, height: Int) -> DrawnFile {
+  var cost = 1 + rng.below([1, 5, 80][rng.below(3)])
+  ending = " cost={cost}\n"
+  if height == 0 or rng.below(8) == 0 {
+    number = rng.below(2_000_000_001) - 1_000_000_000
+    return DrawnFile { text: "{name} = {number}{ending}", answer: [number], cost }
+  }
+
+  var names = "", below = "", numbers = List<Int>()
+  for index in 0..=rng.below(2) {
+    child = draw_definition(edit rng, "{name}_{index}", height - 1)
+    below.add(child.text)
+    for _ in 0..=rng.below(3) / 2 {
+      names.add(" {name}_{index}")
+      numbers += child.answer
+      cost += child.cost
+    }
+  }
+
+  (operation, answer) = match rng.below(6) {
+    0 => ("sum", List.filled(1, numbers.sum()))
+    1 => ("min", List.filled(1, numbers.sorted()[0]))
+    2 => ("max", List.filled(1, numbers.sorted()[numbers.size - 1]))
+    else => ("join", numbers)
+  }
+
+  DrawnFile { text: "{name} = {operation}{names}{ending}{below}", answer, cost }
 }
 
 // Calculations that are small enough to run many times.
