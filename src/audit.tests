@@ -2,17 +2,24 @@
 // counts what it sees happen to their boards, and not what they report, and traces each result from
 // node to node to see which parts of the answer were adopted. The cluster has to agree with it.
 import random
+import ./calculation { Calculation }
 import ./cluster { Entry, NoSurvivors, Setup }
 import ./event { Event }
-import ./helpers { Sample, count_tasks }
+import ./helpers { Sample, add_up_costs, count_tasks, draw_file, from_file }
 import ./message { Packet }
 import ./network { Conditions, Network, Percent }
 import ./node { Charter, Node }
 import ./outage { Outage }
 import ./task_path { TaskPath }
 
-// For each result, how many of its tasks came inside adopted results.
-type Ledger = Map<TaskPath, Int>
+data Salvage { tasks: Int, cost: Int }
+
+fn all_of(calculation: Calculation, path: TaskPath) -> Salvage {
+  Salvage { tasks: count_tasks(calculation, path), cost: add_up_costs(calculation, path) }
+}
+
+// For each result, the part of it that came inside adopted results.
+type Ledger = Map<TaskPath, Salvage>
 
 // A packet, and its sender's ledger at the time.
 data Letter { packet: Packet, ledger: Ledger }
@@ -23,6 +30,7 @@ type Desk {
   ledger: Ledger = Map(),
   letters: List<Letter> = [],
   events: List<Event> = [],
+  has_left_root: Bool = false,  // whether it left the original problem while finishing it
 }
 
 fn Desk.new(setup: Setup, id: Int, life: Int) -> Desk {
@@ -55,14 +63,26 @@ fn Desk.collect(edit self, finished: TaskPath? = none) {
   calculation = @node.board.calculation
   output = @node.take_output()
   for event in output.events {
+    if event is :yielded_root(_) and @node.board.finishing?.path == TaskPath() {
+      @has_left_root = true
+    }
+
     :adopted(paths, tasks) = event else continue
-    for path in paths { @ledger[path] = count_tasks(calculation, path) }
+    for path in paths { @ledger[path] = all_of(calculation, path) }
     expect tasks == paths.sum(path => count_tasks(calculation, path))
   }
 
-  if finished is some(parent) {
+  // An orphan that's finished here may have been adopted at once.
+  if finished is some(parent) and not @ledger.has(parent) {
     children = List.filled_by(calculation.width(parent), index => copy parent + [index])
-    @ledger[parent] = children.sum(child => @ledger[child])
+    @ledger[parent] = if parent.is_empty() and @has_left_root {
+      all_of(calculation, parent)
+    } else {
+      Salvage {
+        tasks: children.sum(child => @ledger[child].tasks),
+        cost: children.sum(child => @ledger[child].cost),
+      }
+    }
   }
 
   @ledger.retain((path, _) => @node.board.result_of(path) is not none)
@@ -78,6 +98,7 @@ type Auditor {
   entries: List<Entry> = [],
   steals: Int = 0,
   computed: Int = 0,
+  spent: Int = 0,
 }
 
 fn Auditor.tick(edit self) {
@@ -89,7 +110,9 @@ fn Auditor.tick(edit self) {
 
   for id in 0..@desks.size {
     edit desk = @desks[id] else continue
-    if desk.tick() { @computed += 1 }
+    has_finished = desk.tick()
+    if has_finished { @computed += 1 }
+    if has_finished or desk.node.board.finishing is not none { @spent += 1 }
     for letter in replace(edit desk.letters, []) { @network.send(@now, letter) }
     for event in replace(edit desk.events, []) {
       @entries.push(Entry { tick: @now, node: id, event })
@@ -112,9 +135,9 @@ fn is_dead(outages: [Outage], id: Int, tick: Int) -> Bool {
 }
 
 // Returns how much of the answer was salvaged, once any node has it.
-fn Auditor.salvaged(self) -> Int? {
+fn Auditor.salvaged(self) -> Salvage? {
   for slot in @desks {
-    if slot is some(desk) and desk.ledger.get([]) is some(count) { return count }
+    if slot is some(desk) and desk.ledger.get([]) is some(salvage) { return salvage }
   }
 
   none
@@ -142,7 +165,9 @@ fn audit(setup: Setup) {
   expect entries == auditor.entries
   expect summary.ticks == auditor.now and summary.traffic == auditor.network.traffic
   expect summary.steals == auditor.steals and summary.computed == auditor.computed
-  expect summary.outcome.salvaged == auditor.salvaged()
+  expect summary.spent == auditor.spent
+  expect Salvage { tasks: summary.outcome.salvaged, cost: summary.outcome.salvaged_cost }
+    == auditor.salvaged()
 }
 
 type FewNodes = Int where 1 <= it <= 5
@@ -160,15 +185,38 @@ test "the events and counts are those that an auditor finds" (
   seed: Int,
 ) {
   set_time_limit(120s)
+  outages = draw_outages(crash_count, node_count, seed)
+  conditions = Conditions { max_delay, loss, repeats }
+  audit(Setup { calculation: sample.calculation, node_count, conditions, outages, seed })
+}
+
+test "so are a file's, with the work that was spent and salvaged" (
+  node_count: FewNodes,
+  max_delay: ShortDelay,
+  loss: Percent,
+  repeats: Percent,
+  crash_count: CrashCount,
+  seed: Int,
+) {
+  set_time_limit(120s)
+  outages = draw_outages(crash_count, node_count, seed)
+  conditions = Conditions { max_delay, loss, repeats }
+  audit(Setup {
+    calculation: from_file(draw_file(seed).text),
+    node_count,
+    conditions,
+    outages,
+    seed,
+  })
+}
+
+fn draw_outages(count: CrashCount, node_count: FewNodes, seed: Int) -> List<Outage> {
   var rng = random.new(seed)
-  outages = List.filled_by(crash_count, _ => {
+  List.filled_by(count, _ => {
     from = u32(1 + rng.below(150))
     until = if rng.below(4) == 0 { none } else { some(from + u32(1 + rng.below(40))) }
     Outage { node: rng.below(node_count), from, until }
   })
-
-  conditions = Conditions { max_delay, loss, repeats }
-  audit(Setup { calculation: sample.calculation, node_count, conditions, outages, seed })
 }
 
 test "what arrives in a blackout is lost, and what arrives after it isn't" {
