@@ -213,13 +213,20 @@ fn Board.find_ready(self) -> (TaskPath, List<Outcome>)? {
     are_children(children, @calculation, path) and not settles(@results, path)
   }
 
-  for task in @tasks {
-    if task.stage == :split and @results_of_children(task.path) is some(children) {
-      return (task.path, children)
-    }
+  for index, task in @tasks {
+    if task.stage != :split or @has_unfinished_child(index) { continue }
+    if @results_of_children(task.path) is some(children) { return (task.path, children) }
   }
 
   none
+}
+
+// This spares a wide task the search for each child's result on every tick. Its children nearly
+// always come right after it.
+fn Board.has_unfinished_child(self, index: Size) -> Bool {
+  parent = @tasks[index].path
+  @tasks[index + 1..].any(task => is_child(task.path, parent))
+    or @tasks[..index].any(task => is_child(task.path, parent))
 }
 
 fn Board.results_of_children(self, parent: TaskPath) -> List<Outcome>? {

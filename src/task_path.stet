@@ -15,6 +15,8 @@ pub fn child(parent: [Int], index: Int) -> TaskPath { copy parent + [index] }
 pub fn is_within(path: [Int], top: [Int]) -> Bool {
   claim result == top.is_prefix_of(path)
 
+  // The paths at one node tend to differ only at the end.
+  if top.last() is some(last) and path.get(top.size - 1) != last { return false }
   path.starts_with(top)
 }
 
