@@ -34,6 +34,16 @@ pub type Board {
   claim every index, task in @tasks {
     every other in 0..index { @tasks[other].path != task.path }
   }
+  // Nor is such a task being finished. One that is has its children's results, and ticks to go.
+  claim if @finishing is some(progress) {
+    not settles(@results, progress.path)
+      and are_children(progress.children, @calculation, progress.path)
+      and 0 <= progress.spent < @calculation.cost(progress.path)
+  }
+  // Only `work` spends a tick or finishes a task, and its claims say when.
+  claim every method except [work] { keeps_progress(old self, self) }
+  claim every method except [work] { outcome.combine never called }
+  claim every method except [work, learn] { adds_no_result(old @results, @results) }
   // What's known stays known.
   claim every method {
     @calculation == old @calculation and every path: TaskPath {
@@ -48,6 +58,26 @@ pub type Board {
 // Whether one of the results is for this task, or for a task that it's part of.
 pub spec fn settles(results: [Outcome], path: [Int]) -> Bool {
   any known in results { known.path.is_prefix_of(path) }
+}
+
+// The ticks in a row that have gone into finishing a task.
+pub spec fn Board.spent_on(self, path: TaskPath) -> Int {
+  if @finishing is some(progress) and progress.path == path { progress.spent } else { 0 }
+}
+
+// No tick is spent, and a task that's being finished is dropped only once its result is known.
+pub spec fn keeps_progress(before: Board, after: Board) -> Bool {
+  earlier = before.finishing else return after.finishing is none
+  later = after.finishing else return settles(after.results, earlier.path)
+  later.path == earlier.path
+    and later.spent == earlier.spent
+    and (later.is_abandoned or not earlier.is_abandoned)
+}
+
+pub spec fn adds_no_result(before: [Outcome], after: [Outcome]) -> Bool {
+  every known in after {
+    any earlier in before { earlier.path == known.path }
+  }
 }
 
 pub spec fn has_waiting(tasks: [Task]) -> Bool {
@@ -119,9 +149,35 @@ pub fn Board.learn(edit self, news: Outcome) {
 // if there's nothing to do.
 pub fn Board.work(edit self) -> Step? {
   claim if has_waiting(old @tasks) { result is not none }
-  claim if result is some(:started(path)) { not settles(old @results, path) }
+  claim if result is some(:started(path) | :advanced(path)) { not settles(old @results, path) }
   claim if result is some(:finished(done)) {
     not settles(old @results, done.path) and settles(@results, done.path)
+  }
+
+  // Each tick counts once, and a task is finished on the one that uses up its cost.
+  claim match result {
+    some(:advanced(path)) => @spent_on(path) == (old self).spent_on(path) + 1
+    some(:finished(done)) =>
+      (old self).spent_on(done.path) + 1 == @calculation.cost(done.path) and @finishing is none
+    some(:started(_)) | none => @finishing is none
+  }
+
+  // That's the only new result.
+  claim every known in @results {
+    settles(old @results, known.path)
+      or (result is some(:finished(done)) and done.path == known.path)
+  }
+
+  // A task that's been begun is the only work until it's done. The result is an orphan just if the
+  // task was abandoned.
+  claim if old @finishing is some(progress) {
+    match result {
+      some(:advanced(path)) =>
+        path == progress.path and @finishing?.is_abandoned == progress.is_abandoned
+      some(:finished(done)) =>
+        done.path == progress.path and done.is_orphan() == progress.is_abandoned
+      some(:started(_)) | none => false
+    }
   }
 
   if @finishing is none and @find_ready() is some((path, children)) {
@@ -129,8 +185,11 @@ pub fn Board.work(edit self) -> Step? {
   }
 
   if edit @finishing is some(progress) {
-    progress.spent += 1
-    if progress.spent < @calculation.cost(progress.path) { return :advanced(progress.path) }
+    if progress.spent + 1 < @calculation.cost(progress.path) {
+      progress.spent += 1
+      return :advanced(progress.path)
+    }
+
     var done = outcome.combine(@calculation, progress.path, progress.children)
     if progress.is_abandoned { done = done.orphaned() }
     @learn(done)
@@ -163,6 +222,10 @@ pub fn Board.take_back(edit self, path: [Int]) {
 // Drops a task and its unfinished parts, but keeps their results. A part that's partway through
 // being finished is carried on with.
 pub fn Board.abandon(edit self, path: [Int]) {
+  claim if old @finishing is some(progress) {
+    @finishing?.is_abandoned == (progress.is_abandoned or path.is_prefix_of(progress.path))
+  }
+
   @tasks.retain(task => not is_within(task.path, path))
   if edit @finishing is some(progress) and is_within(progress.path, path) {
     progress.is_abandoned = true

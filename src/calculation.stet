@@ -114,6 +114,11 @@ pub fn Calculation.width(self, path: [Int]) -> Size {
 // Returns how many ticks it takes to finish a task, once its children's results are there.
 pub fn Calculation.cost(self, path: [Int]) -> Cost {
   claim never panics
+  claim if self is :file(job) and position_of(job.value, path) is some(at) {
+    result == job.definitions[at].cost
+  } else {
+    result == 1
+  }
 
   if self is :file(job) and job.definition_of(path) is some(found) { found.cost } else { 1 }
 }

@@ -3,7 +3,8 @@ part node/stealing, node/failures, node/orphans
 
 import random
 import ./board {
-  Board, Task, has_waiting, is_shallowest_waiting, is_waiting, none_shallower, settles,
+  Board, Task, adds_no_result, has_waiting, is_shallowest_waiting, is_waiting, keeps_progress,
+  none_shallower, settles,
 }
 import ./calculation { Calculation }
 import ./event { Event }
@@ -45,6 +46,12 @@ pub type Node {
     @board.calculation == old @board.calculation and every path: TaskPath {
       if settles(old @board.results, path) { settles(@board.results, path) }
     }
+  }
+  // Only a tick moves a task toward its finish, and only a result or a crash stops it.
+  claim every method except [tick, work] { keeps_progress(old @board, @board) }
+  // And a result comes only from a tick or a message.
+  claim every method except [tick, work, receive, receive_late, inherit, learn] {
+    adds_no_result(old @board.results, @board.results)
   }
   // A result that's owed to a peer stays owed, until `receive` hears that it has arrived.
   claim every method except [receive] { still_owes(old @peers, @peers) }
@@ -88,6 +95,19 @@ spec fn only_settled_loans_end(before: [Loan], after: [Loan], results: [Outcome]
     and every loan in before { after.has(loan) or settles(results, loan.path) }
 }
 
+// A task that's been begun gets this tick, and no other task does. A result is new only if this
+// tick uses up its task's cost.
+spec fn spends_one_tick(before: Board, after: Board) -> Bool {
+  (before.finishing is not some(begun)
+      or after.spent_on(begun.path) == begun.spent + 1
+      or settles(after.results, begun.path))
+    and (after.finishing is not some(going) or going.spent == before.spent_on(going.path) + 1)
+    and every known in after.results {
+      settles(before.results, known.path)
+        or before.spent_on(known.path) + 1 == before.calculation.cost(known.path)
+    }
+}
+
 spec fn heard_from_nobody(before: Node, after: Node) -> Bool {
   after.root_heard_at == before.root_heard_at
     and after.peers.size == before.peers.size
@@ -113,6 +133,8 @@ pub fn Node.take_output(edit self) -> Output {
 }
 
 pub fn Node.tick(edit self) {
+  claim spends_one_tick(old @board, @board)
+
   @now += 1
   @expire_loans()
   if @should_take_over() { @take_over() }
@@ -128,6 +150,9 @@ pub fn Node.tick(edit self) {
 
 // Does one step of work, or else looks for some.
 fn Node.work(edit self) {
+  claim spends_one_tick(old @board, @board)
+  claim if old @board.finishing is not none { @output.packets == old @output.packets }
+
   step = @board.work() else return @try_to_steal()
   @turned_down = 0
   match step {

@@ -34,6 +34,7 @@ pub fn combine(calculation: Calculation, path: TaskPath, children: [Outcome]) ->
   claim result.calculation == calculation and result.path == path
   claim result.salvaged == children.sum(child => child.salvaged)
   claim result.salvaged_cost == children.sum(child => child.salvaged_cost)
+  claim not result.is_orphan()
 
   var numbers = List<Int>()
   for index, child in children {

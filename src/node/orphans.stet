@@ -66,6 +66,8 @@ fn Node.inherit(edit self, from: NodeId, life: Int, news: Outcome) {
 
 // Finds a parent for the result of a task that this node carried on with after abandoning it.
 fn Node.adopt_or_advertise(edit self, orphan: Outcome) {
+  claim (old @board).has_parent_of(orphan.path) or @has_advertised(orphan.path)
+
   if @board.has_parent_of(orphan.path) {
     @note(:adopted([orphan.path], orphan.tasks))
   } else {

@@ -39,6 +39,11 @@ fn Node.lend(edit self, thief: NodeId) {
 
 // A stolen task is started at once, so it can't be stolen again and go around in a circle.
 fn Node.borrow(edit self, victim: NodeId, path: TaskPath) {
+  // A node that's partway through finishing a task accepts no other.
+  claim if old @board.finishing is not none {
+    identical(@board, old @board) and @borrowed.all == old @borrowed.all
+  }
+
   // The victim took the task back for want of news, and has lent it here again.
   if @borrowed.has(path, victim) or @peers[victim].was_returned(path) { return }
   if @board.is_settled(path) { return @peers[victim].return_result(path) }
