@@ -28,6 +28,7 @@ type Command =
   | primes(n: u32)                // list the primes up to N
   // a calculation of your own, with the original problem first.
   // Each line is NAME = NUMBER, or NAME = join|sum|min|max CHILD...
+  // A line may end with cost=N, the ticks that it takes to finish (1 by default)
   | file(path: cli.File)
 
 data BadFile { complaint: Text }

@@ -227,7 +227,9 @@ test "a file that can't be read is refused" with scenarios {
 test "--help describes the file" with scenarios {
   with_tool(() => {
     help = run_command("--help").stdout
-    expect ["file PATH", "NAME = NUMBER", "join|sum|min|max"].all(words => help.contains(words))
+    expect ["file PATH", "NAME = NUMBER", "join|sum|min|max", "cost=N"].all(
+      words => help.contains(words)
+    )
   })
 }
 

@@ -23,11 +23,15 @@ expect_refusal() {
 for _ in $(seq 100); do seq 1000; done > expected
 sed -n 's/^answer: *//p' out | tr ' ' '\n' | cmp - expected
 
-# The longest path, with the highest total cost.
+# The longest path. slow/largest.sh gives it the highest cost too.
 seq 0 99 | awk '{ print "t" $1 " = max t" $1 + 1 }' > deep.txt
-echo 't100 = -5 cost=9999900' >> deep.txt
+echo 't100 = -5 cost=99900' >> deep.txt
 "$PROGRAM" file deep.txt --nodes 2 > out
 expect_line 'answer:   -5'
+expect_line 'work:     100,000 needed, 100,000 spent, 0 salvaged'
+
+echo 'solo = 7 cost=10000000' > solo.txt
+"$PROGRAM" file solo.txt --nodes 2 > out
 expect_line 'work:     10,000,000 needed, 10,000,000 spent, 0 salvaged'
 
 seq 500000 | awk '{ print "t" $1 " = sum t" $1 + 1 }' > long.txt
