@@ -23,7 +23,7 @@ Simulated nodes steal branches of a recursive calculation, and salvage finished 
     salvaged: 58 tasks
     messages: 145 sent, 16 lost, 0 repeated
 
-A task is named by its path: `/0/1` is the second child of the original problem's first child. The calculations are `fibonacci N`, `queens N`, which counts the solutions, and `primes N`, which lists those up to N and so depends on the order of the children.
+A task is named by its path: `/0/1` is the second child of the original problem's first child. The calculations are `fibonacci N`, `queens N`, which counts the solutions, and `primes N`, which lists those up to N and so depends on the order of the children. `file PATH` runs a calculation of your own, as described below.
 
 | Option | Default | Meaning |
 |-|-|-|
@@ -34,21 +34,63 @@ A task is named by its path: `/0/1` is the second child of the original problem'
 | `--crash 1@40` | | Node 1 dies for good at tick 40. With `1@40-90`, it comes back at tick 90. Repeat this for more crashes |
 | `--seed N` | 1 | The same seed gives the same run |
 
-It exits with 0 for an answer, 1 if every node is dead for good, 2 for a wrong option, and 102 if memory runs out. A million tasks take about 7 seconds on 8 nodes. Every node sends heartbeats to every other, so memory and the time for a tick grow with the square of `--nodes`: `queens 8` takes about a second on 256 nodes, or 15 seconds and 80 MB with a crash and lost messages. Idle ticks are simulated too, so noticing a crash takes about 15 seconds with `--nodes 256 --delay 1000`.
+It exits with 0 for an answer, 1 if every node is dead for good, 2 for a wrong option or a refused file, and 102 if memory runs out. A million tasks take about 3 seconds on 8 nodes. Every node sends heartbeats to every other, so memory and the time for a tick grow with the square of `--nodes`: `queens 8` takes about a second on 256 nodes, or 15 seconds and 80 MB with a crash and lost messages. Idle ticks are simulated too, so noticing a crash takes about 15 seconds with `--nodes 256 --delay 1000`.
+
+## Your own calculation
+`file PATH` takes all of the same options. The file has one definition on each line, and the first is the original problem:
+
+    both = join east west   # a comment
+    east = 1 cost=5
+    west = 2 cost=100
+
+- A leaf is `NAME = NUMBER`, a whole number from -1000000000 to 1000000000.
+- A parent is `NAME = OPERATION CHILD...`, with 1 to 1,000 names. An answer is a list of numbers. `join` gives the children's lists one after another. `sum`, `min` and `max` give one number, from all the numbers in them.
+- Either may end with `cost=N`, which is at least 1, and is 1 by default. Finishing the task takes that many ticks in a row, once its children's results are there.
+- A name is an ASCII letter, and then any letters, digits or underscores. Case matters, and no word is reserved. Each use of a name is a separate task.
+- Spaces or tabs separate words. Blank lines, and anything from `#` on, are ignored. Lines may end in CRLF.
+
+Here node 1 is partway through `west` when its lender crashes:
+
+    $ tmp/main file job.txt --nodes 2 --delay 1 --crash 0@10-11
+    tick 3: node 1 stole /1:west from node 0
+    tick 10: node 0 crashed
+    tick 11: node 0 came back, with its memory empty
+    tick 35: node 0 restarted the original problem
+    tick 102: node 1 advertised 1 result within /1:west (1 task)
+    tick 103: node 0 adopted /1:west (1 task)
+    answer:   1 2
+    ticks:    103
+    steals:   1
+    tasks:    3 needed, 4 computed
+    salvaged: 1 task
+    work:     106 needed, 172 spent, 100 salvaged
+    messages: 120 sent, 0 lost, 0 repeated
+
+Each path is followed by its task's name. The `work` line has the total cost, every tick that any node put into finishing a task, even in vain, and the cost of the salvaged tasks.
+
+A file is refused, with its line number, for a malformed line, a name's second definition, an undefined name, a task that's part of itself, or a definition that the original problem never reaches. It's also refused if it can't be read, or has no definition, a path longer than 100 steps, or a total cost above 10,000,000, counting every use.
+
+On 4 nodes, a cost of 10,000,000 takes 5 to 30 seconds, and nine million tasks in parents of ten take 16 seconds and 460 MB. A step takes longer the more tasks and results its node holds. So 1,000 parents of 1,000 children take 16 seconds too, and 1,000 children at each of 100 steps take 90. slow/largest.sh runs those.
 
 ## How it works
 - **Stealing** (src/node/stealing.stet). A node works on its own deepest task. An idle one asks a random peer, and gets that peer's shallowest waiting task, along with the parts of it that are already known. Results are sent until they're confirmed, and packets are numbered so that one that's repeated or overtaken can't start or end a loan.
+- **Time** (src/board.stet). A node that's finishing a task does no other work, and neither asks for a task nor accepts one, but it still answers, lends and sends heartbeats. It stops at once if a result that covers the task arrives, and its own crash loses the progress. If it abandons the work around the task, it finishes that one task anyway, and the result is an orphan.
 - **Failures** (src/node/failures.stet). No node is told of a crash. A loan ends when heartbeats stop naming it, and the lender restarts the task. The lowest-numbered survivor restarts the original problem. Once a node is known to have come back, what it sent before its crash counts only for the results in it.
-- **Orphans** (src/node/orphans.stet). A thief that loses its lender stops, and advertises to every node what it has finished, including what it had already returned. A restarted parent adopts those results, whether they come before the restart or after. It doesn't wait for orphans that it hasn't heard of, so some work may be repeated.
+- **Orphans** (src/node/orphans.stet). A thief that loses its lender stops, and advertises to every node what it has finished, including what it had already returned. A restarted parent adopts those results, whether they come before the restart or after. It doesn't wait for orphans that it hasn't heard of, so some work may be repeated. An orphan isn't advertised again when its advertiser crashes, so a node that missed it may repeat that work too.
 
-src/board.stet holds one node's tasks and results, and src/cluster.stet runs the nodes on src/network.stet.
+src/board.stet holds one node's tasks and results, and src/cluster.stet runs the nodes on src/network.stet. src/job_file.stet reads a file.
 
 ## What's proved
 **The answer**
 - Any answer that the simulation returns is the one that plain recursion on one machine gives, whatever is lost, repeated or crashes. That a result belongs to this calculation, and not to another, is checked on every call.
-- That answer is the Nth Fibonacci number, the number of ways to place N queens so that none attacks another, or the primes up to N in rising order. src/answers.stet defines those, and shares no code with the nodes.
+- That answer is the Nth Fibonacci number, the number of ways to place N queens so that none attacks another, or the primes up to N in rising order. For a file, it's what the first of the definitions that were read stands for. src/answers.stet defines those, and shares no code with the nodes, apart from the one-line function that lists a definition's children.
 - Every result is made from exactly one result for each child, in the children's order.
-- The count of needed tasks is the number of tasks in that recursion.
+- The count of needed tasks is the number of tasks in that recursion, and the needed work is their total cost.
+
+**Time**
+- In a tick, a node spends at most one tick on one task. It gets a result by its own work only on the tick that uses up that task's cost.
+- Once it has begun to finish a task, that task gets every tick until its result is known, whatever messages come and whatever is abandoned. Meanwhile its step of work sends no request to steal, and it accepts no grant.
+- A result that it finishes over several ticks is an orphan just if the work around the task was abandoned meanwhile.
 
 **Stealing**
 - A node answers a request to steal with one grant, of its shallowest waiting task, whenever any is waiting. It sends no other grant, and ignores a request if it has heard that the sender has crashed since. If the request itself shows that the sender has crashed and come back, some tasks may be dropped first, and the grant is the shallowest of the rest.
@@ -56,7 +98,7 @@ src/board.stet holds one node's tasks and results, and src/cluster.stet runs the
 
 **Known results**
 - A node records every result that reaches it, even if it has heard that the sender has crashed since. It forgets none until it crashes itself.
-- A node never starts, computes or lends a task whose result it has recorded, nor any part of that task.
+- A node never starts, spends a tick on, computes or lends a task whose result it has recorded, nor any part of that task.
 - A grant carries every part of its task that the lender knows. So by the two rules above, the thief that accepts it computes none of those parts.
 
 **Messages from before a crash**
@@ -65,15 +107,16 @@ src/board.stet holds one node's tasks and results, and src/cluster.stet runs the
 **Orphans**
 - When a node abandons a task, it queues every result that it knows within that task for every other node, unless it has the task's parent itself.
 - A queued result stays queued until its receiver confirms it, or the sender crashes. A node confirms only what it has recorded.
-- The function that sends to a peer includes every known result that's due. The one that tells thieves of a new orphan queues it for each whose task it overlaps, apart from the one that sent it, unless that has come back and is known to hold the task since. That the node calls those two at the right times is only tested.
+- The function that sends to a peer includes every known result that's due. The one that tells thieves of a new orphan queues it for each whose task it overlaps, apart from the one that sent it, unless that has come back and is known to hold the task since. The one that's given a newly finished orphan queues it for every other node, unless its parent is here. That the node calls those three at the right times is only tested.
 
 ## What's only tested
 - That the answer does arrive.
 - That a node notices a crash in time, and that what it has queued gets through despite lost messages. Until an orphan arrives, its receiver may repeat some work, and so may a thief whose lender learned of it after the grant.
-- That with no crash and no loss, each task is computed once and nothing is salvaged, however many messages are repeated.
-- That a result becomes an orphan only when a node has died or seems to have. Of the salvaged count, the proofs say only that it's the sum of its parts, and never more than the needed tasks.
+- That with no crash and no loss, each task is computed once, the work spent is the work needed and nothing is salvaged, however long the tasks take and however many messages are repeated.
+- That a result becomes an orphan only when a node has died or seems to have. Of the salvaged count, the proofs say only that it's the sum of its parts, and never more than the needed tasks, and likewise of the salvaged work.
 - That a result whose sender has come back is confirmed and passed on, as it would have been had it arrived sooner.
 - That a thief follows its lender's last word on a task, in whatever order messages arrive.
+- Reading a file into its definitions, and refusing a wrong one. That a file which spells out `fibonacci N` gives the same run.
 - The simulated network and crashes, the other counts, the options, and the printed report, including how it prints the answer.
 
-src/adversary.tests tries the nodes against an adversary that controls every message, tick and crash. src/audit.tests repeats runs with crashes and blackouts in a plain simulation, which works out the steals, the computed tasks and the salvage for itself.
+src/adversary.tests tries the nodes against an adversary that controls every message, tick and crash. src/audit.tests repeats runs with crashes and blackouts in a plain simulation, which works out the steals, the computed tasks, the work spent and the salvage for itself.
