@@ -90,7 +90,7 @@ src/board.stet holds one node's tasks and results, and src/cluster.stet runs the
 **Time**
 - In a tick, a node spends at most one tick on one task. It gets a result by its own work only on the tick that uses up that task's cost.
 - Once it has begun to finish a task, that task gets every tick until its result is known, whatever messages come and whatever is abandoned. Meanwhile its step of work sends no request to steal, and it accepts no grant.
-- A result that it finishes over several ticks is an orphan just if the work around the task was abandoned meanwhile.
+- Once the function that drops abandoned work has dropped the work around that task, finishing it gives an orphan. When a node abandons work is only tested.
 
 **Stealing**
 - A node answers a request to steal with one grant, of its shallowest waiting task, whenever any is waiting. It sends no other grant, and ignores a request if it has heard that the sender has crashed since. If the request itself shows that the sender has crashed and come back, some tasks may be dropped first, and the grant is the shallowest of the rest.
