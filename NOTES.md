@@ -1,20 +1,22 @@
 # Notes
 
 ## Open questions
-- May the built-in calculations' runs change a little, to end a standoff sooner? With `--delay 1 --repeats 100`, two nodes could pass their last tasks back and forth forever, against rule 6. A node now misses one request to steal after it has turned down 1,000 tasks without working. That's high so that runs which ended before stay the same, but it leaves a pause of 1,000 ticks or more in a report. A count of 2 or 3 would remove the pause.
+None.
 
 ## Rules that must always hold
 1. The answer is the one that a single machine gives for the calculation or the file, whatever is lost, repeated or crashes.
 2. A parent combines exactly one result for each child, in the children's order.
-3. A thief gets the shallowest task that's waiting at the node it asked.
+3. A thief gets the shallowest task that's waiting at the node it asked, of those that aren't below `--min-steal`.
 4. A node never lends or spends a tick on a task, or any part of one, whose result it has computed or received since it last came up, whatever has happened to the sender.
 5. When a parent's node dies, the results that its surviving children finished reach the restarted parent, even if messages are lost.
-6. As long as one node stays up, the answer arrives.
+6. As long as one node stays up, the answer arrives, however high `--min-steal` is.
 7. The same command prints the same report.
 8. With no crash and no lost message, each task is computed once, the work spent is the work needed and nothing is salvaged, however long a task takes and however messages are delayed or repeated.
 9. While every parent's node is alive, and heartbeats and awaited results get through, nothing is salvaged or computed twice, whatever else is lost.
 10. Once a node has heard that a peer has come back, what that peer sent before its crash counts only for the results that it carries. It gets no grant, starts no task, renews or releases no loan, confirms nothing, and is no sign of life.
 11. A task is finished only by one node spending its whole cost, in ticks in a row.
+12. No task whose size is below `--min-steal` is ever lent, by any node. Its size is its own cost plus that of all its parts, counting every use, whether or not their results are known.
+13. With `--min-steal 1`, a file's run is the same as without the option.
 
 ## Other rules
 - The lowest-numbered node that seems alive restarts the original problem.
@@ -26,6 +28,7 @@
 - If it abandons the work around that task, it carries on with that one task. The result is an orphan, all of whose tasks are salvage. It's adopted if its parent has been restarted on that node, and otherwise advertised. Meanwhile that parent doesn't lend the task or start it again.
 - A node that leaves the original problem while finishing it carries on in the same way. If it finishes first, the whole answer is salvage.
 - Of equally shallow tasks, a thief gets the one that was created first.
+- A task that's too small to lend is passed over, so a thief may get a deeper one that's large enough. Its own node does it in the usual order, deepest first.
 - A node that has turned down 1,000 tasks for being busy, without doing any work in between, misses one request to steal.
 - A thief that has found other work by the time a task arrives gives it back, and that isn't counted as a steal.
 - A round trip is twice `--delay`. Heartbeats go out once in each. A thief gives up on a silent lender after 8 round trips, and a lender takes a task back after 12, as does a survivor the original problem.
