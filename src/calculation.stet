@@ -6,7 +6,7 @@ import ./answers {
   applied, count_solutions, defined_answer, first_defined_answers, fibonacci_number, is_peaceful,
   is_prime_number, primes_between, solutions_left_of,
 }
-import ./job { Cost, Job, position_of }
+import ./job { Cost, Job, TaskSize, position_of }
 import ./task_path { TaskPath }
 
 pub type FibonacciIndex = Int where 0 <= it <= 92  // The next one doesn't fit in an Int.
@@ -121,6 +121,12 @@ pub fn Calculation.cost(self, path: [Int]) -> Cost {
   }
 
   if self is :file(job) and job.definition_of(path) is some(found) { found.cost } else { 1 }
+}
+
+// Whether a task's size is below a limit. Only a file's tasks are measured.
+pub fn Calculation.is_smaller_than(self, path: TaskPath, limit: TaskSize) -> Bool {
+  if limit == 1 { return false }  // No task is that small, so there's no need to look it up.
+  self is :file(job) and job.definition_of(path) is some(found) and found.size < limit
 }
 
 // Returns a leaf's answer.

@@ -1,4 +1,4 @@
-import ./helpers { from_file, run_alone }
+import ./helpers { add_up_costs, draw_file, from_file, run_alone }
 
 test "Fibonacci numbers" {
   answers = List.filled_by(11, n => run_alone(:fibonacci(n)))
@@ -30,4 +30,14 @@ test "an operation takes all the numbers in its children's lists" {
     each(("join", "[3, -9, 3, 3]"), ("sum", "[0]"), ("min", "[-9]"), ("max", "[3]"))
   job = from_file("top = {operation} list a\nlist = join a b a\na = 3\nb = -9")
   expect "{run_alone(job)}" == answer
+}
+
+test "a task's size is its own cost plus that of every use of its parts" (seed: Int) {
+  job = from_file(draw_file(seed).text)
+  var paths: List<TaskPath> = [[]]
+  while paths.pop() is some(path) {
+    size = add_up_costs(job, path)
+    expect not job.is_smaller_than(path, size) and job.is_smaller_than(path, size + 1)
+    for index in 0..job.width(path) { paths.push(copy path + [index]) }
+  }
 }

@@ -1,7 +1,10 @@
 // A team's own calculation: named definitions, each of which may be used by many tasks.
 
+pub const max_total_cost = 10_000_000
+
 pub type Number = Int where -1_000_000_000 <= it <= 1_000_000_000
 pub type Cost = Size where it >= 1  // the ticks that it takes to finish a task
+pub type TaskSize = Int where 1 <= it <= max_total_cost
 pub type Height = Int where 0 <= it <= 100
 
 pub type Operation = join | sum | min | max
@@ -15,6 +18,7 @@ pub data Definition {
   name: Text,
   body: Body<Size>,
   cost: Cost,
+  size: TaskSize,  // its own cost plus that of all its parts, counting every use
   height: Height,  // the most steps from here to a leaf
 }
 
@@ -26,6 +30,10 @@ pub data Job { definitions: List<Definition> }
       every child in definition.body.children() {
         child < definitions.size and definitions[child].height < definition.height
       }
+    },
+    every definition in definitions {
+      definition.size
+        == definition.cost + definition.body.children().sum(child => definitions[child].size)
     }
 
 pub fn Body.children(self) -> [Child] {

@@ -1,10 +1,8 @@
 // Reads a job from the text of its file, or says why it's refused. Nothing here recurses or visits
 // a definition once for each use, so a refusal comes at once however deep or large the job is.
 import graph { Cycle, Graph }
-import ./job { Body, Definition, Height, Job }
+import ./job { Body, Definition, Height, Job, TaskSize, max_total_cost }
 import ./job_line { Line, Malformed }
-
-const max_total_cost = 10_000_000
 
 pub type Refusal =
   | malformed(line: Int, Malformed)
@@ -38,12 +36,18 @@ pub fn read(text: Str) -> Job {
   bodies = entries.map(entry => resolve(entry, positions))
   order = children_first(entries, bodies)
   heights = measure_heights(bodies, order)
+  sizes = measure_sizes(entries, bodies, order)
   definitions = List.filled_by(entries.size, at => {
     line = entries[at].line
-    Definition { name: line.name, body: bodies[at], cost: line.cost, height: heights[at] }
+    Definition {
+      name: line.name,
+      body: bodies[at],
+      cost: line.cost,
+      size: sizes[at],
+      height: heights[at],
+    }
   })
 
-  check_total_cost(definitions, order)
   Job { definitions }
 }
 
@@ -103,11 +107,12 @@ fn measure_heights(bodies: [Body<Size>], order: [u32]) -> List<Height> {
 }
 
 // Every definition is used, so if one is too costly, so is the whole job.
-fn check_total_cost(definitions: [Definition], order: [u32]) {
-  var totals = List.filled(definitions.size, 0)
+fn measure_sizes(entries: [Entry], bodies: [Body<Size>], order: [u32]) -> List<TaskSize> {
+  var sizes: List<TaskSize> = List.filled(bodies.size, 1)
   for at in order {
-    definition = definitions[at]
-    totals[at] = definition.cost + definition.body.children().sum(child => totals[child])
-    if totals[at] > max_total_cost { fail Refusal.too_costly }
+    size = entries[at].line.cost + bodies[at].children().sum(child => sizes[child])
+    sizes[at] = TaskSize.of(size) else fail Refusal.too_costly
   }
+
+  sizes
 }
