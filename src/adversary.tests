@@ -4,7 +4,10 @@
 import random
 import ./calculation { Calculation }
 import ./event { Event }
-import ./helpers { Sample, add_up_costs, count_tasks, draw_file, from_file, run_alone }
+import ./helpers {
+  Sample, add_up_costs, count_tasks, draw_file, draw_min_steal, from_file, run_alone,
+}
+import ./job { TaskSize }
 import ./message { Packet }
 import ./network { Percent }
 import ./node { Charter, Node }
@@ -28,13 +31,17 @@ type Game {
   spent: Int = 0,
 }
 
-fn Game.new(calculation: Calculation) -> Game {
-  charter = Charter { calculation, node_count, round_trip: 2 }
+fn Game.new(calculation: Calculation, min_steal: TaskSize = 1) -> Game {
+  charter = Charter { calculation, node_count, round_trip: 2, min_steal }
   Game { charter, nodes: List.filled_by(node_count, id => Node(id, 0, charter, random.new(id))) }
 }
 
 fn Game.knows(self, id: Int, path: TaskPath) -> Bool {
   @known[id].any(top => path.starts_with(top))
+}
+
+fn Game.is_worth_lending(self, path: TaskPath) -> Bool {
+  add_up_costs(@charter.calculation, path) >= @charter.min_steal
 }
 
 fn Game.crash(edit self, id: Int) {
@@ -74,8 +81,7 @@ fn Game.deliver(edit self, packet: Packet) {
 
   if @streaks[id] is some(streak) and @knows(id, streak.path) { @streaks[id] = none }
 
-  waiting =
-    @nodes[id].board.tasks.filter(task => task.stage is :waiting).map(task => task.path.size)
+  waiting = @nodes[id].board.tasks.filter(task => task.stage is :waiting).map(task => task.path)
   sent_before = @in_flight.size
   @nodes[id].receive(packet)
   expect @collect(id).all(event => event is not :advanced(_) | :finished(_))
@@ -84,7 +90,8 @@ fn Game.deliver(edit self, packet: Packet) {
       if reply.message is :grant(path, _) { path.size } else { none }
     })
 
-    expect granted.size <= 1 and granted.first() == waiting.min()
+    depths = waiting.filter(path => @is_worth_lending(path)).map(path => path.size)
+    expect granted.size <= 1 and granted.first() == depths.min()
   }
 }
 
@@ -102,7 +109,7 @@ fn Game.collect(edit self, id: Int) -> List<Event> {
 
   for packet in output.packets {
     if packet.message is :grant(path, carried) {
-      expect not @knows(id, path)
+      expect not @knows(id, path) and @is_worth_lending(path)
       expect @known[id].all(part => {
         not part.starts_with(path) or carried.any(outcome => part.starts_with(outcome.path))
       })
@@ -154,8 +161,19 @@ test "the rules hold against an adversary when tasks take time" (moves: Moves, s
   play_against_adversary(from_file(draw_file(seed).text), moves, seed)
 }
 
-fn play_against_adversary(calculation: Calculation, moves: Moves, seed: Int) {
-  var game = Game(calculation), rng = random.new(seed)
+test "the rules hold against an adversary when small tasks aren't lent" (moves: Moves, seed: Int) {
+  set_time_limit(120s)
+  job = from_file(draw_file(seed).text)
+  play_against_adversary(job, moves, seed, draw_min_steal(job, seed))
+}
+
+fn play_against_adversary(
+  calculation: Calculation,
+  moves: Moves,
+  seed: Int,
+  min_steal: TaskSize = 1,
+) {
+  var game = Game(calculation, min_steal), rng = random.new(seed)
   for _ in 0..moves { game.make_trouble(edit rng) }
 
   // One machine needs a tick to split each task, and its cost. The rest allows for timeouts.

@@ -5,7 +5,7 @@ import random
 import ./calculation { Calculation }
 import ./cluster { Entry, NoSurvivors, Setup }
 import ./event { Event }
-import ./helpers { Sample, add_up_costs, count_tasks, draw_file, from_file }
+import ./helpers { Sample, add_up_costs, count_tasks, draw_file, draw_min_steal, from_file }
 import ./message { Packet }
 import ./network { Conditions, Network, Percent }
 import ./node { Charter, Node }
@@ -34,8 +34,8 @@ type Desk {
 }
 
 fn Desk.new(setup: Setup, id: Int, life: Int) -> Desk {
-  Setup { calculation, node_count, conditions, seed, .. } = setup
-  charter = Charter { calculation, node_count, round_trip: 2 * conditions.max_delay }
+  Setup { calculation, node_count, conditions, seed, min_steal, .. } = setup
+  charter = Charter { calculation, node_count, round_trip: 2 * conditions.max_delay, min_steal }
   Desk { node: Node(id, life, charter, random.stream(seed, 1 + id + life * node_count)) }
 }
 
@@ -201,13 +201,10 @@ test "so are a file's, with the work that was spent and salvaged" (
   set_time_limit(120s)
   outages = draw_outages(crash_count, node_count, seed)
   conditions = Conditions { max_delay, loss, repeats }
-  audit(Setup {
-    calculation: from_file(draw_file(seed).text),
-    node_count,
-    conditions,
-    outages,
-    seed,
-  })
+  calculation = from_file(draw_file(seed).text)
+  for min_steal in [1, draw_min_steal(calculation, seed)] {
+    audit(Setup { calculation, node_count, conditions, outages, seed, min_steal })
+  }
 }
 
 fn draw_outages(count: CrashCount, node_count: FewNodes, seed: Int) -> List<Outage> {

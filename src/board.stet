@@ -1,5 +1,6 @@
 // What one node has in memory: the tasks that it hasn't finished, and the results that it knows.
 import ./calculation { Calculation }
+import ./job { TaskSize }
 import ./outcome { Outcome, are_children }
 import ./task_path { TaskPath, is_child, is_within }
 
@@ -8,7 +9,11 @@ pub type Stage =
   | lent     // Another node is working on it.
   | split    // It was started here, and can finish once each of its children has a result.
 
-pub data Task { path: TaskPath, stage: Stage }
+pub data Task {
+  path: TaskPath,
+  stage: Stage,
+  is_small: Bool,  // It isn't worth lending. Keeping this spares each request a search of the job.
+}
 
 // A task that's partway through being finished.
 pub data Progress {
@@ -23,6 +28,7 @@ pub type Step = started(TaskPath) | advanced(TaskPath) | finished(Outcome)
 
 pub type Board {
   pub readonly calculation: Calculation,
+  pub readonly min_steal: TaskSize,  // the size of the smallest task that may be lent
   pub readonly tasks: List<Task> = [],
   pub readonly results: List<Outcome> = [],  // A result replaces those of its task's parts.
   pub readonly finishing: Progress? = none,
@@ -80,25 +86,30 @@ pub spec fn adds_no_result(before: [Outcome], after: [Outcome]) -> Bool {
   }
 }
 
-pub spec fn has_waiting(tasks: [Task]) -> Bool {
-  any task in tasks { task.stage == :waiting }
+// Whether a thief may have this task.
+spec fn is_on_offer(task: Task) -> Bool { task.stage == :waiting and not task.is_small }
+
+pub spec fn has_lendable(tasks: [Task]) -> Bool {
+  any task in tasks { is_on_offer(task) }
 }
 
-pub spec fn is_waiting(tasks: [Task], path: TaskPath) -> Bool {
-  any task in tasks { task.stage == :waiting and task.path == path }
+pub spec fn is_lendable(tasks: [Task], path: TaskPath) -> Bool {
+  any task in tasks { is_on_offer(task) and task.path == path }
 }
 
 pub spec fn none_shallower(tasks: [Task], path: TaskPath) -> Bool {
   every task in tasks {
-    if task.stage == :waiting { path.size <= task.path.size }
+    if is_on_offer(task) { path.size <= task.path.size }
   }
 }
 
-pub spec fn is_shallowest_waiting(tasks: [Task], path: TaskPath) -> Bool {
-  is_waiting(tasks, path) and none_shallower(tasks, path)
+pub spec fn is_shallowest_lendable(tasks: [Task], path: TaskPath) -> Bool {
+  is_lendable(tasks, path) and none_shallower(tasks, path)
 }
 
-pub fn Board.new(calculation: Calculation) -> Board { Board { calculation } }
+pub fn Board.new(calculation: Calculation, min_steal: TaskSize = 1) -> Board {
+  Board { calculation, min_steal }
+}
 
 pub fn Board.result_of(self, path: [Int]) -> read Outcome? {
   @results.first_where(known => known.path == path)
@@ -121,14 +132,17 @@ pub fn Board.start(edit self, path: TaskPath) {
   proved require not settles(@results, path)
 
   @tasks.retain(task => task.path != path)
-  @tasks.push(Task { path, stage: :split })
+  @tasks.push(@new_task(path, :split))
   for index in 0..@calculation.width(path) {
     child = task_path.child(path, index)
     is_in_hand = @has_task(child) or (@finishing is some(progress) and progress.path == child)
-    if not is_in_hand and not @is_settled(child) {
-      @tasks.push(Task { path: child, stage: :waiting })
-    }
+    if not is_in_hand and not @is_settled(child) { @tasks.push(@new_task(child, :waiting)) }
   }
+}
+
+fn Board.new_task(self, take path: TaskPath, stage: Stage) -> Task {
+  is_small = @calculation.is_smaller_than(path, @min_steal)
+  Task { path, stage, is_small }
 }
 
 // Records a result, and drops whatever work it makes needless. Only the first result for a task
@@ -148,7 +162,7 @@ pub fn Board.learn(edit self, news: Outcome) {
 // else starts the deepest one that's waiting, which leaves the large ones for thieves. Returns none
 // if there's nothing to do.
 pub fn Board.work(edit self) -> Step? {
-  claim if has_waiting(old @tasks) { result is not none }
+  claim if any task in old @tasks { task.stage == :waiting } { result is not none }
   claim if result is some(:started(path) | :advanced(path)) { not settles(old @results, path) }
   claim if result is some(:finished(done)) {
     not settles(old @results, done.path) and settles(@results, done.path)
@@ -196,18 +210,18 @@ pub fn Board.work(edit self) -> Step? {
     return :finished(done)
   }
 
-  path = @tasks[try @find_waiting(depth => -depth)].path
+  path = @tasks[try @find_waiting(_ => true, depth => -depth)].path
   @start(path)
   :started(path)
 }
 
-// Hands a thief the shallowest waiting task, which is likely to be the largest.
+// Hands a thief the shallowest waiting task that isn't small. That's likely to be the largest.
 pub fn Board.lend(edit self) -> TaskPath? {
-  claim (result is none) == every task in old @tasks { task.stage != :waiting }
-  claim if result is some(path) { is_shallowest_waiting(old @tasks, path) }
+  claim (result is none) == not has_lendable(old @tasks)
+  claim if result is some(path) { is_shallowest_lendable(old @tasks, path) }
   claim if result is some(path) { not settles(@results, path) }
 
-  index = try @find_waiting(depth => depth)
+  index = try @find_waiting(task => not task.is_small, depth => depth)
   @tasks[index].stage = :lent
   @tasks[index].path
 }
@@ -264,10 +278,13 @@ pub fn Board.is_idle(self) -> Bool {
   @finishing is none and @tasks.all(task => task.stage != :waiting) and @find_ready() is none
 }
 
-// Returns the position of the waiting task whose depth ranks lowest.
-fn Board.find_waiting(self, rank: fn(Size) -> Int) -> Int? {
-  index = try @tasks.find_min_by(task => (task.stage != :waiting, rank(task.path.size)))
-  if @tasks[index].stage == :waiting { index } else { none }
+// Returns the position of the suitable waiting task whose depth ranks lowest.
+fn Board.find_waiting(self, suits: fn(Task) -> Bool, rank: fn(Size) -> Int) -> Int? {
+  index = try @tasks.find_min_by(task => {
+    (task.stage != :waiting or not suits(task), rank(task.path.size))
+  })
+
+  if @tasks[index].stage == :waiting and suits(@tasks[index]) { index } else { none }
 }
 
 // Returns a task that can finish now, and its children's results.

@@ -78,3 +78,23 @@ test "a task takes its cost in ticks in a row, though another becomes ready mean
   expect board.work() == :advanced([1]) and board.work() == :finished(outcome_of(job, [1]))
   expect board.work() == :finished(outcome_of(job, [0]))
 }
+
+test "thieves get the shallowest tasks that are large enough, and the board does the rest" {
+  job = from_file("top = join pair tiny\npair = sum tiny big big\ntiny = 1 cost=9\nbig = 2 cost=10")
+  var board = Board(job, min_steal: 10)
+  board.start([])
+  expect board.work() == :started([0])
+  expect board.lend() == [0, 1] and board.lend() == [0, 2]
+  expect board.lend() is none and not board.is_idle()
+  board.take_back([0, 2])
+  expect board.lend() == [0, 2]
+  expect board.drain() == [[0, 0], [1]]
+}
+
+test "parts whose results are known count toward a task's size" {
+  job = from_file("top = join pair\npair = sum half half\nhalf = 1 cost=10")
+  var board = Board(job, min_steal: 21)
+  for index in 0..2 { board.learn(outcome_of(job, [0, index])) }
+  board.start([])
+  expect board.lend() == [0]
+}

@@ -2,6 +2,7 @@
 import random
 import ./calculation { Calculation, one_machine, right_answer, task_count, total_cost }
 import ./event { Event }
+import ./job { TaskSize }
 import ./message { NodeId, Packet }
 import ./network { Conditions, Network, Traffic }
 import ./node { Charter, Node }
@@ -16,6 +17,7 @@ pub data Setup {
   conditions: Conditions = Conditions {},
   outages: List<Outage> = [],
   seed: Int = 1,
+  min_steal: TaskSize = 1,  // the size of the smallest of a file's tasks that may be lent
 }
 
 pub data Entry { tick: Int, node: NodeId, event: Event }
@@ -84,6 +86,7 @@ fn boot(setup: Setup, id: NodeId, life: Int) -> Node {
     calculation: setup.calculation,
     node_count: setup.node_count,
     round_trip: 2 * setup.conditions.max_delay,
+    min_steal: setup.min_steal,
   }
 
   Node(id, life, charter, random.stream(setup.seed, 1 + id + life * setup.node_count))

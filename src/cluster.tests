@@ -1,4 +1,6 @@
-import ./helpers { Sample, count_tasks, draw_file, from_file, run_alone }
+import ./helpers {
+  Sample, add_up_costs, count_tasks, draw_file, draw_min_steal, from_file, run_alone,
+}
 import ./network { Percent }
 
 type FewNodes = Int where 1 <= it <= 6
@@ -50,6 +52,19 @@ test "with no crash or loss, a file's work is spent just once, however long its 
     conditions,
     seed,
   })
+}
+
+test "keeping small tasks costs no work" (
+  node_count: FewNodes,
+  max_delay: ShortDelay,
+  repeats: Percent,
+  seed: Int,
+) {
+  set_time_limit(120s)
+  calculation = from_file(draw_file(seed).text)
+  conditions = Conditions { max_delay, repeats }
+  min_steal = draw_min_steal(calculation, seed)
+  expect_no_waste(Setup { calculation, node_count, conditions, seed, min_steal })
 }
 
 // In this run, a thief once gave a task back, and then started it when the grant came again.
@@ -133,6 +148,32 @@ test "a file's answer and cost are those that its writer worked out, whatever go
   summary =
     run(Setup { calculation: from_file(file.text), node_count, conditions, outages, seed }, _ => {})
   expect summary.outcome.answer.value == file.answer and summary.outcome.cost == file.cost
+}
+
+test "no small task is stolen, and the answer is the same, whatever goes wrong" (
+  node_count: FewNodes,
+  max_delay: ShortDelay,
+  loss: Percent,
+  repeats: Percent,
+  crashes: Crashes,
+  survivor: u8,
+  seed: Int,
+) {
+  set_time_limit(120s)
+  file = draw_file(seed)
+  calculation = from_file(file.text)
+  conditions = Conditions { max_delay, loss, repeats }
+  outages = outages_from(crashes, node_count, survivor)
+  for min_steal in [draw_min_steal(calculation, seed), 10_000_000] {
+    summary = run(
+      Setup { calculation, node_count, conditions, outages, seed, min_steal },
+      entry => {
+        if entry.event is :stole(path, _) { expect add_up_costs(calculation, path) >= min_steal }
+      },
+    )
+
+    expect summary.outcome.answer.value == file.answer
+  }
 }
 
 type SmallIndex = Int where 0 <= it <= 9

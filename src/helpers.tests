@@ -1,6 +1,7 @@
 // A single machine, which the tests compare the nodes with.
 import random
 import ./calculation { Answer, Calculation }
+import ./job { TaskSize }
 import ./job_file
 import ./outcome { Outcome }
 import ./task_path { TaskPath }
@@ -73,6 +74,16 @@ fn draw_definition(edit rng: random.Rng, name: Str, height: Int) -> DrawnFile {
   }
 
   DrawnFile { text: "{name} = {operation}{names}{ending}{below}", answer, cost }
+}
+
+// The size of one of the tasks, or one more, so that it's just lent or just not.
+pub fn draw_min_steal(calculation: Calculation, seed: Int) -> TaskSize {
+  var rng = random.stream(seed, 1), path = TaskPath()
+  while calculation.width(path) > 0 and rng.below(6) > 0 {
+    path.push(rng.below(calculation.width(path)))
+  }
+
+  add_up_costs(calculation, path) + rng.below(2)
 }
 
 // Calculations that are small enough to run many times.

@@ -5,7 +5,7 @@ import ./task_path { TaskPath }
 pub type NodeId = Size
 
 pub type Message =
-  | steal                                  // "I'm idle." A node with no waiting task doesn't reply.
+  | steal                                  // "I'm idle." A node with nothing to lend doesn't reply.
   | grant(TaskPath, known: List<Outcome>)  // "Do this task for me, apart from these parts."
   | release(TaskPath)                      // "The loan of this task is over, with no result."
   // These are sent again and again, until they're confirmed. `returned` names those whose

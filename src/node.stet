@@ -3,11 +3,12 @@ part node/stealing, node/failures, node/orphans
 
 import random
 import ./board {
-  Board, Task, adds_no_result, has_waiting, is_shallowest_waiting, is_waiting, keeps_progress,
+  Board, Task, adds_no_result, has_lendable, is_lendable, is_shallowest_lendable, keeps_progress,
   none_shallower, settles,
 }
 import ./calculation { Calculation }
 import ./event { Event }
+import ./job { TaskSize }
 import ./loans { Loan, Loans }
 import ./message { Heartbeat, Message, NodeId, Packet }
 import ./outcome { Outcome }
@@ -18,7 +19,8 @@ import ./task_path { TaskPath, is_child, is_within }
 pub data Charter {
   calculation: Calculation,
   node_count: Int,
-  round_trip: Int,  // the most ticks that a message and its reply should take
+  round_trip: Int,          // the most ticks that a message and its reply should take
+  min_steal: TaskSize = 1,  // the size of the smallest task that may be lent
 }
 
 pub data Output { packets: List<Packet> = [], events: List<Event> = [] }
@@ -120,7 +122,7 @@ spec fn heard_from_nobody(before: Node, after: Node) -> Bool {
 pub fn Node.new(id: NodeId, life: Int, charter: Charter, rng: random.Rng) -> Node {
   claim result.output.packets.is_empty()
 
-  var board = Board(charter.calculation)
+  var board = Board(charter.calculation, charter.min_steal)
   if id == 0 and life == 0 { board.start([]) }
   Node { id, life, charter, rng, board, peers: List.filled(charter.node_count, Peer()) }
 }
@@ -175,13 +177,14 @@ pub fn Node.receive(edit self, packet: Packet) {
     every news in outcomes { settles(@board.results, news.path) }
   }
 
-  // A request to steal gets one grant, of the shallowest waiting task, and nothing else gets any.
-  claim if is_request and packet.life == known_life and has_waiting(old @board.tasks) {
+  // A request to steal gets one grant, of the shallowest waiting task that isn't small, and
+  // nothing else gets any.
+  claim if is_request and packet.life == known_life and has_lendable(old @board.tasks) {
     new_grant(old @output, @output, packet.from) is some(granted)
-      and is_shallowest_waiting(old @board.tasks, granted)
+      and is_shallowest_lendable(old @board.tasks, granted)
   }
 
-  claim if not (is_request and has_waiting(old @board.tasks)) {
+  claim if not (is_request and has_lendable(old @board.tasks)) {
     grants_in(@output) == grants_in(old @output)
   }
 
@@ -190,8 +193,8 @@ pub fn Node.receive(edit self, packet: Packet) {
   claim if is_request {
     match new_grant(old @output, @output, packet.from) {
       some(granted) =>
-        is_waiting(old @board.tasks, granted) and none_shallower(@board.tasks, granted)
-      none => not has_waiting(@board.tasks) and grants_in(@output) == grants_in(old @output)
+        is_lendable(old @board.tasks, granted) and none_shallower(@board.tasks, granted)
+      none => not has_lendable(@board.tasks) and grants_in(@output) == grants_in(old @output)
     }
   }
 

@@ -663,3 +663,14 @@ test "a node that leaves the original problem while finishing it says so once, a
   )
   expect node.board.result_of([]) is some(whole) and whole.is_orphan()
 }
+
+test "a thief lends no small part of its task, and doesn't reply, in any life" {
+  calculation = from_file("top = join pair\npair = sum tiny big\ntiny = 1 cost=9\nbig = 2 cost=10")
+  charter = Charter { calculation, node_count: 3, round_trip: 2, min_steal: 10 }
+  var thief = Node(1, each(0, 1), charter, random.new(1))
+  thief.hear(0, :grant([0], []))
+  for _ in 0..2 { thief.hear(2, :steal) }
+  expect thief.output.packets.map(packet => packet.message) == [:grant([0, 1], [])]
+  thief.wait(10)
+  expect thief.finished() == [[0, 0]]
+}

@@ -22,10 +22,10 @@ fn Node.try_to_steal(edit self) {
 }
 
 fn Node.lend(edit self, thief: NodeId) {
-  // If any task is waiting, the thief is sent the shallowest, with its known parts.
-  claim if has_waiting(old @board.tasks) {
+  // If any task that's waiting isn't small, the thief is sent the shallowest, with its known parts.
+  claim if has_lendable(old @board.tasks) {
     new_grant(old @output, @output, thief) is some(granted)
-      and is_shallowest_waiting(old @board.tasks, granted)
+      and is_shallowest_lendable(old @board.tasks, granted)
       and none_shallower(@board.tasks, granted)
       and spares_thief(@output, @board.results)
   } else {
