@@ -4,6 +4,7 @@ import io
 import system
 import ./calculation { Calculation, FibonacciIndex }
 import ./cluster { NodeCount, Setup }
+import ./job { TaskSize }
 import ./job_file { Refusal }
 import ./network { Conditions, Delay, Percent }
 import ./outage { Outage }
@@ -17,8 +18,13 @@ data Options {
   repeats: Percent = 0,   // the percentage of the rest that arrive twice
   crashes: List<Outage>,  // crash a node at a tick, for good or until a later one
   seed: Int = 1,          // the same seed gives the same run
+  // for file only: lend no task whose size is below N, which is 1 by default.
+  // A task's size is its own cost plus that of all its parts
+  min_steal: TaskSize?,
   command: Command,
-} where crashes.all(outage => outage.node < nodes), "--crash names a node that doesn't exist"
+}
+  where crashes.all(outage => outage.node < nodes), "--crash names a node that doesn't exist",
+    min_steal is none or command is :file(_), "--min-steal is only for a file"
 
 Options is cli.Cli { crashes as "--crash NODE@TICK[-TICK]", command as "COMMAND" }
 
@@ -60,6 +66,7 @@ fn Options.setup(self) -> Setup {
     conditions: Conditions { max_delay: @delay, loss: @loss, repeats: @repeats },
     outages: @crashes,
     seed: @seed,
+    min_steal: @min_steal else 1,
   }
 }
 
