@@ -126,7 +126,7 @@ pub fn Calculation.cost(self, path: [Int]) -> Cost {
 // Whether a task's size is below a limit. Only a file's tasks are measured.
 pub fn Calculation.is_smaller_than(self, path: TaskPath, limit: TaskSize) -> Bool {
   if limit == 1 { return false }  // No task is that small, so there's no need to look it up.
-  self is :file(job) and job.definition_of(path) is some(found) and found.size < limit
+  self is :file(job) and job.size_of(path) is some(size) and size < limit
 }
 
 // Returns a leaf's answer.

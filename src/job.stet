@@ -18,22 +18,26 @@ pub data Definition {
   name: Text,
   body: Body<Size>,
   cost: Cost,
-  size: TaskSize,  // its own cost plus that of all its parts, counting every use
   height: Height,  // the most steps from here to a leaf
 }
 
 // The first definition is the original problem. A child is lower than its parent, so no task is
 // part of itself.
-pub data Job { definitions: List<Definition> }
+pub data Job {
+  definitions: List<Definition>,
+  // For each definition, its own cost plus that of all its parts, counting every use. These are
+  // kept apart, since a larger Definition slows the search for a task's.
+  sizes: List<TaskSize>,
+}
   where not definitions.is_empty(),
+    sizes.size == definitions.size,
     every definition in definitions {
       every child in definition.body.children() {
         child < definitions.size and definitions[child].height < definition.height
       }
     },
-    every definition in definitions {
-      definition.size
-        == definition.cost + definition.body.children().sum(child => definitions[child].size)
+    every at, definition in definitions {
+      sizes[at] == definition.cost + definition.body.children().sum(child => sizes[child])
     }
 
 pub fn Body.children(self) -> [Child] {
@@ -65,6 +69,8 @@ fn Job.find(self, path: [Int]) -> Size? {
 }
 
 pub fn Job.definition_of(self, path: [Int]) -> read Definition? { @definitions[try @find(path)] }
+
+pub fn Job.size_of(self, path: [Int]) -> TaskSize? { @sizes[try @find(path)] }
 
 // Returns a parent's answer, given its children's one after another.
 pub fn Operation.apply(self, numbers: List<Int>) -> List<Int> {

@@ -36,19 +36,13 @@ pub fn read(text: Str) -> Job {
   bodies = entries.map(entry => resolve(entry, positions))
   order = children_first(entries, bodies)
   heights = measure_heights(bodies, order)
-  sizes = measure_sizes(entries, bodies, order)
   definitions = List.filled_by(entries.size, at => {
     line = entries[at].line
-    Definition {
-      name: line.name,
-      body: bodies[at],
-      cost: line.cost,
-      size: sizes[at],
-      height: heights[at],
-    }
+    Definition { name: line.name, body: bodies[at], cost: line.cost, height: heights[at] }
   })
 
-  Job { definitions }
+  sizes = measure_sizes(definitions, order)
+  Job { definitions, sizes }
 }
 
 // Also returns each name's position among the entries.
@@ -107,10 +101,11 @@ fn measure_heights(bodies: [Body<Size>], order: [u32]) -> List<Height> {
 }
 
 // Every definition is used, so if one is too costly, so is the whole job.
-fn measure_sizes(entries: [Entry], bodies: [Body<Size>], order: [u32]) -> List<TaskSize> {
-  var sizes: List<TaskSize> = List.filled(bodies.size, 1)
+fn measure_sizes(definitions: [Definition], order: [u32]) -> List<TaskSize> {
+  var sizes: List<TaskSize> = List.filled(definitions.size, 1)
   for at in order {
-    size = entries[at].line.cost + bodies[at].children().sum(child => sizes[child])
+    definition = definitions[at]
+    size = definition.cost + definition.body.children().sum(child => sizes[child])
     sizes[at] = TaskSize.of(size) else fail Refusal.too_costly
   }
 

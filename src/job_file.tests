@@ -1,10 +1,12 @@
 test "a job has its file's definitions in order, with children by position" {
   job = read("\u{feff}# Totals\r\nall = sum a A a cost=4\r\n\nA = min a\na = -7")
   expect job.definitions == [
-    Definition { name: "all", body: :parent(:sum, [2, 1, 2]), cost: 4, size: 8, height: 2 },
-    Definition { name: "A", body: :parent(:min, [2]), cost: 1, size: 2, height: 1 },
-    Definition { name: "a", body: :leaf(-7), cost: 1, size: 1, height: 0 },
+    Definition { name: "all", body: :parent(:sum, [2, 1, 2]), cost: 4, height: 2 },
+    Definition { name: "A", body: :parent(:min, [2]), cost: 1, height: 1 },
+    Definition { name: "a", body: :leaf(-7), cost: 1, height: 0 },
   ]
+
+  expect job.sizes == [8, 2, 1]
 }
 
 fn complaint(text: Str) -> Text {
