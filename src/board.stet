@@ -281,7 +281,7 @@ pub fn Board.is_idle(self) -> Bool {
 // Returns the position of the suitable waiting task whose depth ranks lowest.
 fn Board.find_waiting(self, suits: fn(Task) -> Bool, rank: fn(Size) -> Int) -> Int? {
   index = try @tasks.find_min_by(task => {
-    (task.stage != :waiting or not suits(task), rank(task.path.size))
+    if task.stage == :waiting and suits(task) { rank(task.path.size) } else { Int.max_value() }
   })
 
   if @tasks[index].stage == :waiting and suits(@tasks[index]) { index } else { none }
