@@ -1,5 +1,5 @@
 // What one node has in memory: the tasks that it hasn't finished, and the results that it knows.
-import ./calculation { Calculation }
+import ./calculation { Calculation, is_below }
 import ./job { TaskSize }
 import ./outcome { Outcome, are_children }
 import ./task_path { TaskPath, is_child, is_within }
@@ -36,6 +36,12 @@ pub type Board {
   claim every known in @results { known.calculation == @calculation }
   // There's no work to do on a task whose result is known, nor on any part of it.
   claim every task in @tasks { not settles(@results, task.path) }
+  // A task is small just if its whole cost is below the cutoff, and a small one is never on loan.
+  claim every task in @tasks {
+    task.is_small == is_below(@calculation, task.path, @min_steal)
+  }
+  claim every task in @tasks { not (task.is_small and task.stage == :lent) }
+  claim every method { @min_steal == old @min_steal }
   // No task is in hand twice, as when it's both lent and waiting.
   claim every index, task in @tasks {
     every other in 0..index { @tasks[other].path != task.path }
@@ -220,6 +226,7 @@ pub fn Board.lend(edit self) -> TaskPath? {
   claim (result is none) == not has_lendable(old @tasks)
   claim if result is some(path) { is_shallowest_lendable(old @tasks, path) }
   claim if result is some(path) { not settles(@results, path) }
+  claim if result is some(path) { not is_below(@calculation, path, @min_steal) }
 
   index = try @find_waiting(task => not task.is_small, depth => depth)
   @tasks[index].stage = :lent

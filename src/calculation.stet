@@ -74,6 +74,11 @@ pub spec fn first_total_costs(calculation: Calculation, path: TaskPath, count: I
   first_total_costs(calculation, path, count - 1) + total_cost(calculation, path + [count - 1])
 }
 
+// Whether a task's size is below a limit. Only a file's tasks are measured.
+pub spec fn is_below(calculation: Calculation, path: TaskPath, limit: Int) -> Bool {
+  calculation is :file(_) and total_cost(calculation, path) < limit
+}
+
 pub spec fn merged(calculation: Calculation, path: TaskPath, numbers: [Int]) -> [Int] {
   match calculation {
     :fibonacci(_) | :queens(_) => [numbers.sum()]
@@ -125,8 +130,15 @@ pub fn Calculation.cost(self, path: [Int]) -> Cost {
 
 // Whether a task's size is below a limit. Only a file's tasks are measured.
 pub fn Calculation.is_smaller_than(self, path: TaskPath, limit: TaskSize) -> Bool {
+  claim result == is_below(self, path, limit) by {
+    if self is :file(job) and position_of(job.value, path) is some(at) {
+      size_is_right(job, path, at)
+    }
+  }
+
   if limit == 1 { return false }  // No task is that small, so there's no need to look it up.
-  self is :file(job) and job.size_of(path) is some(size) and size < limit
+  :file(job) = self else return false
+  (job.size_of(path) else panic("the job has this task")) < limit
 }
 
 // Returns a leaf's answer.

@@ -82,6 +82,8 @@ fn Cluster.new(setup: Setup) -> Cluster {
 }
 
 fn boot(setup: Setup, id: NodeId, life: Int) -> Node {
+  claim result.board.calculation == setup.calculation and result.board.min_steal == setup.min_steal
+
   charter = Charter {
     calculation: setup.calculation,
     node_count: setup.node_count,

@@ -36,9 +36,12 @@ pub data Job {
         child < definitions.size and definitions[child].height < definition.height
       }
     },
-    every at, definition in definitions {
-      sizes[at] == definition.cost + definition.body.children().sum(child => sizes[child])
-    }
+    every at, definition in definitions { sizes[at] == definition.add_up(sizes) }
+
+// Returns a definition's size, given those of its children.
+pub fn Definition.add_up(self, sizes: [TaskSize]) -> Int {
+  @cost + @body.children().sum(child => sizes[child])
+}
 
 pub fn Body.children(self) -> [Child] {
   if self is :parent(_, children) { children } else { [] }

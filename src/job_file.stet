@@ -104,9 +104,7 @@ fn measure_heights(bodies: [Body<Size>], order: [u32]) -> List<Height> {
 fn measure_sizes(definitions: [Definition], order: [u32]) -> List<TaskSize> {
   var sizes: List<TaskSize> = List.filled(definitions.size, 1)
   for at in order {
-    definition = definitions[at]
-    size = definition.cost + definition.body.children().sum(child => sizes[child])
-    sizes[at] = TaskSize.of(size) else fail Refusal.too_costly
+    sizes[at] = TaskSize.of(definitions[at].add_up(sizes)) else fail Refusal.too_costly
   }
 
   sizes

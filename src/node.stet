@@ -6,7 +6,7 @@ import ./board {
   Board, Task, adds_no_result, has_lendable, is_lendable, is_shallowest_lendable, keeps_progress,
   none_shallower, settles,
 }
-import ./calculation { Calculation }
+import ./calculation { Calculation, is_below }
 import ./event { Event }
 import ./job { TaskSize }
 import ./loans { Loan, Loans }
@@ -49,6 +49,8 @@ pub type Node {
       if settles(old @board.results, path) { settles(@board.results, path) }
     }
   }
+  // It keeps the cutoff that it started with, which `send` holds every grant to.
+  claim every method { @board.min_steal == old @board.min_steal }
   // Only a tick moves a task toward its finish, and only a result or a crash stops it.
   claim every method except [tick, work] { keeps_progress(old @board, @board) }
   // And a result comes only from a tick or a message.
@@ -121,6 +123,8 @@ spec fn heard_from_nobody(before: Node, after: Node) -> Bool {
 // `life` counts the node's earlier starts. Node 0 begins its first life with the original problem.
 pub fn Node.new(id: NodeId, life: Int, charter: Charter, rng: random.Rng) -> Node {
   claim result.output.packets.is_empty()
+  claim result.board.calculation == charter.calculation
+  claim result.board.min_steal == charter.min_steal
 
   var board = Board(charter.calculation, charter.min_steal)
   if id == 0 and life == 0 { board.start([]) }
@@ -286,6 +290,11 @@ fn Node.send(edit self, to: NodeId, take message: Message) {
   // A confirmation ends the sending of a result, so it has to be true.
   proved require if message is :confirm(paths) {
     every path in paths { settles(@board.results, path) }
+  }
+
+  // No task whose size is below the cutoff is ever lent.
+  proved require if message is :grant(path, _) {
+    not is_below(@board.calculation, path, @board.min_steal)
   }
 
   @output.packets.push(Packet { from: @id, life: @life, number: @packets_sent, to, message })

@@ -1,4 +1,4 @@
-// Why plain recursion gives each calculation's textbook answer.
+// Why plain recursion gives each calculation's textbook answer, and a file's sizes.
 part of calculation
 
 pub proof fn one_machine_is_right(calculation: Calculation) {
@@ -127,5 +127,32 @@ proof fn file_is_right(job: Frozen<Job>, path: TaskPath, at: Size) {
     prove every count in 0..=children.size {
       first_answers(:file(job), path, count) == first_defined_answers(job.value, at, count)
     }
+  }
+}
+
+proof fn size_is_right(job: Frozen<Job>, path: TaskPath, at: Size) {
+  require position_of(job.value, path) == at
+  decreases job.definitions[at].height
+  claim total_cost(:file(job), path) == job.sizes[at]
+
+  if job.definitions[at].body is :parent(_, children) {
+    prove every index, child in children {
+      total_cost(:file(job), path + [index]) == job.sizes[child]
+    } by {
+      size_is_right(job, path + [index], child)
+    }
+
+    prove every count in 0..=children.size {
+      first_total_costs(:file(job), path, count) == children[..count].sum(child => job.sizes[child])
+    }
+
+    prove job.sizes[at] == job.definitions[at].add_up(job.sizes)
+    prove job.definitions[at].body.children() == children
+    prove children[..children.size] == children
+    prove job.sizes[at] == job.definitions[at].cost + children.sum(child => job.sizes[child])
+    prove first_total_costs(:file(job), path, children.size)
+      == children.sum(child => job.sizes[child])
+    prove Calculation.file(job).width(path) == children.size
+    prove Calculation.file(job).cost(path) == job.definitions[at].cost
   }
 }
