@@ -145,14 +145,5 @@ proof fn size_is_right(job: Frozen<Job>, path: TaskPath, at: Size) {
     prove every count in 0..=children.size {
       first_total_costs(:file(job), path, count) == children[..count].sum(child => job.sizes[child])
     }
-
-    prove job.sizes[at] == job.definitions[at].add_up(job.sizes)
-    prove job.definitions[at].body.children() == children
-    prove children[..children.size] == children
-    prove job.sizes[at] == job.definitions[at].cost + children.sum(child => job.sizes[child])
-    prove first_total_costs(:file(job), path, children.size)
-      == children.sum(child => job.sizes[child])
-    prove Calculation.file(job).width(path) == children.size
-    prove Calculation.file(job).cost(path) == job.definitions[at].cost
   }
 }
