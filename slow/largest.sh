@@ -8,13 +8,16 @@ cd "$folder"
 
 uses() { yes "$1" | head -n "$2" | tr '\n' ' '; }
 
-# Runs job.txt, and expects this much work and this many numbers in the answer.
+# Runs job.txt with no cutoff, a middling one and the highest, and expects this much work and this
+# many numbers in the answer.
 expect_run() {
-  started=$(date +%s)
-  "$PROGRAM" file job.txt > out
-  grep -qx "work:     $2 needed, $2 spent, 0 salvaged" out
-  [ "$(sed -n 's/^answer: *//p' out | wc -w)" = "$3" ]
-  echo "$1: $(($(date +%s) - started)) s"
+  for cutoff in '' 1000 10000000; do
+    started=$(date +%s)
+    "$PROGRAM" file job.txt ${cutoff:+--min-steal $cutoff} > out
+    grep -qx "work:     $2 needed, $2 spent, 0 salvaged" out
+    [ "$(sed -n 's/^answer: *//p' out | wc -w)" = "$3" ]
+    echo "$1${cutoff:+, with a cutoff of $cutoff}: $(($(date +%s) - started)) s"
+  done
 }
 
 for n in $(seq 0 5); do echo "t$n = join $(uses "t$((n + 1))" 10)"; done > job.txt

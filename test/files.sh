@@ -23,6 +23,11 @@ expect_refusal() {
 for _ in $(seq 100); do seq 1000; done > expected
 sed -n 's/^answer: *//p' out | tr ' ' '\n' | cmp - expected
 
+# A row's size is 1,001, so rows are lent and their numbers aren't.
+"$PROGRAM" file wide.txt --loss 10 --crash 0@20000 --min-steal 1001 > out
+sed -n 's/^answer: *//p' out | tr ' ' '\n' | cmp - expected
+[ "$(sed -n 's/.* stole .*:\([^ ]*\) .*/\1/p' out | sort -u)" = row ]
+
 # The longest path. slow/largest.sh gives it the highest cost too.
 seq 0 99 | awk '{ print "t" $1 " = max t" $1 + 1 }' > deep.txt
 echo 't100 = -5 cost=99900' >> deep.txt
