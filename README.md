@@ -33,8 +33,11 @@ A task is named by its path: `/0/1` is the second child of the original problem'
 | `--repeats N` | 0 | The percentage of the rest that arrive twice |
 | `--crash 1@40` | | Node 1 dies for good at tick 40. With `1@40-90`, it comes back at tick 90. Repeat this for more crashes |
 | `--seed N` | 1 | The same seed gives the same run |
+| `--min-steal N` | 1 | For `file` only: no task whose size is below N is lent, 1 to 10,000,000. See [below](#keeping-small-tasks) |
 
 It exits with 0 for an answer, 1 if every node is dead for good, 2 for a wrong option or a refused file, and 102 if memory runs out. A million tasks take about 3 seconds on 8 nodes. Every node sends heartbeats to every other, so memory and the time for a tick grow with the square of `--nodes`: `queens 8` takes about a second on 256 nodes, or 15 seconds and 80 MB with a crash and lost messages. Idle ticks are simulated too, so noticing a crash takes about 15 seconds with `--nodes 256 --delay 1000`.
+
+A report may show a pause of 1,000 ticks or more. Two nodes can fall into step, and pass their last tasks back and forth without working. That ends once a node has turned down 1,000 tasks, when it misses one request to steal. It's been seen only with `--delay 1 --repeats 100` and no loss, on two nodes, or on three or four with a crash. It happens to built-in calculations and to files, with or without `--min-steal`. For example, `fibonacci 6 --nodes 2 --delay 1 --repeats 100 --crash 0@27-33` prints nothing between tick 59 and the answer at tick 2,071.
 
 ## Your own calculation
 `file PATH` takes all of the same options. The file has one definition on each line, and the first is the original problem:
@@ -72,8 +75,16 @@ A file is refused, with its line number, for a malformed line, a name's second d
 
 On 4 nodes, a cost of 10,000,000 takes 5 to 30 seconds, and nine million tasks in parents of ten take 16 seconds and 460 MB. A step takes longer the more tasks and results its node holds. So 1,000 parents of 1,000 children take 16 seconds too, and 1,000 children at each of 100 steps take 90. slow/largest.sh runs those.
 
+### Keeping small tasks
+On a slow network, lending a small task takes longer than doing it. With `--min-steal N`, a node doesn't lend a task whose size is below N, and does it itself. A task's size is its own cost plus that of all its parts, counting every use, even those whose results are known. A sum of 40 leaves that cost 2 each averages 444 ticks on four nodes with `--delay 100 --loss 10`, over seeds 1 to 100. With `--min-steal 3`, it takes 121, as on one node.
+
+- A task of exactly N may be lent, so `--min-steal 1` changes nothing.
+- A thief gets the shallowest waiting task that's large enough, even if a small one is shallower. A node that has none doesn't reply, and idle nodes keep asking.
+- The cutoff applies at every node, and to the parts of a stolen task. Results are returned, advertised and adopted whatever their size, and the original problem is restarted whatever its size.
+- The option is refused with a built-in calculation, at any value.
+
 ## How it works
-- **Stealing** (src/node/stealing.stet). A node works on its own deepest task. An idle one asks a random peer, and gets that peer's shallowest waiting task, along with the parts of it that are already known. Results are sent until they're confirmed, and packets are numbered so that one that's repeated or overtaken can't start or end a loan.
+- **Stealing** (src/node/stealing.stet). A node works on its own deepest task. An idle one asks a random peer, and gets that peer's shallowest waiting task that isn't below `--min-steal`, along with the parts of it that are already known. Results are sent until they're confirmed, and packets are numbered so that one that's repeated or overtaken can't start or end a loan.
 - **Time** (src/board.stet). A node that's finishing a task does no other work, and neither asks for a task nor accepts one, but it still answers, lends and sends heartbeats. It stops at once if a result that covers the task arrives, and its own crash loses the progress. If it abandons the work around the task, it finishes that one task anyway, and the result is an orphan.
 - **Failures** (src/node/failures.stet). No node is told of a crash. A loan ends when heartbeats stop naming it, and the lender restarts the task. The lowest-numbered survivor restarts the original problem. Once a node is known to have come back, what it sent before its crash counts only for the results in it.
 - **Orphans** (src/node/orphans.stet). A thief that loses its lender stops, and advertises to every node what it has finished, including what it had already returned. A restarted parent adopts those results, whether they come before the restart or after. It doesn't wait for orphans that it hasn't heard of, so some work may be repeated. An orphan isn't advertised again when its advertiser crashes, so a node that missed it may repeat that work too.
@@ -82,7 +93,7 @@ src/board.stet holds one node's tasks and results, and src/cluster.stet runs the
 
 ## What's proved
 **The answer**
-- Any answer that the simulation returns is the one that plain recursion on one machine gives, whatever is lost, repeated or crashes. That a result belongs to this calculation, and not to another, is checked on every call.
+- Any answer that the simulation returns is the one that plain recursion on one machine gives, whatever is lost, repeated or crashes, and however high `--min-steal` is. That a result belongs to this calculation, and not to another, is checked on every call.
 - That answer is the Nth Fibonacci number, the number of ways to place N queens so that none attacks another, or the primes up to N in rising order. For a file, it's what the first of the definitions that were read stands for. src/answers.stet defines those, and shares no code with the nodes, apart from the one-line function that lists a definition's children.
 - Every result is made from exactly one result for each child, in the children's order.
 - The count of needed tasks is the number of tasks in that recursion, and the needed work is their total cost.
@@ -93,7 +104,8 @@ src/board.stet holds one node's tasks and results, and src/cluster.stet runs the
 - Once the function that drops abandoned work has dropped the work around that task, finishing it gives an orphan. When a node abandons work is only tested.
 
 **Stealing**
-- A node answers a request to steal with one grant, of its shallowest waiting task, whenever any is waiting. It sends no other grant, and ignores a request if it has heard that the sender has crashed since. If the request itself shows that the sender has crashed and come back, some tasks may be dropped first, and the grant is the shallowest of the rest.
+- No node, in any of its lives, sends a grant of a task whose size is below the run's cutoff. That size is the total cost of the task's recursion, whatever is known. That each definition's recorded size is its cost plus its children's sizes is checked whenever a file is read.
+- A node answers a request to steal with one grant, of the shallowest waiting task that isn't below the cutoff, whenever any such is waiting. It sends no other grant, and ignores a request if it has heard that the sender has crashed since. If the request itself shows that the sender has crashed and come back, some tasks may be dropped first, and the grant is the shallowest of the rest.
 - No node holds a task twice, as both waiting and lent, say.
 
 **Known results**
@@ -110,7 +122,8 @@ src/board.stet holds one node's tasks and results, and src/cluster.stet runs the
 - The function that sends to a peer includes every known result that's due. The one that tells thieves of a new orphan queues it for each whose task it overlaps, apart from the one that sent it, unless that has come back and is known to hold the task since. The one that's given a newly finished orphan queues it for every other node, unless its parent is here. That the node calls those three at the right times is only tested.
 
 ## What's only tested
-- That the answer does arrive.
+- That the answer does arrive, however high `--min-steal` is.
+- That the value of `--min-steal` becomes the run's cutoff, and that 1 gives the same run as no option.
 - That a node notices a crash in time, and that what it has queued gets through despite lost messages. Until an orphan arrives, its receiver may repeat some work, and so may a thief whose lender learned of it after the grant.
 - That with no crash and no loss, each task is computed once, the work spent is the work needed and nothing is salvaged, however long the tasks take and however many messages are repeated.
 - That a result becomes an orphan only when a node has died or seems to have. Of the salvaged count, the proofs say only that it's the sum of its parts, and never more than the needed tasks, and likewise of the salvaged work.
