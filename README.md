@@ -92,41 +92,48 @@ On a slow network, lending a small task takes longer than doing it. With `--min-
 src/board.stet holds one node's tasks and results, and src/cluster.stet runs the nodes on src/network.stet. src/job_file.stet reads a file.
 
 ## What's proved
+Below, a *grant* is the message that lends a task, and an *orphan* is a result that has outlived the parent that asked for it. The rules about a node hold from one of its crashes to the next, since a crash empties its memory.
+
 **The answer**
 - Any answer that the simulation returns is the one that plain recursion on one machine gives, whatever is lost, repeated or crashes, and however high `--min-steal` is. That a result belongs to this calculation, and not to another, is checked on every call.
-- That answer is the Nth Fibonacci number, the number of ways to place N queens so that none attacks another, or the primes up to N in rising order. For a file, it's what the first of the definitions that were read stands for. src/answers.stet defines those, and shares no code with the nodes, apart from the one-line function that lists a definition's children.
+- That answer is the Nth Fibonacci number, the number of ways to place N queens so that none attacks another, or the primes up to N in rising order. For a file, it's the value of the first definition, as it was read. src/answers.stet defines those, and shares no code with the nodes, apart from the one-line function that lists a definition's children.
 - Every result is made from exactly one result for each child, in the children's order.
-- The count of needed tasks is the number of tasks in that recursion, and the needed work is their total cost.
+- The count of needed tasks is the number of tasks in that recursion, and the needed work is their total cost. The salvaged tasks and work are never more than those.
 
 **Time**
-- In a tick, a node spends at most one tick on one task. It gets a result by its own work only on the tick that uses up that task's cost.
-- Once it has begun to finish a task, that task gets every tick until its result is known, whatever messages come and whatever is abandoned. Meanwhile its step of work sends no request to steal, and it accepts no grant.
-- Once the function that drops abandoned work has dropped the work around that task, finishing it gives an orphan. When a node abandons work is only tested.
+- In a tick, a node works on at most one task. It finishes a task only after spending that task's whole cost.
+- Once it has begun to finish a task, that task gets every tick until its result is known, whatever messages come and whatever is abandoned. Meanwhile it doesn't look for other work, and accepts no grant.
+- If it abandons the work around that task, finishing the task gives an orphan.
 
 **Stealing**
-- No node, in any of its lives, sends a grant of a task whose size is below the run's cutoff. That size is the total cost of the task's recursion, whatever is known. That each definition's recorded size is its cost plus its children's sizes is checked whenever a file is read.
-- A node answers a request to steal with one grant, of the shallowest waiting task that isn't below the cutoff, whenever any such is waiting. It sends no other grant, and ignores a request if it has heard that the sender has crashed since. If the request itself shows that the sender has crashed and come back, some tasks may be dropped first, and the grant is the shallowest of the rest.
-- No node holds a task twice, as both waiting and lent, say.
+- No node lends a task whose size is below the cutoff, even after it has crashed and come back. That size is the total cost of the task and all its parts, known or not. That the sizes add up is checked whenever a file is read.
+- A node answers a request to steal with one grant, of its shallowest waiting task that isn't below the cutoff, whenever it has one. It sends no other grant. If the request shows that the thief has crashed and come back, the node may first drop some tasks, and then lends the shallowest of the rest.
+- A node's list of tasks never has one twice, as both waiting and lent, say. That leaves out an abandoned task that it's still finishing.
 
 **Known results**
-- A node records every result that reaches it, even if it has heard that the sender has crashed since. It forgets none until it crashes itself.
-- A node never starts, spends a tick on, computes or lends a task whose result it has recorded, nor any part of that task.
-- A grant carries every part of its task that the lender knows. So by the two rules above, the thief that accepts it computes none of those parts.
+- A node records every result that reaches it, even if it has heard that the sender has crashed since, and forgets none.
+- A node never starts, spends a tick on or lends a task whose result it has recorded, nor any part of that task.
+- A grant carries the results that the lender has for parts of the task, so the thief computes none of those parts.
 
 **Messages from before a crash**
-- Once a node has heard that a peer has come back, a message from before that crash gets no grant, starts no task, opens or renews no loan, confirms nothing and is no sign of life. The only tasks and loans that it ends are those whose results are then known.
+- Once a node has recorded that a peer has come back, a message from before that crash counts only for the results in it. It gets no grant, starts no task, opens or renews no loan, confirms nothing and is no sign of life. It ends a task or a loan only if that task's result is then known.
 
 **Orphans**
-- When a node abandons a task, it queues every result that it knows within that task for every other node, unless it has the task's parent itself.
-- A queued result stays queued until its receiver confirms it, or the sender crashes. A node confirms only what it has recorded.
-- The function that sends to a peer includes every known result that's due. The one that tells thieves of a new orphan queues it for each whose task it overlaps, apart from the one that sent it, unless that has come back and is known to hold the task since. The one that's given a newly finished orphan queues it for every other node, unless its parent is here. That the node calls those three at the right times is only tested.
+
+These say what each step does. That a node takes each step at the right time is only tested.
+- When a node abandons a task, it queues every result that it knows within that task, to be sent to every other node. It does the same when it finishes an orphan. It needn't do either if it has the task's parent itself.
+- When it tells its thieves of an orphan, it queues that for each one whose task it overlaps, unless that thief sent it and so has it already.
+- When it sends results to a peer, it includes every queued one that's due to be sent.
+- A result stays queued until its receiver confirms it, and a node confirms only what it has recorded.
 
 ## What's only tested
 - That the answer does arrive, however high `--min-steal` is.
 - That the value of `--min-steal` becomes the run's cutoff, and that 1 gives the same run as no option.
 - That a node notices a crash in time, and that what it has queued gets through despite lost messages. Until an orphan arrives, its receiver may repeat some work, and so may a thief whose lender learned of it after the grant.
+- That a node records that a peer has come back as soon as it hears from it, and remembers that. The rule on messages from before a crash depends on this.
 - That with no crash and no loss, each task is computed once, the work spent is the work needed and nothing is salvaged, however long the tasks take and however many messages are repeated.
-- That a result becomes an orphan only when a node has died or seems to have. Of the salvaged count, the proofs say only that it's the sum of its parts, and never more than the needed tasks, and likewise of the salvaged work.
+- That a node abandons work, and a result becomes an orphan, only when a node has died or seems to have. That the salvaged tasks and work are counted rightly.
+- That a restarted parent doesn't lend or start again an abandoned task that its own node is still finishing.
 - That a result whose sender has come back is confirmed and passed on, as it would have been had it arrived sooner.
 - That a thief follows its lender's last word on a task, in whatever order messages arrive.
 - Reading a file into its definitions, and refusing a wrong one. That a file which spells out `fibonacci N` gives the same run.
