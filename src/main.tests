@@ -363,6 +363,31 @@ test "an abandoned task is adopted by the node that finishes it" with scenarios 
   })
 }
 
+test "a node stops a task whose result the restarted parent has finished itself" with scenarios {
+  job = "all = join a b\na = 1 cost=300\nb = 2 cost=200\n"
+  expected = """
+    tick 3: node 1 stole /1:b from node 0
+    tick 100: node 0 crashed
+    tick 101: node 0 came back, with its memory empty
+    tick 125: node 0 restarted the original problem
+    tick 129: node 2 stole /1:b from node 0
+    tick 150: node 0 crashed
+    tick 173: node 1 restarted the original problem
+    tick 202: node 1 adopted /1:b (1 task)
+    answer:   1 2
+    ticks:    504
+    steals:   2
+    tasks:    3 needed, 3 computed
+    salvaged: 1 task
+    work:     501 needed, 697 spent, 200 salvaged
+    messages: 1,386 sent, 0 lost, 0 repeated
+    """
+  with_tool(() => {
+    expect run_file(job, "--nodes 3 --delay 1 --crash 0@100-101 --crash 0@150")
+      == CommandResult { stdout: expected + "\n" }
+  })
+}
+
 test "a task that's just below --min-steal isn't lent" with scenarios {
   job = east_and_west(100)
   expected = """
