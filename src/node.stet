@@ -159,6 +159,11 @@ fn Node.work(edit self) {
   claim spends_one_tick(old @board, @board)
   claim if old @board.finishing is not none { @output.packets == old @output.packets }
 
+  // Any other node may be repeating a task that was abandoned, so they're all told its result.
+  claim if old @board.finishing is some(begun) and begun.is_abandoned and @board.finishing is none {
+    @owes_everyone(begun.path)
+  }
+
   step = @board.work() else return @try_to_steal()
   @turned_down = 0
   match step {
