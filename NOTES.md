@@ -25,7 +25,7 @@ None.
 - A node does one step in a tick. A task takes one to split it, and as many as its cost to finish it. A thief splits a stolen task as it arrives. Every task of a built-in calculation costs 1.
 - A node that's partway through finishing a task does no other work, asks for no task and gives back any that arrives. It still answers messages, lends waiting tasks, sends heartbeats and restarts the original problem when that's due.
 - It stops at once if the result of that task, or of one that contains it, arrives, and is free in that same tick. Its own crash loses the progress.
-- If it abandons the work around that task, it carries on with that one task. The result is an orphan, all of whose tasks are salvage. It's adopted if its parent has been restarted on that node, and otherwise advertised. Meanwhile that parent doesn't lend the task or start it again.
+- If it abandons the work around that task, it carries on with that one task. The result is an orphan, all of whose tasks are salvage. It's adopted if its parent has been restarted on that node, and otherwise advertised. Either way it's sent to every other node, though the report has only the `adopted` line for the first. Meanwhile that parent doesn't lend the task or start it again.
 - A node that leaves the original problem while finishing it carries on in the same way. If it finishes first, the whole answer is salvage.
 - Of equally shallow tasks, a thief gets the one that was created first.
 - A task that's too small to lend is passed over, so a thief may get a deeper one that's large enough. Its own node does it in the usual order, deepest first.

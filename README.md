@@ -85,7 +85,7 @@ On a slow network, lending a small task takes longer than doing it. With `--min-
 
 ## How it works
 - **Stealing** (src/node/stealing.stet). A node works on its own deepest task. An idle one asks a random peer, and gets that peer's shallowest waiting task that isn't below `--min-steal`, along with the parts of it that are already known. Results are sent until they're confirmed, and packets are numbered so that one that's repeated or overtaken can't start or end a loan.
-- **Time** (src/board.stet). A node that's finishing a task does no other work, and neither asks for a task nor accepts one, but it still answers, lends and sends heartbeats. It stops at once if a result that covers the task arrives, and its own crash loses the progress. If it abandons the work around the task, it finishes that one task anyway, and the result is an orphan.
+- **Time** (src/board.stet). A node that's finishing a task does no other work, and neither asks for a task nor accepts one, but it still answers, lends and sends heartbeats. It stops at once if a result that covers the task arrives, and its own crash loses the progress. If it abandons the work around the task, it finishes that one task anyway, and the result is an orphan, which every other node is sent.
 - **Failures** (src/node/failures.stet). No node is told of a crash. A loan ends when heartbeats stop naming it, and the lender restarts the task. The lowest-numbered survivor restarts the original problem. Once a node is known to have come back, what it sent before its crash counts only for the results in it.
 - **Orphans** (src/node/orphans.stet). A thief that loses its lender stops, and advertises to every node what it has finished, including what it had already returned. A restarted parent adopts those results, whether they come before the restart or after. It doesn't wait for orphans that it hasn't heard of, so some work may be repeated. An orphan isn't advertised again when its advertiser crashes, so a node that missed it may repeat that work too.
 
@@ -121,7 +121,8 @@ Below, a *grant* is the message that lends a task, and an *orphan* is a result t
 **Orphans**
 
 These say what each step does. That a node takes each step at the right time is only tested.
-- When a node abandons a task, it queues every result that it knows within that task, to be sent to every other node. It does the same when it finishes an orphan. It needn't do either if it has the task's parent itself.
+- When a node abandons a task, it queues every result that it knows within that task, to be sent to every other node. It needn't if it has the task's parent itself.
+- When it finishes a task that it had abandoned, it queues that result for every other node, even if it adopts the result itself.
 - When it tells its thieves of an orphan, it queues that for each one whose task it overlaps, unless that thief sent it and so has it already.
 - When it sends results to a peer, it includes every queued one that's due to be sent.
 - A result stays queued until its receiver confirms it, and a node confirms only what it has recorded.

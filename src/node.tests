@@ -640,6 +640,13 @@ test "a parent that's restarted here doesn't lend the task that's being finished
   node.wait(22)
   expect node.output.events.last_items(2) == [:finished([1]), :adopted([[1]], 3)]
   expect node.ticks_spent_on([1]) == 50 and node.board.result_of([1])?.salvaged == 3
+
+  // The others are sent it too, until they confirm it.
+  _ = node.take_output()
+  node.wait_hearing(4, 2, Heartbeat {})
+  node.hear(2, :confirm([[1]]))
+  node.wait_hearing(4, 2, Heartbeat {})
+  expect node.told(2) == List.filled(2, slow_orphan([1]))
 }
 
 test "an abandoned task is dropped too when its result arrives" {

@@ -67,9 +67,11 @@ fn Node.inherit(edit self, from: NodeId, life: Int, news: Outcome) {
 // Finds a parent for the result of a task that this node carried on with after abandoning it.
 fn Node.adopt_or_advertise(edit self, orphan: Outcome) {
   claim (old @board).has_parent_of(orphan.path) or @has_advertised(orphan.path)
+  claim if (old @board).result_of(orphan.path) is not none { @owes_everyone(orphan.path) }
 
   if @board.has_parent_of(orphan.path) {
     @note(:adopted([orphan.path], orphan.tasks))
+    @owe_everyone(orphan.path)  // Another node may be working on it too.
   } else {
     @advertise(orphan.path)
   }
