@@ -521,3 +521,97 @@ test "--help describes --min-steal" with scenarios {
     )
   })
 }
+
+// Crashes a node at each of these ticks, for one tick.
+fn brief_crashes(node: Int, ticks: [Int]) -> Text {
+  ticks.map(tick => "--crash {node}@{tick}-{tick + 1}").join(" ")
+}
+
+test "a node that keeps crashing doesn't hold up the answer" with scenarios {
+  crashes = brief_crashes(0, List.filled_by(1000, index => 60 * (index + 1)))
+  with_tool(() => {
+    report = run_command("fibonacci 10 {crashes}").stdout
+    ticks = report.lines().filter_map(line => line.strip_prefix("ticks:")?.trim().replace(",", ""))
+    expect report.contains("answer:   55\n") and ticks[0].to_int() is some(taken) and taken < 400
+  })
+}
+
+test "a node that has crashed twice leaves the restart to one that hasn't" with scenarios {
+  job = "both = join east west\neast = 1 cost=50\nwest = 2 cost=100\n"
+  crashes = brief_crashes(0, List.filled_by(12, index => 20 * (index + 1)))
+  expected = """
+    tick 3: node 1 stole /1:west from node 0
+    tick 20: node 0 crashed
+    tick 21: node 0 came back, with its memory empty
+    tick 40: node 0 crashed
+    tick 41: node 0 came back, with its memory empty
+    tick 43: node 1 restarted the original problem
+    tick 45: node 0 stole /0:east from node 1
+    tick 60: node 0 crashed
+    tick 61: node 0 came back, with its memory empty
+    tick 80: node 0 crashed
+    tick 81: node 0 came back, with its memory empty
+    tick 83: node 1 took back /0:east, with no word of it from node 0
+    tick 85: node 0 stole /0:east from node 1
+    tick 100: node 0 crashed
+    tick 101: node 0 came back, with its memory empty
+    tick 102: node 1 adopted /1:west (1 task)
+    tick 120: node 0 crashed
+    tick 121: node 0 came back, with its memory empty
+    tick 123: node 1 took back /0:east, with no word of it from node 0
+    tick 140: node 0 crashed
+    tick 141: node 0 came back, with its memory empty
+    tick 160: node 0 crashed
+    tick 161: node 0 came back, with its memory empty
+    answer:   1 2
+    ticks:    174
+    steals:   3
+    tasks:    3 needed, 3 computed
+    salvaged: 1 task
+    work:     151 needed, 199 spent, 100 salvaged
+    messages: 249 sent, 0 lost, 0 repeated
+    """
+  with_tool(() => {
+    expect run_file(job, "--nodes 2 --delay 1 {crashes}")
+      == CommandResult { stdout: expected + "\n" }
+  })
+}
+
+test "the lower node restarts the original problem until it has crashed more often" with scenarios {
+  crashes = "{brief_crashes(1, [2, 5, 8])} {brief_crashes(0, [12, 50, 100, 140, 180, 220])}"
+  expected = """
+    tick 2: node 1 crashed
+    tick 3: node 1 came back, with its memory empty
+    tick 5: node 1 crashed
+    tick 6: node 1 came back, with its memory empty
+    tick 8: node 1 crashed
+    tick 9: node 1 came back, with its memory empty
+    tick 12: node 0 crashed
+    tick 13: node 0 came back, with its memory empty
+    tick 37: node 0 restarted the original problem
+    tick 50: node 0 crashed
+    tick 51: node 0 came back, with its memory empty
+    tick 75: node 0 restarted the original problem
+    tick 100: node 0 crashed
+    tick 101: node 0 came back, with its memory empty
+    tick 125: node 0 restarted the original problem
+    tick 140: node 0 crashed
+    tick 141: node 0 came back, with its memory empty
+    tick 163: node 1 restarted the original problem
+    tick 180: node 0 crashed
+    tick 181: node 0 came back, with its memory empty
+    tick 220: node 0 crashed
+    tick 221: node 0 came back, with its memory empty
+    answer:   7
+    ticks:    222
+    steals:   0
+    tasks:    1 needed, 1 computed
+    salvaged: 0 tasks
+    work:     60 needed, 124 spent, 0 salvaged
+    messages: 371 sent, 0 lost, 0 repeated
+    """
+  with_tool(() => {
+    expect run_file("solo = 7 cost=60\n", "--nodes 2 --delay 1 {crashes}")
+      == CommandResult { stdout: expected + "\n" }
+  })
+}
