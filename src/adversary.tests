@@ -182,8 +182,41 @@ fn play_against_adversary(
     game.play_fair()
   }
 
-  answers = game.nodes.filter_map(node => node.board.result_of([])?.answer.value)
-  expect not answers.is_empty() and answers.all(answer => answer == run_alone(calculation))
+  game.expect_answer()
+}
+
+fn Game.expect_answer(self) {
+  answers = @nodes.filter_map(node => node.board.result_of([])?.answer.value)
+  expect not answers.is_empty() and answers.all(answer => answer == run_alone(@charter.calculation))
+}
+
+// How many ticks a node lasts between its crashes. The longest outlasts every timeout.
+type Lifespan = Int where 1 <= it <= 60
+
+test "the answer comes while one node stays up, though the others never stop crashing" (
+  moves: Moves,
+  lifespans: [Lifespan; node_count],
+  seed: Int,
+) {
+  set_time_limit(120s)
+  job = from_file(draw_file(seed).text)
+  var game = Game(job, each(1, draw_min_steal(job, seed))), rng = random.new(seed)
+  for _ in 0..moves { game.make_trouble(edit rng) }
+
+  // The others soon have more crashes than the survivor. After that, each task can be lent to one
+  // of them and be taken back, before the survivor splits it.
+  survivor = rng.below(node_count)
+  setbacks = game.lives[survivor] + 3 + count_tasks(job)
+  for tick in 1..=setbacks * 100 + add_up_costs(job) {
+    if game.nodes.any(node => node.board.is_settled([])) { break }
+    for id in 0..node_count {
+      if id != survivor and tick % lifespans[id] == 0 { game.crash(id) }
+    }
+
+    game.play_fair()
+  }
+
+  game.expect_answer()
 }
 
 // Heartbeats get through, and so do the results that a lender is waiting for, so no parent is ever
