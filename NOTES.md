@@ -9,7 +9,7 @@ None.
 3. A thief gets the shallowest task that's waiting at the node it asked, of those that aren't below `--min-steal`.
 4. A node never lends or spends a tick on a task, or any part of one, whose result it has computed or received since it last came up, whatever has happened to the sender.
 5. When a parent's node dies, the results that its surviving children finished reach the restarted parent, even if messages are lost.
-6. As long as one node stays up, the answer arrives, however high `--min-steal` is.
+6. As long as one node stays up, the answer arrives, without waiting for the others to stop crashing, and however high `--min-steal` is.
 7. The same command prints the same report.
 8. With no crash and no lost message, each task is computed once, the work spent is the work needed and nothing is salvaged, however long a task takes and however messages are delayed or repeated.
 9. While every parent's node is alive, and heartbeats and awaited results get through, nothing is salvaged or computed twice, whatever else is lost.
@@ -19,7 +19,7 @@ None.
 13. With `--min-steal 1`, a file's run is the same as without the option.
 
 ## Other rules
-- The lowest-numbered node that seems alive restarts the original problem.
+- Of the nodes that seem alive, the one with the fewest crashes restarts the original problem. A node's first crash doesn't count, and ties go to the lowest number.
 - Salvage is counted in tasks of the final answer: those that came inside an adopted result. Each counts once, however often it was adopted.
 - A restarted parent doesn't wait for orphans that it hasn't heard of, so it may repeat a survivor's work.
 - A node does one step in a tick. A task takes one to split it, and as many as its cost to finish it. A thief splits a stolen task as it arrives. Every task of a built-in calculation costs 1.
@@ -38,7 +38,7 @@ None.
 - A result that arrives after its sender is known to have come back is confirmed, adopted and passed on like any other of its kind. If its parent isn't at that node, and the node hasn't borrowed its task, it's advertised at once. An orphan from an advertisement is only sent back to its sender, which has forgotten it.
 - An orphan isn't advertised again when its advertiser crashes, whether or not that comes back. A node whose own copy was lost may then repeat the work.
 - A thief doesn't start a task if it has already heard that the lender has since ended that loan, and that isn't counted as a steal.
-- If two nodes have the original problem, the higher-numbered one leaves it to the lower once it hears of that.
+- If two nodes have the original problem, the one that comes later in the order for restarting it leaves it to the other, once it hears of that.
 - A crash loses all of a node's memory, apart from a count of its crashes. Messages that it has already sent still arrive.
 - Ticks start at 1. A node is dead while any of its `--crash` times covers the tick, so those may overlap.
 - The run ends as soon as any node has the answer, and crashes that were set for later don't happen.

@@ -86,7 +86,7 @@ On a slow network, lending a small task takes longer than doing it. With `--min-
 ## How it works
 - **Stealing** (src/node/stealing.stet). A node works on its own deepest task. An idle one asks a random peer, and gets that peer's shallowest waiting task that isn't below `--min-steal`, along with the parts of it that are already known. Results are sent until they're confirmed, and packets are numbered so that one that's repeated or overtaken can't start or end a loan.
 - **Time** (src/board.stet). A node that's finishing a task does no other work, and neither asks for a task nor accepts one, but it still answers, lends and sends heartbeats. It stops at once if a result that covers the task arrives, and its own crash loses the progress. If it abandons the work around the task, it finishes that one task anyway, and the result is an orphan, which every other node is sent.
-- **Failures** (src/node/failures.stet). No node is told of a crash. A loan ends when heartbeats stop naming it, and the lender restarts the task. The lowest-numbered survivor restarts the original problem. Once a node is known to have come back, what it sent before its crash counts only for the results in it.
+- **Failures** (src/node/failures.stet). No node is told of a crash. A loan ends when heartbeats stop naming it, and the lender restarts the task. The survivor with the fewest crashes restarts the original problem. A first crash doesn't count, and ties go to the lowest number. Once a node is known to have come back, what it sent before its crash counts only for the results in it.
 - **Orphans** (src/node/orphans.stet). A thief that loses its lender stops, and advertises to every node what it has finished, including what it had already returned. A restarted parent adopts those results, whether they come before the restart or after. It doesn't wait for orphans that it hasn't heard of, so some work may be repeated. An orphan isn't advertised again when its advertiser crashes, so a node that missed it may repeat that work too.
 
 src/board.stet holds one node's tasks and results, and src/cluster.stet runs the nodes on src/network.stet. src/job_file.stet reads a file.
@@ -128,7 +128,7 @@ These say what each step does. That a node takes each step at the right time is 
 - A result stays queued until its receiver confirms it, and a node confirms only what it has recorded.
 
 ## What's only tested
-- That the answer does arrive, however high `--min-steal` is.
+- That the answer does arrive while one node stays up, though the others go on crashing, and however high `--min-steal` is. Which node restarts the original problem, and which keeps it.
 - That the value of `--min-steal` becomes the run's cutoff, and that 1 gives the same run as no option.
 - That a node notices a crash in time, and that what it has queued gets through despite lost messages. Until an orphan arrives, its receiver may repeat some work, and so may a thief whose lender learned of it after the grant.
 - That a node records that a peer has come back as soon as it hears from it, and remembers that. The rule on messages from before a crash depends on this.

@@ -242,6 +242,36 @@ test "only the lowest-numbered survivor restarts the original problem" {
   expect first.board.has_task([]) and not second.board.has_task([])
 }
 
+// How often two nodes have crashed, and whether the lower-numbered one is then ahead.
+table Crashes | of_lower: Int | of_higher: Int | is_lower_ahead: Bool {
+  neither     | 0             | 0              | true
+  lower_once  | 1             | 0              | true
+  lower_twice | 2             | 0              | false
+  lower_more  | 2             | 1              | false
+  both_thrice | 3             | 3              | true
+  higher_more | 2             | 3              | true
+}
+
+test "the node with the fewest crashes, after its first, restarts the original problem and keeps it" {
+  crashes = each(Crashes.all)
+  lives = [0, crashes.of_lower, crashes.of_higher]
+  (id, other) = each((1, 2), (2, 1))
+  is_ahead = crashes.is_lower_ahead == (id == 1)
+  var node = Node(id, lives[id], new_node(id).charter, random.new(1))
+  for _ in 0..30 {
+    node.hear(other, :heartbeat(Heartbeat {}), lives[other])
+    node.tick()
+  }
+
+  expect node.board.has_task([]) == is_ahead
+
+  // Either restarts it once the other seems dead, but only one keeps it.
+  node.wait(20)
+  expect node.board.has_task([])
+  node.hear(other, :heartbeat(Heartbeat { has_root: true }), lives[other])
+  expect node.board.has_task([]) == is_ahead
+}
+
 test "a node that comes back leaves the original problem where it is" {
   var reborn = Node(0, 1, new_node(0).charter, random.new(1))
   reborn.wait_hearing(100, 2, Heartbeat { has_root: true })

@@ -24,7 +24,7 @@ fn Node.hear_heartbeat(edit self, from: NodeId, heartbeat: Heartbeat) {
   @borrowed.renew(heartbeat.lent, from, @peers[from].life, @now)
   if not heartbeat.has_root { return }
   @root_heard_at = @now
-  if from < @id and @board.has_task([]) {
+  if @defers_to(from) and @board.has_task([]) {
     @note(:yielded_root(from))
     @abandon([])
   }
@@ -54,15 +54,21 @@ fn Node.welcome_back(edit self, id: NodeId, life: Int) {
   }
 }
 
-// Nobody lent the original problem, so the lowest-numbered survivor stands in for its victim.
+// Nobody lent the original problem, so the steadiest survivor stands in for its victim.
 fn Node.should_take_over(self) -> Bool {
   if @root_heard_at >= @ago(victim_patience) or @board.has_task([]) { return false }
-  for id in 0..@id {
-    if @seems_alive(id) { return false }
+  for id in 0..@peers.size {
+    if id != @id and @seems_alive(id) and @defers_to(id) { return false }
   }
 
   true
 }
+
+// Whether a peer has the better right to the original problem.
+fn Node.defers_to(self, id: NodeId) -> Bool { rank(id, @peers[id].life) < rank(@id, @life) }
+
+// The fewest crashes come first, and then the lowest number. A node's first crash doesn't count.
+fn rank(id: NodeId, crashes: Int) -> (Int, NodeId) { (max(crashes - 1, 0), id) }
 
 fn Node.take_over(edit self) {
   if @board.is_settled([]) { return }
