@@ -441,6 +441,57 @@ test "a small task doesn't stop its larger sibling from being lent" with scenari
   })
 }
 
+test "a deeper task isn't lent until a small one that's shallower is out of the way"
+    with scenarios {
+  job = """
+    all = sum big tiny
+    big = sum left right
+    left = 1 cost=100
+    right = 2 cost=100
+    tiny = 3
+    """
+  expected = """
+    tick 5: node 1 stole /0/0:left from node 0
+    answer:   6
+    ticks:    106
+    steals:   1
+    tasks:    5 needed, 5 computed
+    salvaged: 0 tasks
+    work:     203 needed, 203 spent, 0 salvaged
+    messages: 112 sent, 0 lost, 0 repeated
+    """
+  with_tool(() => {
+    expect run_file(job, "--nodes 2 --delay 1 --min-steal 10")
+      == CommandResult { stdout: expected + "\n" }
+  })
+}
+
+test "a node clears the way of several small tasks, one of which has parts" with scenarios {
+  job = """
+    all = join big tiny duo
+    big = join left right
+    left = 1 cost=40
+    right = 2 cost=60
+    tiny = 3 cost=5
+    duo = sum bit bit
+    bit = 4 cost=2
+    """
+  expected = """
+    tick 11: node 1 stole /0/1:right from node 0
+    answer:   1 2 3 8
+    ticks:    72
+    steals:   1
+    tasks:    8 needed, 8 computed
+    salvaged: 0 tasks
+    work:     112 needed, 112 spent, 0 salvaged
+    messages: 88 sent, 0 lost, 0 repeated
+    """
+  with_tool(() => {
+    expect run_file(job, "--nodes 2 --delay 1 --min-steal 10")
+      == CommandResult { stdout: expected + "\n" }
+  })
+}
+
 test "the original problem is restarted whatever its size" with scenarios {
   job = east_and_west(100)
   expected = """
