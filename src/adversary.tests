@@ -44,6 +44,15 @@ fn Game.is_worth_lending(self, path: TaskPath) -> Bool {
   add_up_costs(@charter.calculation, path) >= @charter.min_steal
 }
 
+// These are in the order that they were created.
+fn Game.waiting_at(self, id: Int) -> List<TaskPath> {
+  @nodes[id].board.tasks.filter(task => task.stage is :waiting).map(task => task.path)
+}
+
+fn Game.lendable(self, waiting: [TaskPath]) -> List<TaskPath> {
+  waiting.filter(path => @is_worth_lending(path) and waiting.all(other => other.size >= path.size))
+}
+
 fn Game.crash(edit self, id: Int) {
   @lives[id] += 1
   @nodes[id] = Node(id, @lives[id], @charter, random.stream(id, @lives[id]))
@@ -81,17 +90,16 @@ fn Game.deliver(edit self, packet: Packet) {
 
   if @streaks[id] is some(streak) and @knows(id, streak.path) { @streaks[id] = none }
 
-  waiting = @nodes[id].board.tasks.filter(task => task.stage is :waiting).map(task => task.path)
+  waiting = @waiting_at(id)
   sent_before = @in_flight.size
   @nodes[id].receive(packet)
   expect @collect(id).all(event => event is not :advanced(_) | :finished(_))
   if packet.message is :steal and is_routine {
     granted = @in_flight[sent_before..].filter_map(reply => {
-      if reply.message is :grant(path, _) { path.size } else { none }
+      if reply.message is :grant(path, _) { copy path } else { none }
     })
 
-    depths = waiting.filter(path => @is_worth_lending(path)).map(path => path.size)
-    expect granted.size <= 1 and granted.first() == depths.min()
+    expect granted == @lendable(waiting).first_items(1)
   }
 }
 

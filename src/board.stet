@@ -92,20 +92,22 @@ pub spec fn adds_no_result(before: [Outcome], after: [Outcome]) -> Bool {
   }
 }
 
-// Whether a thief may have this task.
+// Whether this task may be lent, once no waiting task is shallower.
 spec fn is_on_offer(task: Task) -> Bool { task.stage == :waiting and not task.is_small }
 
+// Whether one of the shallowest waiting tasks is large enough to lend.
 pub spec fn has_lendable(tasks: [Task]) -> Bool {
-  any task in tasks { is_on_offer(task) }
+  any task in tasks { is_on_offer(task) and none_shallower(tasks, task.path) }
 }
 
 pub spec fn is_lendable(tasks: [Task], path: TaskPath) -> Bool {
   any task in tasks { is_on_offer(task) and task.path == path }
 }
 
+// This covers every waiting task, small or not.
 pub spec fn none_shallower(tasks: [Task], path: TaskPath) -> Bool {
   every task in tasks {
-    if is_on_offer(task) { path.size <= task.path.size }
+    if task.stage == :waiting { path.size <= task.path.size }
   }
 }
 

@@ -186,14 +186,14 @@ pub fn Node.receive(edit self, packet: Packet) {
     every news in outcomes { settles(@board.results, news.path) }
   }
 
-  // A request to steal gets one grant, of the shallowest waiting task that isn't small, and
-  // nothing else gets any.
+  // A request to steal gets one grant, of a shallowest waiting task, unless those are all small.
+  // Nothing else gets any.
   claim if is_request and packet.life == known_life and has_lendable(old @board.tasks) {
     new_grant(old @output, @output, packet.from) is some(granted)
       and is_shallowest_lendable(old @board.tasks, granted)
   }
 
-  claim if not (is_request and has_lendable(old @board.tasks)) {
+  claim if not is_request or (packet.life == known_life and not has_lendable(old @board.tasks)) {
     grants_in(@output) == grants_in(old @output)
   }
 

@@ -22,7 +22,7 @@ fn Node.try_to_steal(edit self) {
 }
 
 fn Node.lend(edit self, thief: NodeId) {
-  // If any task that's waiting isn't small, the thief is sent the shallowest, with its known parts.
+  // The thief is sent a shallowest waiting task, with its known parts, unless those are all small.
   claim if has_lendable(old @board.tasks) {
     new_grant(old @output, @output, thief) is some(granted)
       and is_shallowest_lendable(old @board.tasks, granted)
