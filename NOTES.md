@@ -6,7 +6,7 @@ None.
 ## Rules that must always hold
 1. The answer is the one that a single machine gives for the calculation or the file, whatever is lost, repeated or crashes.
 2. A parent combines exactly one result for each child, in the children's order.
-3. A thief gets the shallowest task that's waiting at the node it asked, of those that aren't below `--min-steal`.
+3. A thief only ever gets a shallowest task of all that are waiting at the node it asked, small or not.
 4. A node never lends or spends a tick on a task, or any part of one, whose result it has computed or received since it last came up, whatever has happened to the sender.
 5. When a parent's node dies, the results that its surviving children finished reach the restarted parent, even if messages are lost.
 6. As long as one node stays up, the answer arrives, without waiting for the others to stop crashing, and however high `--min-steal` is.
@@ -27,8 +27,8 @@ None.
 - It stops at once if the result of that task, or of one that contains it, arrives, and is free in that same tick. Its own crash loses the progress.
 - If it abandons the work around that task, it carries on with that one task. The result is an orphan, all of whose tasks are salvage. It's adopted if its parent has been restarted on that node, and otherwise advertised. Either way it's sent to every other node, though the report has only the `adopted` line for the first. Meanwhile that parent doesn't lend the task or start it again.
 - A node that leaves the original problem while finishing it carries on in the same way. If it finishes first, the whole answer is salvage.
-- Of equally shallow tasks, a thief gets the one that was created first.
-- A task that's too small to lend is passed over, so a thief may get a deeper one that's large enough. Its own node does it in the usual order, deepest first.
+- Of equally shallow tasks that aren't below `--min-steal`, a thief gets the one that was created first.
+- While all of a node's shallowest waiting tasks are too small, it lends nothing. If it also has a deeper waiting task that's large enough, it clears the way, whether or not a thief has asked: the next task that it starts is the first created of the shallowest, and not of the deepest. Finishing a ready task still comes first.
 - A node that has turned down 1,000 tasks for being busy, without doing any work in between, misses one request to steal.
 - A thief that has found other work by the time a task arrives gives it back, and that isn't counted as a steal.
 - A round trip is twice `--delay`. Heartbeats go out once in each. A thief gives up on a silent lender after 8 round trips, and a lender takes a task back after 12, as does a survivor the original problem.

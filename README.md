@@ -79,12 +79,12 @@ On 4 nodes, a cost of 10,000,000 takes 5 to 30 seconds, and nine million tasks i
 On a slow network, lending a small task takes longer than doing it. With `--min-steal N`, a node doesn't lend a task whose size is below N, and does it itself. A task's size is its own cost plus that of all its parts, counting every use, even those whose results are known. A sum of 40 leaves that cost 2 each averages 444 ticks on four nodes with `--delay 100 --loss 10`, over seeds 1 to 100. With `--min-steal 3`, it takes 121, as on one node.
 
 - A task of exactly N may be lent, so `--min-steal 1` changes nothing.
-- A thief gets the shallowest waiting task that's large enough, even if a small one is shallower. A node that has none doesn't reply, and idle nodes keep asking.
+- A thief only ever gets a shallowest waiting task. While those are all too small, the node doesn't reply, and idle nodes keep asking. If it has a deeper one that's large enough, it clears the way, by starting the shallowest first.
 - The cutoff applies at every node, and to the parts of a stolen task. Results are returned, advertised and adopted whatever their size, and the original problem is restarted whatever its size.
 - The option is refused with a built-in calculation, at any value.
 
 ## How it works
-- **Stealing** (src/node/stealing.stet). A node works on its own deepest task. An idle one asks a random peer, and gets that peer's shallowest waiting task that isn't below `--min-steal`, along with the parts of it that are already known. Results are sent until they're confirmed, and packets are numbered so that one that's repeated or overtaken can't start or end a loan.
+- **Stealing** (src/node/stealing.stet). A node works on its own deepest task, unless it's clearing the way for a thief. An idle one asks a random peer, and gets one of that peer's shallowest waiting tasks that isn't below `--min-steal`, along with the parts of it that are already known. Results are sent until they're confirmed, and packets are numbered so that one that's repeated or overtaken can't start or end a loan.
 - **Time** (src/board.stet). A node that's finishing a task does no other work, and neither asks for a task nor accepts one, but it still answers, lends and sends heartbeats. It stops at once if a result that covers the task arrives, and its own crash loses the progress. If it abandons the work around the task, it finishes that one task anyway, and the result is an orphan, which every other node is sent.
 - **Failures** (src/node/failures.stet). No node is told of a crash. A loan ends when heartbeats stop naming it, and the lender restarts the task. The survivor with the fewest crashes restarts the original problem. A first crash doesn't count, and ties go to the lowest number. Once a node is known to have come back, what it sent before its crash counts only for the results in it.
 - **Orphans** (src/node/orphans.stet). A thief that loses its lender stops, and advertises to every node what it has finished, including what it had already returned. A restarted parent adopts those results, whether they come before the restart or after. It doesn't wait for orphans that it hasn't heard of, so some work may be repeated. An orphan isn't advertised again when its advertiser crashes, so a node that missed it may repeat that work too.
@@ -107,7 +107,7 @@ Below, a *grant* is the message that lends a task, and an *orphan* is a result t
 
 **Stealing**
 - No node lends a task whose size is below the cutoff, even after it has crashed and come back. That size is the total cost of the task and all its parts, known or not. That the sizes add up is checked whenever a file is read.
-- A node answers a request to steal with one grant, of its shallowest waiting task that isn't below the cutoff, whenever it has one. It sends no other grant. If the request shows that the thief has crashed and come back, the node may first drop some tasks, and then lends the shallowest of the rest.
+- A node never lends a task while a shallower one is waiting there, small or not. It answers a request to steal with one grant, whenever one of its shallowest waiting tasks isn't below the cutoff. It sends no other grant. If the request shows that the thief has crashed and come back, the node may first drop some tasks, and then does the same with the rest.
 - A node's list of tasks never has one twice, as both waiting and lent, say. That leaves out an abandoned task that it's still finishing.
 
 **Known results**
@@ -129,6 +129,7 @@ These say what each step does. That a node takes each step at the right time is 
 
 ## What's only tested
 - That the answer does arrive while one node stays up, though the others go on crashing, and however high `--min-steal` is. Which node restarts the original problem, and which keeps it.
+- That a node clears the way for a thief, and which of equally shallow or deep tasks is lent or started.
 - That the value of `--min-steal` becomes the run's cutoff, and that 1 gives the same run as no option.
 - That a node notices a crash in time, and that what it has queued gets through despite lost messages. Until an orphan arrives, its receiver may repeat some work, and so may a thief whose lender learned of it after the grant.
 - That a node records that a peer has come back as soon as it hears from it, and remembers that. The rule on messages from before a crash depends on this.

@@ -167,8 +167,7 @@ pub fn Board.learn(edit self, news: Outcome) {
 }
 
 // Spends a tick on finishing a task if one is ready, and keeps to that task until it's done. Or
-// else starts the deepest one that's waiting, which leaves the large ones for thieves. Returns none
-// if there's nothing to do.
+// else starts one that's waiting. Returns none if there's nothing to do.
 pub fn Board.work(edit self) -> Step? {
   claim if any task in old @tasks { task.stage == :waiting } { result is not none }
   claim if result is some(:started(path) | :advanced(path)) { not settles(old @results, path) }
@@ -218,19 +217,21 @@ pub fn Board.work(edit self) -> Step? {
     return :finished(done)
   }
 
-  path = @tasks[try @find_waiting(_ => true, depth => -depth)].path
+  path = @tasks[try @find_next()].path
   @start(path)
   :started(path)
 }
 
-// Hands a thief the shallowest waiting task that isn't small. That's likely to be the largest.
+// Hands a thief a shallowest waiting task, which is likely to be the largest, unless those are all
+// small.
 pub fn Board.lend(edit self) -> TaskPath? {
   claim (result is none) == not has_lendable(old @tasks)
   claim if result is some(path) { is_shallowest_lendable(old @tasks, path) }
   claim if result is some(path) { not settles(@results, path) }
   claim if result is some(path) { not is_below(@calculation, path, @min_steal) }
 
-  index = try @find_waiting(task => not task.is_small, depth => depth)
+  index = try @find_shallowest()
+  if @tasks[index].is_small { return none }
   @tasks[index].stage = :lent
   @tasks[index].path
 }
@@ -287,13 +288,27 @@ pub fn Board.is_idle(self) -> Bool {
   @finishing is none and @tasks.all(task => task.stage != :waiting) and @find_ready() is none
 }
 
-// Returns the position of the suitable waiting task whose depth ranks lowest.
-fn Board.find_waiting(self, suits: fn(Task) -> Bool, rank: fn(Size) -> Int) -> Int? {
+// The deepest waiting task is started next, which leaves the large ones for thieves. But if small
+// ones are keeping thieves from a deeper one, the way is cleared first.
+fn Board.find_next(self) -> Int? {
+  shallowest = try @find_shallowest()
+  is_in_the_way =
+    @tasks[shallowest].is_small and @tasks.any(task => task.stage == :waiting and not task.is_small)
+  if is_in_the_way { shallowest } else { @find_waiting(task => -task.path.size) }
+}
+
+// Of equally shallow waiting tasks, this finds a small one only if they're all small.
+fn Board.find_shallowest(self) -> Int? {
+  @find_waiting(task => 2 * task.path.size + Int(task.is_small))
+}
+
+// Returns the position of the first waiting task that ranks lowest.
+fn Board.find_waiting(self, rank: fn(Task) -> Int) -> Int? {
   index = try @tasks.find_min_by(task => {
-    if task.stage == :waiting and suits(task) { rank(task.path.size) } else { Int.max_value() }
+    if task.stage == :waiting { rank(task) } else { Int.max_value() }
   })
 
-  if @tasks[index].stage == :waiting and suits(@tasks[index]) { index } else { none }
+  if @tasks[index].stage == :waiting { index } else { none }
 }
 
 // Returns a task that can finish now, and its children's results.

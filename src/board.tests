@@ -79,16 +79,24 @@ test "a task takes its cost in ticks in a row, though another becomes ready mean
   expect board.work() == :finished(outcome_of(job, [0]))
 }
 
-test "thieves get the shallowest tasks that are large enough, and the board does the rest" {
+test "thieves wait for a small task that's shallower, and the board clears the way" {
   job = from_file("top = join pair tiny\npair = sum tiny big big\ntiny = 1 cost=9\nbig = 2 cost=10")
   var board = Board(job, min_steal: 10)
   board.start([])
-  expect board.work() == :started([0])
+  expect board.work() == :started([0]) and board.lend() is none
+  expect board.work() == :started([1])
   expect board.lend() == [0, 1] and board.lend() == [0, 2]
   expect board.lend() is none and not board.is_idle()
   board.take_back([0, 2])
   expect board.lend() == [0, 2]
-  expect board.drain() == [[0, 0], [1]]
+  expect board.drain() == [[1], [0, 0]]
+}
+
+test "with no large task waiting, the board takes the deepest though a small one is shallower" {
+  job = from_file("top = join pair tiny\npair = sum tiny tiny\ntiny = 1 cost=9")
+  var board = Board(job, min_steal: 10)
+  board.start([])
+  expect board.drain() == [[0, 0], [0, 1], [0], [1], []]
 }
 
 test "parts whose results are known count toward a task's size" {
