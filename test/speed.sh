@@ -1,0 +1,23 @@
+#!/bin/sh
+# Runs in which nodes hold many results have to print the right report within a limit on processor
+# time. Each limit is several times what the run needs.
+set -eu
+
+uses() { yes "$1" | head -n "$2" | tr '\n' ' '; }
+rows() { printf 'all = sum %s\nrow = sum %s\n%s = 1\n' "$(uses row "$1")" "$(uses "$2" 1000)" "$2"; }
+
+# The reports are long, so they're given by their checksums.
+expect_report() {
+  seconds=$1 checksum=$2
+  shift 2
+  (ulimit -t "$seconds" && "$PROGRAM" "$@" > out) || { echo "$*: no answer in $seconds s"; exit 1; }
+  [ "$(cksum < out)" = "$checksum" ] || { echo "$*: wrong report"; tail -n 7 out; exit 1; }
+}
+
+rows 100 leaf > rows.txt
+expect_report 10 '2088866793 1520018' file rows.txt --loss 60
+expect_report 60 '1117810572 897878' file rows.txt --nodes 64 --crash 0@2000
+expect_report 60 '4154785608 5423237' fibonacci 27 --nodes 8 --loss 80
+
+rows 16 x > rows.txt
+expect_report 10 '1857736578 117326' file rows.txt --nodes 64 --crash 0@1500 --min-steal 2
