@@ -6,6 +6,12 @@ set -eu
 uses() { yes "$1" | head -n "$2" | tr '\n' ' '; }
 rows() { printf 'all = sum %s\nrow = sum %s\n%s = 1\n' "$(uses row "$1")" "$(uses "$2" 1000)" "$2"; }
 
+# Each stage sums 999 leaves and the next stage. The last is one leaf, with the given cost.
+stages() {
+  for n in $(seq 0 $(($1 - 1))); do echo "t$n = sum $(uses "$3" 999) t$((n + 1))"; done
+  printf 't%s = 2 cost=%s\n%s = 1\n' "$1" "$2" "$3"
+}
+
 # The reports are long, so they're given by their checksums.
 expect_report() {
   seconds=$1 checksum=$2
@@ -21,3 +27,9 @@ expect_report 60 '4154785608 5423237' fibonacci 27 --nodes 8 --loss 80
 
 rows 16 x > rows.txt
 expect_report 10 '1857736578 117326' file rows.txt --nodes 64 --crash 0@1500 --min-steal 2
+
+stages 10 3000000 x > stages.txt
+expect_report 5 '3770473092 199' file stages.txt --nodes 1
+
+stages 10 9000000 leaf > stages.txt
+expect_report 30 '1746295434 165650' file stages.txt
