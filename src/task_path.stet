@@ -1,5 +1,6 @@
 // A task is named by its path from the original problem: which child to take at each split.
 // Every node knows the original problem, so a path is all that it needs to do the task.
+import sorted { SortedMap }
 
 pub type TaskPath = List<Int>
 
@@ -25,4 +26,21 @@ expect not is_within([1], [1, 2]) and not is_within([2, 1], [1])
 
 pub fn is_child(path: [Int], parent: [Int]) -> Bool {
   path.size == parent.size + 1 and is_within(path, parent)
+}
+
+// Returns those of a task and its parts that are in a map. A task's parts sort right after it, so
+// this doesn't look at the rest.
+pub fn paths_within<V>(map: SortedMap<TaskPath, V>, top: TaskPath) -> List<TaskPath> {
+  proved require map.is_valid()
+  claim every path: TaskPath {
+    result.has(path) == (map.has(path) and top.is_prefix_of(path))
+  }
+
+  var paths = List<TaskPath>()
+  for entry in map.iter().at_least(top) {
+    if not is_within(entry.key, top) { break }
+    paths.push(entry.key)
+  }
+
+  paths
 }
