@@ -43,7 +43,7 @@ fn Desk.new(setup: Setup, id: Int, life: Int) -> Desk {
 fn Desk.receive(edit self, letter: Letter) -> Bool {
   tasks_before = copy @node.board.tasks
   @node.receive(letter.packet)
-  for known in @node.board.results {
+  for known in @node.board.results.within([]) {
     if not @ledger.has(known.path) { @ledger[known.path] = letter.ledger[known.path] }
   }
 
@@ -54,7 +54,9 @@ fn Desk.receive(edit self, letter: Letter) -> Bool {
 // Returns whether the node finished a task.
 fn Desk.tick(edit self) -> Bool {
   @node.tick()
-  finished = @node.board.results.map(known => known.path).first_where(path => not @ledger.has(path))
+  finished = @node.board.results.within([])
+    .map(known => known.path)
+    .first_where(path => not @ledger.has(path))
   @collect(finished)
   finished is not none
 }

@@ -2,6 +2,7 @@
 import ./calculation { Calculation, is_below }
 import ./job { TaskSize }
 import ./outcome { Outcome, are_children }
+import ./known_results { Results }
 import ./task_path { TaskPath, is_child, is_within }
 
 pub type Stage =
@@ -30,12 +31,14 @@ pub type Board {
   pub readonly calculation: Calculation,
   pub readonly min_steal: TaskSize,  // the size of the smallest task that may be lent
   pub readonly tasks: List<Task> = [],
-  pub readonly results: List<Outcome> = [],  // A result replaces those of its task's parts.
+  pub readonly results: Results = Results(),
   pub readonly finishing: Progress? = none,
 }
-  claim every known in @results { known.calculation == @calculation }
+  claim every path: TaskPath {
+    if @results.get(path) is some(known) { known.calculation == @calculation }
+  }
   // There's no work to do on a task whose result is known, nor on any part of it.
-  claim every task in @tasks { not settles(@results, task.path) }
+  claim every task in @tasks { not @results.settles(task.path) }
   // A task is small just if its whole cost is below the cutoff, and a small one is never on loan.
   claim every task in @tasks {
     task.is_small == is_below(@calculation, task.path, @min_steal)
@@ -48,7 +51,7 @@ pub type Board {
   }
   // Nor is such a task being finished. One that is has its children's results, and ticks to go.
   claim if @finishing is some(progress) {
-    not settles(@results, progress.path)
+    not @results.settles(progress.path)
       and are_children(progress.children, @calculation, progress.path)
       and 0 <= progress.spent < @calculation.cost(progress.path)
   }
@@ -59,18 +62,13 @@ pub type Board {
   // What's known stays known.
   claim every method {
     @calculation == old @calculation and every path: TaskPath {
-      if settles(old @results, path) { settles(@results, path) }
+      if (old @results).settles(path) { @results.settles(path) }
     }
   }
   // And it's never computed again. The limits in package.stet let no other module compute.
   claim every method {
-    before outcome.combine(_, path, _) { not settles(old @results, path) }
+    before outcome.combine(_, path, _) { not (old @results).settles(path) }
   }
-
-// Whether one of the results is for this task, or for a task that it's part of.
-pub spec fn settles(results: [Outcome], path: [Int]) -> Bool {
-  any known in results { known.path.is_prefix_of(path) }
-}
 
 // The ticks in a row that have gone into finishing a task.
 pub spec fn Board.spent_on(self, path: TaskPath) -> Int {
@@ -80,15 +78,15 @@ pub spec fn Board.spent_on(self, path: TaskPath) -> Int {
 // No tick is spent, and a task that's being finished is dropped only once its result is known.
 pub spec fn keeps_progress(before: Board, after: Board) -> Bool {
   earlier = before.finishing else return after.finishing is none
-  later = after.finishing else return settles(after.results, earlier.path)
+  later = after.finishing else return after.results.settles(earlier.path)
   later.path == earlier.path
     and later.spent == earlier.spent
     and (later.is_abandoned or not earlier.is_abandoned)
 }
 
-pub spec fn adds_no_result(before: [Outcome], after: [Outcome]) -> Bool {
-  every known in after {
-    any earlier in before { earlier.path == known.path }
+pub spec fn adds_no_result(before: Results, after: Results) -> Bool {
+  every path: TaskPath {
+    if after.has(path) { before.has(path) }
   }
 }
 
@@ -119,32 +117,26 @@ pub fn Board.new(calculation: Calculation, min_steal: TaskSize = 1) -> Board {
   Board { calculation, min_steal }
 }
 
-pub fn Board.result_of(self, path: [Int]) -> read Outcome? {
-  @results.first_where(known => known.path == path)
-}
+pub fn Board.result_of(self, path: TaskPath) -> read Outcome? { @results.get(path) }
 
-pub fn Board.results_within(self, top: [Int]) -> List<Outcome> {
-  @results.filter(known => is_within(known.path, top))
-}
+pub fn Board.is_settled(self, path: TaskPath) -> Bool {
+  claim result == @results.settles(path)
 
-pub fn Board.is_settled(self, path: [Int]) -> Bool {
-  claim result == settles(@results, path)
-
-  @results.any(known => is_within(path, known.path))
+  @results.covering(path) is not none
 }
 
 pub fn Board.has_task(self, path: [Int]) -> Bool { @tasks.any(task => task.path == path) }
 
 // Splits a task. Only the children that have no result, and aren't in hand already, have to wait.
 pub fn Board.start(edit self, path: TaskPath) {
-  proved require not settles(@results, path)
+  proved require not @results.settles(path)
 
   @tasks.retain(task => task.path != path)
   @tasks.push(@new_task(path, :split))
   for index in 0..@calculation.width(path) {
     child = task_path.child(path, index)
     is_in_hand = @has_task(child) or (@finishing is some(progress) and progress.path == child)
-    if not is_in_hand and not @is_settled(child) { @tasks.push(@new_task(child, :waiting)) }
+    if not is_in_hand and not @results.has(child) { @tasks.push(@new_task(child, :waiting)) }
   }
 }
 
@@ -157,12 +149,11 @@ fn Board.new_task(self, take path: TaskPath, stage: Stage) -> Task {
 // counts.
 pub fn Board.learn(edit self, news: Outcome) {
   require news.calculation == @calculation
-  claim settles(@results, news.path)
+  claim @results.settles(news.path)
 
   if @is_settled(news.path) { return }
   @tasks.retain(task => not is_within(task.path, news.path))
-  @results.retain(known => not is_within(known.path, news.path))
-  @results.push(news)
+  @results.add(news)
   if @finishing is some(progress) and is_within(progress.path, news.path) { @finishing = none }
 }
 
@@ -170,9 +161,9 @@ pub fn Board.learn(edit self, news: Outcome) {
 // else starts one that's waiting. Returns none if there's nothing to do.
 pub fn Board.work(edit self) -> Step? {
   claim if any task in old @tasks { task.stage == :waiting } { result is not none }
-  claim if result is some(:started(path) | :advanced(path)) { not settles(old @results, path) }
+  claim if result is some(:started(path) | :advanced(path)) { not (old @results).settles(path) }
   claim if result is some(:finished(done)) {
-    not settles(old @results, done.path) and settles(@results, done.path)
+    not (old @results).settles(done.path) and @results.settles(done.path)
   }
 
   // Each tick counts once, and a task is finished on the one that uses up its cost.
@@ -184,9 +175,10 @@ pub fn Board.work(edit self) -> Step? {
   }
 
   // That's the only new result.
-  claim every known in @results {
-    settles(old @results, known.path)
-      or (result is some(:finished(done)) and done.path == known.path)
+  claim every path: TaskPath {
+    if @results.has(path) {
+      (old @results).settles(path) or (result is some(:finished(done)) and done.path == path)
+    }
   }
 
   // A task that's been begun is the only work until it's done. The result is an orphan just if the
@@ -227,7 +219,7 @@ pub fn Board.work(edit self) -> Step? {
 pub fn Board.lend(edit self) -> TaskPath? {
   claim (result is none) == not has_lendable(old @tasks)
   claim if result is some(path) { is_shallowest_lendable(old @tasks, path) }
-  claim if result is some(path) { not settles(@results, path) }
+  claim if result is some(path) { not @results.settles(path) }
   claim if result is some(path) { not is_below(@calculation, path, @min_steal) }
 
   index = try @find_shallowest()
@@ -256,22 +248,11 @@ pub fn Board.abandon(edit self, path: [Int]) {
   }
 }
 
-// Marks the results of the chosen tasks as orphans, and returns them.
-pub fn Board.mark_orphans(edit self, is_chosen: fn([Int]) -> Bool) -> List<Outcome> {
-  claim every known in @results {
-    if is_chosen(known.path) {
-      any orphan in result { orphan.path == known.path }
-    }
-  }
-
-  var marked = List<Outcome>()
-  for edit known in @results {
-    if not is_chosen(known.path) { continue }
-    known = known.orphaned()
-    marked.push(known)
-  }
-
-  marked
+// Marks some known results as orphans, and returns how many tasks they hold.
+pub fn Board.mark_orphans(edit self, paths: [TaskPath]) -> Int {
+  var tasks = 0
+  for path in paths { tasks += @results.mark_orphan(path) }
+  tasks
 }
 
 // Whether the task's parent was split here, and so needs its result.
@@ -314,7 +295,7 @@ fn Board.find_waiting(self, rank: fn(Task) -> Int) -> Int? {
 // Returns a task that can finish now, and its children's results.
 fn Board.find_ready(self) -> (TaskPath, List<Outcome>)? {
   claim if result is some((path, children)) {
-    are_children(children, @calculation, path) and not settles(@results, path)
+    are_children(children, @calculation, path) and not @results.settles(path)
   }
 
   for index, task in @tasks {

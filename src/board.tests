@@ -17,8 +17,8 @@ test "one board finishes every task once" {
   board.start([])
   finished = board.drain()
   expect finished.size == count_tasks(calculation) and Set.of(finished).size == finished.size
-  expect board.results.map(known => known.answer.value) == [run_alone(calculation)]
-  expect board.results[0].tasks == finished.size
+  expect board.results.within([]).map(known => known.answer.value) == [run_alone(calculation)]
+  expect board.results.within([])[0].tasks == finished.size
 }
 
 test "results that come backwards and twice are combined once each, in order" {
@@ -26,7 +26,7 @@ test "results that come backwards and twice are combined once each, in order" {
   board.start([])
   for index in [1, 1, 0, 1, 0] { board.learn(outcome_of(:primes(12), [index])) }
   expect board.drain() == [[]]
-  expect board.results[0].answer.value == [2, 3, 5, 7, 11]
+  expect board.results.within([])[0].answer.value == [2, 3, 5, 7, 11]
 }
 
 test "a known result isn't computed again, whenever it came" {
@@ -36,7 +36,7 @@ test "a known result isn't computed again, whenever it came" {
   for _ in 0..each(0..20) { _ = board.work() }
   board.learn(outcome_of(calculation, [1, 0]))
   expect board.drain().all(path => not path.starts_with([1, 0]))
-  expect board.results[0].answer.value == [2, 3, 5, 7]
+  expect board.results.within([])[0].answer.value == [2, 3, 5, 7]
 }
 
 test "thieves get the shallowest tasks, while the board itself takes the deepest" {
@@ -63,7 +63,7 @@ test "a step costs no more when a sibling's answer is long" {
   var board = Board(calculation)
   board.start([])
   board.learn(outcome_of(calculation, [0]))
-  answer_bytes = 8 * board.results[0].answer.value.size
+  answer_bytes = 8 * board.results.within([])[0].answer.value.size
   expect sim.bytes_allocated(() => { _ = board.work() }) < answer_bytes
 }
 

@@ -4,7 +4,7 @@ part node/stealing, node/failures, node/orphans
 import random
 import ./board {
   Board, Task, adds_no_result, has_lendable, is_lendable, is_shallowest_lendable, keeps_progress,
-  none_shallower, settles,
+  none_shallower,
 }
 import ./calculation { Calculation, is_below }
 import ./event { Event }
@@ -13,6 +13,7 @@ import ./loans { Loan, Loans }
 import ./message { Heartbeat, Message, NodeId, Packet }
 import ./outcome { Outcome }
 import ./peer { Peer }
+import ./known_results { Results, settles }
 import ./task_path { TaskPath, is_child, is_within }
 
 // What every node is told when it starts.
@@ -46,7 +47,7 @@ pub type Node {
   // Until it crashes, a node forgets no result, whatever it's told.
   claim every method {
     @board.calculation == old @board.calculation and every path: TaskPath {
-      if settles(old @board.results, path) { settles(@board.results, path) }
+      if (old @board.results).settles(path) { @board.results.settles(path) }
     }
   }
   // It keeps the cutoff that it started with, which `send` holds every grant to.
@@ -76,11 +77,11 @@ spec fn new_grant(before: Output, after: Output, thief: NodeId) -> TaskPath? {
 }
 
 // Whether the latest packet is a grant of an unfinished task, with all its parts that are known.
-spec fn spares_thief(output: Output, results: [Outcome]) -> Bool {
+spec fn spares_thief(output: Output, results: Results) -> Bool {
   packet = output.packets.last() else return false
   :grant(granted, known) = packet.message else return false
-  not settles(results, granted) and every part: TaskPath {
-    if granted.is_prefix_of(part) and settles(results, part) { settles(known, part) }
+  not results.settles(granted) and every part: TaskPath {
+    if granted.is_prefix_of(part) and results.settles(part) { settles(known, part) }
   }
 }
 
@@ -90,13 +91,13 @@ spec fn only_settled_work_ends(before: Node, after: Node) -> Bool {
     and only_settled_loans_end(before.lent.all, after.lent.all, after.board.results)
     and only_settled_loans_end(before.borrowed.all, after.borrowed.all, after.board.results)
     and every task in before.board.tasks {
-      after.board.tasks.has(task) or settles(after.board.results, task.path)
+      after.board.tasks.has(task) or after.board.results.settles(task.path)
     }
 }
 
-spec fn only_settled_loans_end(before: [Loan], after: [Loan], results: [Outcome]) -> Bool {
+spec fn only_settled_loans_end(before: [Loan], after: [Loan], results: Results) -> Bool {
   (every loan in after { before.has(loan) })
-    and every loan in before { after.has(loan) or settles(results, loan.path) }
+    and every loan in before { after.has(loan) or results.settles(loan.path) }
 }
 
 // A task that's been begun gets this tick, and no other task does. A result is new only if this
@@ -104,11 +105,12 @@ spec fn only_settled_loans_end(before: [Loan], after: [Loan], results: [Outcome]
 spec fn spends_one_tick(before: Board, after: Board) -> Bool {
   (before.finishing is not some(begun)
       or after.spent_on(begun.path) == begun.spent + 1
-      or settles(after.results, begun.path))
+      or after.results.settles(begun.path))
     and (after.finishing is not some(going) or going.spent == before.spent_on(going.path) + 1)
-    and every known in after.results {
-      settles(before.results, known.path)
-        or before.spent_on(known.path) + 1 == before.calculation.cost(known.path)
+    and every path: TaskPath {
+      if after.results.has(path) {
+        before.results.settles(path) or before.spent_on(path) + 1 == before.calculation.cost(path)
+      }
     }
 }
 
@@ -183,7 +185,7 @@ pub fn Node.receive(edit self, packet: Packet) {
 
   // Every result that arrives is known from then on, whatever has happened to its sender.
   claim if packet.message is :results(outcomes, _) | :grant(_, outcomes) {
-    every news in outcomes { settles(@board.results, news.path) }
+    every news in outcomes { @board.results.settles(news.path) }
   }
 
   // A request to steal gets one grant, of a shallowest waiting task, unless those are all small.
@@ -274,7 +276,7 @@ fn Node.receive_late(edit self, packet: Packet) {
 
 // Answers a message of results, once they've been recorded.
 fn Node.acknowledge(edit self, sender: NodeId, outcomes: [Outcome], returned: [TaskPath]) {
-  proved require every news in outcomes { settles(@board.results, news.path) }
+  proved require every news in outcomes { @board.results.settles(news.path) }
   claim only_settled_work_ends(old self, self) and heard_from_nobody(old self, self)
 
   // A thief may not know yet that this node has abandoned the task.
@@ -294,7 +296,7 @@ fn Node.record_if_latest(edit self, packet: Packet, path: TaskPath) -> Bool {
 fn Node.send(edit self, to: NodeId, take message: Message) {
   // A confirmation ends the sending of a result, so it has to be true.
   proved require if message is :confirm(paths) {
-    every path in paths { settles(@board.results, path) }
+    every path in paths { @board.results.settles(path) }
   }
 
   // No task whose size is below the cutoff is ever lent.

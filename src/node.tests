@@ -350,7 +350,7 @@ test "a restarted parent adopts an orphan, whether it came before or after the r
   node.wait(7)
   expect node.output.events.filter(event => event is :adopted(_, _)) == [:adopted([[1, 1, 0]], 3)]
   expect node.finished() == [[1, 1, 1, 0], [1, 1, 1, 1], [1, 1, 1], [1, 1]]
-  expect node.board.results.map(known => (known.tasks, known.salvaged)) == [(7, 3)]
+  expect node.board.results.within([]).map(known => (known.tasks, known.salvaged)) == [(7, 3)]
 }
 
 test "a grant carries the parts that are known, and the thief leaves them out" {
@@ -504,7 +504,8 @@ test "a result is kept, confirmed and passed on alike, before or after its sende
   late.hear(2, :heartbeat(Heartbeat {}), life: 1)
   late.hear(2, message)
   late.wait(1)
-  expect late.board.is_settled([1, 1, 0]) and late.board.results == early.board.results
+  expect late.board.is_settled([1, 1, 0])
+    and late.board.results.within([]) == early.board.results.within([])
   expect early.news_sent().all(sent => late.news_sent().has(sent))
 }
 
@@ -562,7 +563,7 @@ test "a late result doesn't orphan what its sender has been entrusted with since
   node.wait(1)
   node.hear(2, each(messages_carrying([1, 1])))
   node.wait(1)
-  expect node.board.results.map(known => (known.path, known.is_orphan()))
+  expect node.board.results.within([]).map(known => (known.path, known.is_orphan()))
     == [([0, 1], false), ([0, 0, 0, 0], false), ([1, 1], true)]
 }
 

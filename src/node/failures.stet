@@ -49,9 +49,7 @@ fn Node.welcome_back(edit self, id: NodeId, life: Int) {
   for loan in @borrowed.end_with(id) { @abandon(loan.path) }
 
   @advertise_entrusted(id)
-  for known in @board.results {
-    if known.is_orphan() { @peers[id].owe(known.path) }
-  }
+  for path in @board.results.orphan_paths() { @peers[id].owe(path) }
 }
 
 // Nobody lent the original problem, so the steadiest survivor stands in for its victim.

@@ -21,8 +21,8 @@ spec fn Node.owes_everyone(self, path: TaskPath) -> Bool {
 
 // Whether every result that's known within a task is on its way to every other node.
 spec fn Node.has_advertised(self, top: TaskPath) -> Bool {
-  every known in @board.results {
-    if top.is_prefix_of(known.path) { @owes_everyone(known.path) }
+  every path: TaskPath {
+    if @board.results.has(path) and top.is_prefix_of(path) { @owes_everyone(path) }
   }
 }
 
@@ -43,7 +43,7 @@ fn Node.abandon(edit self, path: TaskPath) {
 fn Node.advertise_entrusted(edit self, dead: NodeId) {
   for path in @peers[dead].take_entrusted() {
     // If it's part of an orphan already, the node that advertised that may have died too soon.
-    is_in_orphan = @board.results.any(known => known.is_orphan() and is_within(path, known.path))
+    is_in_orphan = @board.results.covering(path) is some(known) and known.is_orphan()
     if is_in_orphan { @owe_everyone(path) } else { @advertise_if_parentless(path) }
   }
 }
@@ -51,7 +51,7 @@ fn Node.advertise_entrusted(edit self, dead: NodeId) {
 // Records a result whose sender has already been welcomed back, and does for it what the welcome
 // would have done. What the sender has been entrusted with in its new life is left alone.
 fn Node.inherit(edit self, from: NodeId, life: Int, news: Outcome) {
-  claim settles(@board.results, news.path)
+  claim @board.results.settles(news.path)
   claim only_settled_work_ends(old self, self) and heard_from_nobody(old self, self)
 
   if @board.is_settled(news.path) { return }
@@ -86,10 +86,11 @@ fn Node.advertise_if_parentless(edit self, path: TaskPath) {
 fn Node.advertise(edit self, top: TaskPath) {
   claim @has_advertised(top)
 
-  orphans = @board.mark_orphans(path => is_within(path, top))
+  orphans = @board.results.paths_within(top)
   if orphans.is_empty() { return }
-  @note(:advertised(top, orphans.size, orphans.sum(orphan => orphan.tasks)))
-  for orphan in orphans { @owe_everyone(orphan.path) }
+  tasks = @board.mark_orphans(orphans)
+  @note(:advertised(top, orphans.size, tasks))
+  for path in orphans { @owe_everyone(path) }
 }
 
 fn Node.owe_everyone(edit self, path: TaskPath) {
@@ -102,7 +103,8 @@ fn Node.owe_everyone(edit self, path: TaskPath) {
 
 // A result that's older than its parent can only have come from an earlier run of that parent.
 fn Node.adopt_children(edit self, parent: TaskPath) {
-  orphans = @board.mark_orphans(path => is_child(path, parent))
+  orphans = @board.results.paths_within(parent).filter(path => is_child(path, parent))
   if orphans.is_empty() { return }
-  @note(:adopted(orphans.map(orphan => orphan.path).sorted(), orphans.sum(orphan => orphan.tasks)))
+  tasks = @board.mark_orphans(orphans)
+  @note(:adopted(orphans, tasks))
 }

@@ -34,7 +34,7 @@ fn Node.lend(edit self, thief: NodeId) {
 
   path = @board.lend() else return
   @lent.open(path, thief, @peers[thief].life, @now)
-  @send(thief, :grant(path, @board.results_within(path)))
+  @send(thief, :grant(path, @board.results.within(path)))
 }
 
 // A stolen task is started at once, so it can't be stolen again and go around in a circle.
@@ -65,7 +65,7 @@ fn Node.end_loan(edit self, peer: NodeId, path: TaskPath) {
 
 // Records a result that a peer sent in the given life.
 fn Node.learn(edit self, from: NodeId, life: Int, news: Outcome) {
-  claim settles(@board.results, news.path)
+  claim @board.results.settles(news.path)
   claim only_settled_work_ends(old self, self) and heard_from_nobody(old self, self)
 
   if @board.is_settled(news.path) { return }
@@ -82,7 +82,7 @@ fn Node.learn(edit self, from: NodeId, life: Int, news: Outcome) {
 // Spares this node's thieves the work that a new result covers. A result that isn't an orphan, and
 // is for just a part of a lent task, is already on its way up to that task's thief.
 fn Node.tell_thieves(edit self, from: NodeId, life: Int, news: Outcome) {
-  proved require settles(@board.results, news.path)
+  proved require @board.results.settles(news.path)
   claim only_settled_loans_end(old @lent.all, @lent.all, @board.results)
 
   // A thief hears of an orphan that overlaps its task, though that came after the grant.
@@ -109,7 +109,7 @@ fn Node.tell_thieves(edit self, from: NodeId, life: Int, news: Outcome) {
 
 // Sends a new result to the nodes that are waiting for it.
 fn Node.tell_victims(edit self, news: Outcome) {
-  proved require settles(@board.results, news.path)
+  proved require @board.results.settles(news.path)
   claim only_settled_loans_end(old @borrowed.all, @borrowed.all, @board.results)
 
   for loan in @borrowed.end_within(news.path) { @peers[loan.peer].return_result(loan.path) }
@@ -118,7 +118,7 @@ fn Node.tell_victims(edit self, news: Outcome) {
 // If a result has since become part of a larger one, the larger one goes in its place.
 fn Node.send_results(edit self, to: NodeId) {
   claim every path: TaskPath {
-    if (old @peers)[to].is_due(path, @now) and settles(@board.results, path) {
+    if (old @peers)[to].is_due(path, @now) and @board.results.settles(path) {
       @output.packets.last() is some(packet)
         and packet.to == to
         and packet.message is :results(sent, _)
@@ -128,7 +128,7 @@ fn Node.send_results(edit self, to: NodeId) {
 
   due = @peers[to].take_due(@now, @charter.round_trip)
   if due.is_empty() { return }
-  outcomes = @board.results.filter(known => due.any(path => is_within(path, known.path)))
+  outcomes = @board.results.covering_all(due)
   returned = outcomes
     .filter(known => not known.is_orphan() and @peers[to].was_returned(known.path))
     .map(known => known.path)

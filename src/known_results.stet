@@ -1,0 +1,94 @@
+// The results that a node knows. There may be very many, so they're found by path, and never by a
+// search of them all.
+import sorted { SortedMap }
+import ./outcome { Outcome }
+import ./task_path { TaskPath, is_within, paths_within }
+
+// Results are sent in the order that they were learned.
+data Known { outcome: Outcome, order: Int }
+
+pub type Results { by_path: SortedMap<TaskPath, Known> = SortedMap.new(), learned: Int = 0 }
+  claim @by_path.is_valid()
+  claim every path: TaskPath {
+    if @by_path.get(path) is some(known) { known.outcome.path == path }
+  }
+  // A result replaces those of its task's parts.
+  claim every top: TaskPath {
+    every path: TaskPath {
+      if @by_path.has(top) and @by_path.has(path) and top.is_prefix_of(path) { top == path }
+    }
+  }
+
+// Whether one of the results is for this task, or for a task that it's part of.
+pub spec fn Results.settles(self, path: TaskPath) -> Bool {
+  any top: TaskPath { @has(top) and top.is_prefix_of(path) }
+}
+
+// The same, for the results in a message.
+pub spec fn settles(outcomes: [Outcome], path: TaskPath) -> Bool {
+  any known in outcomes { known.path.is_prefix_of(path) }
+}
+
+pub fn Results.new() -> Results { Results {} }
+
+pub fn Results.has(self, path: TaskPath) -> Bool { @by_path.has(path) }
+
+pub fn Results.get(self, path: TaskPath) -> read Outcome? { @by_path.get(path)?.outcome }
+
+// Returns the result of a task, or of one that it's part of.
+pub fn Results.covering(self, path: TaskPath) -> read Outcome? { @find_covering(path)?.outcome }
+
+// No other result can sort between a task and the one that covers it.
+fn Results.find_covering(self, path: TaskPath) -> read Known? {
+  claim (result is not none) == @settles(path)
+  claim if result is some(known) { known.outcome.path.is_prefix_of(path) }
+
+  var earlier = @by_path.iter().at_most(path).descending()
+  nearest = try earlier.next()
+  if is_within(path, nearest.key) { nearest.value } else { none }
+}
+
+pub fn Results.paths_within(self, top: TaskPath) -> List<TaskPath> { paths_within(@by_path, top) }
+
+pub fn Results.orphan_paths(self) -> List<TaskPath> {
+  @by_path.iter().filter_map((path, known) => {
+    if known.outcome.is_orphan() { copy path } else { none }
+  })
+}
+
+pub fn Results.within(self, top: TaskPath) -> List<Outcome> {
+  claim every path: TaskPath {
+    if @has(path) and top.is_prefix_of(path) { settles(result, path) }
+  }
+
+  @covering_all(@paths_within(top))
+}
+
+// Returns the results that cover these tasks, which are given in order of path. Each comes once.
+pub fn Results.covering_all(self, paths: [TaskPath]) -> List<Outcome> {
+  claim every path in paths { settles(result, path) }
+
+  var found = List<read Known>()
+  for path in paths {
+    if found.last() is some(last) and is_within(path, last.outcome.path) { continue }
+    found.push(@find_covering(path) else panic("that task's result is known"))
+  }
+
+  found.sort_by(known => known.order)
+  found.map(known => known.outcome)
+}
+
+pub fn Results.add(edit self, take news: Outcome) {
+  proved require not @settles(news.path)
+
+  for part in @paths_within(news.path) { _ = @by_path.remove(part) }
+  _ = @by_path.put(news.path, Known { outcome: news, order: @learned })
+  @learned += 1
+}
+
+// Returns how many tasks the result holds.
+pub fn Results.mark_orphan(edit self, path: TaskPath) -> Int {
+  edit known = @by_path.get(path) else panic("that result is known")
+  known.outcome = known.outcome.orphaned()
+  known.outcome.tasks
+}
