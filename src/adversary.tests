@@ -84,8 +84,10 @@ fn Game.deliver(edit self, packet: Packet) {
   id = packet.to
   is_routine = packet.life == @heard[id][packet.from]
   @heard[id][packet.from] = max(@heard[id][packet.from], packet.life)
-  if packet.message is :results(outcomes, _) | :grant(_, outcomes) {
-    for outcome in outcomes { @known[id].push(outcome.path) }
+  match packet.message {
+    :results(outcomes, _) => @known[id] += outcomes.value.map(news => copy news.path)
+    :grant(_, outcomes) => @known[id] += outcomes.map(news => copy news.path)
+    else => {}
   }
 
   if @streaks[id] is some(streak) and @knows(id, streak.path) { @streaks[id] = none }

@@ -5,7 +5,7 @@ import ./event { Event }
 import ./job { TaskSize }
 import ./message { NodeId, Packet }
 import ./network { Conditions, Network, Traffic }
-import ./node { Charter, Node }
+import ./node { Charter, Node, Output }
 import ./outage { Outage }
 import ./outcome { Outcome }
 
@@ -104,9 +104,9 @@ fn Cluster.tick(edit self, watch: fn(Entry)) {
   for id, edit machine in @machines {
     edit node = machine.node else continue
     node.tick()
-    output = node.take_output()
-    for packet in output.packets { @network.send(@now, packet) }
-    for event in output.events {
+    Output { packets, events } = node.take_output()
+    for packet in take packets { @network.send(@now, packet) }
+    for event in take events {
       if event is :finished(_) { @computed += 1 }
       if event is :advanced(_) | :finished(_) { @spent += 1 }
       if event is :stole(_, _) { @steals += 1 }

@@ -7,7 +7,19 @@ import ./task_path { TaskPath, is_within, paths_within }
 // Results are sent in the order that they were learned.
 data Known { outcome: Outcome, order: Int }
 
-pub type Results { by_path: SortedMap<TaskPath, Known> = SortedMap.new(), learned: Int = 0 }
+// This tells a result from every other, and from itself once it's an orphan.
+type Stamp = (Int, Bool)
+
+fn Known.stamp(self) -> Stamp { (@order, @outcome.is_orphan()) }
+
+// Some results as they were when they were packed.
+pub type Parcel { pub readonly outcomes: Frozen<List<Outcome>>, stamps: List<Stamp> }
+
+pub type Results {
+  by_path: SortedMap<TaskPath, Known> = SortedMap.new(),
+  stamps: Set<Stamp> = Set(),
+  learned: Int = 0,
+}
   claim @by_path.is_valid()
   claim every path: TaskPath {
     if @by_path.get(path) is some(known) { known.outcome.path == path }
@@ -61,12 +73,12 @@ pub fn Results.within(self, top: TaskPath) -> List<Outcome> {
     if @has(path) and top.is_prefix_of(path) { settles(result, path) }
   }
 
-  @covering_all(@paths_within(top))
+  @pack(@paths_within(top)).outcomes.value
 }
 
 // Returns the results that cover these tasks, which are given in order of path. Each comes once.
-pub fn Results.covering_all(self, paths: [TaskPath]) -> List<Outcome> {
-  claim every path in paths { settles(result, path) }
+pub fn Results.pack(self, paths: [TaskPath]) -> Parcel {
+  claim every path in paths { settles(result.outcomes.value, path) }
 
   var found = List<read Known>()
   for path in paths {
@@ -75,20 +87,33 @@ pub fn Results.covering_all(self, paths: [TaskPath]) -> List<Outcome> {
   }
 
   found.sort_by(known => known.order)
-  found.map(known => known.outcome)
+  outcomes = found.map(known => known.outcome)
+  Parcel { outcomes: Frozen.of(outcomes), stamps: found.map(known => known.stamp()) }
+}
+
+// Whether packing the same tasks again would give the same parcel.
+pub fn Results.is_current(self, parcel: Parcel) -> Bool {
+  parcel.stamps.all(stamp => @stamps.has(stamp))
 }
 
 pub fn Results.add(edit self, take news: Outcome) {
   proved require not @settles(news.path)
 
-  for part in @paths_within(news.path) { _ = @by_path.remove(part) }
-  _ = @by_path.put(news.path, Known { outcome: news, order: @learned })
+  for part in @paths_within(news.path) {
+    if @by_path.remove(part) is some(known) { @stamps.swap_remove(known.stamp()) }
+  }
+
+  known = Known { outcome: news, order: @learned }
+  @stamps.add(known.stamp())
+  _ = @by_path.put(known.outcome.path, known)
   @learned += 1
 }
 
 // Returns how many tasks the result holds.
 pub fn Results.mark_orphan(edit self, path: TaskPath) -> Int {
   edit known = @by_path.get(path) else panic("that result is known")
+  @stamps.swap_remove(known.stamp())
   known.outcome = known.outcome.orphaned()
+  @stamps.add(known.stamp())
   known.outcome.tasks
 }

@@ -10,7 +10,7 @@ pub type Message =
   | release(TaskPath)                      // "The loan of this task is over, with no result."
   // These are sent again and again, until they're confirmed. `returned` names those whose
   // parents the sender believes that the receiver has.
-  | results(List<Outcome>, returned: List<TaskPath>)
+  | results(Frozen<List<Outcome>>, returned: List<TaskPath>)
   | confirm(List<TaskPath>)  // "I have the results of these tasks."
   | heartbeat(Heartbeat)
 

@@ -85,6 +85,10 @@ spec fn spares_thief(output: Output, results: Results) -> Bool {
   }
 }
 
+spec fn settles_all(results: Results, outcomes: [Outcome]) -> Bool {
+  every news in outcomes { results.settles(news.path) }
+}
+
 // No task or loan is new or changed, and the only ones that are gone are those with a known result.
 spec fn only_settled_work_ends(before: Node, after: Node) -> Bool {
   adds_no_task(before.board.tasks, after.board.tasks)
@@ -184,8 +188,10 @@ pub fn Node.receive(edit self, packet: Packet) {
   spec is_request = packet.message is :steal and packet.life >= known_life
 
   // Every result that arrives is known from then on, whatever has happened to its sender.
-  claim if packet.message is :results(outcomes, _) | :grant(_, outcomes) {
-    every news in outcomes { @board.results.settles(news.path) }
+  claim match packet.message {
+    :results(outcomes, _) => settles_all(@board.results, outcomes.value)
+    :grant(_, known) => settles_all(@board.results, known)
+    else => true
   }
 
   // A request to steal gets one grant, of a shallowest waiting task, unless those are all small.
@@ -216,7 +222,7 @@ pub fn Node.receive(edit self, packet: Packet) {
   // Only a peer's own confirmation, in its latest life, ends the sending of a result to it.
   claim every id, peer in old @peers {
     every path: TaskPath {
-      if peer.is_owed(path) and not @peers[id].is_owed(path) {
+      if peer.outbox.is_owed(path) and not @peers[id].outbox.is_owed(path) {
         id == packet.from
           and packet.life >= known_life
           and packet.message is :confirm(paths)
@@ -247,10 +253,10 @@ pub fn Node.receive(edit self, packet: Packet) {
     }
     :release(path) => if @record_if_latest(packet, path) { @end_loan(packet.from, path) }
     :results(outcomes, returned) => {
-      for news in outcomes { @learn(packet.from, packet.life, news) }
-      @acknowledge(packet.from, outcomes, returned)
+      for news in outcomes.value { @learn(packet.from, packet.life, news) }
+      @acknowledge(packet.from, outcomes.value, returned)
     }
-    :confirm(paths) => for path in paths { @peers[packet.from].confirm(path) }
+    :confirm(paths) => for path in paths { @peers[packet.from].outbox.confirm(path) }
     :heartbeat(heartbeat) => @hear_heartbeat(packet.from, heartbeat)
   }
 }
@@ -267,8 +273,8 @@ fn Node.receive_late(edit self, packet: Packet) {
       @inherit(packet.from, packet.life, news)
     }
     :results(outcomes, returned) => {
-      for news in outcomes { @inherit(packet.from, packet.life, news) }
-      @acknowledge(packet.from, outcomes, returned)
+      for news in outcomes.value { @inherit(packet.from, packet.life, news) }
+      @acknowledge(packet.from, outcomes.value, returned)
     }
     :steal | :release(_) | :confirm(_) | :heartbeat(_) => {}
   }
@@ -276,7 +282,7 @@ fn Node.receive_late(edit self, packet: Packet) {
 
 // Answers a message of results, once they've been recorded.
 fn Node.acknowledge(edit self, sender: NodeId, outcomes: [Outcome], returned: [TaskPath]) {
-  proved require every news in outcomes { @board.results.settles(news.path) }
+  proved require settles_all(@board.results, outcomes)
   claim only_settled_work_ends(old self, self) and heard_from_nobody(old self, self)
 
   // A thief may not know yet that this node has abandoned the task.

@@ -27,8 +27,12 @@ fn Node.finished(self) -> List<TaskPath> {
   @output.events.filter_map(event => if event is :finished(path) { path } else { none })
 }
 
+fn results_of(outcomes: List<Outcome>, returned: List<TaskPath>) -> Message {
+  :results(Frozen.of(outcomes), returned)
+}
+
 fn results_for(paths: [TaskPath]) -> Message {
-  :results(paths.map(path => outcome_of(primes, path)), paths)
+  results_of(paths.map(path => outcome_of(primes, path)), paths)
 }
 
 test "only an idle node steals, and it waits for the reply" {
@@ -288,7 +292,7 @@ test "of two nodes with the original problem, the lower keeps it" {
 }
 
 fn orphans_for(paths: [TaskPath]) -> Message {
-  :results(paths.map(path => outcome_of(primes, path).orphaned()), [])
+  results_of(paths.map(path => outcome_of(primes, path).orphaned()), [])
 }
 
 test "a result is advertised when its parent's node dies, even after it was confirmed" {
@@ -327,7 +331,7 @@ test "a result whose parent is elsewhere is no orphan, until its sender dies or 
   var node = new_node(1)
   node.hear(0, :grant([0], []))
   spare = outcome_of(primes, [1, 0])
-  node.hear(2, if each(true, false) { :results([spare], []) } else { :grant([1], [spare]) })
+  node.hear(2, if each(true, false) { results_of([spare], []) } else { :grant([1], [spare]) })
   node.wait(1)
   expect node.told(0) == []
 
@@ -481,7 +485,7 @@ fn messages_carrying(path: TaskPath) -> List<Message> {
   [
     results_for([path]),
     orphans_for([path]),
-    :results([plain], []),
+    results_of([plain], []),
     :grant(parent, [plain]),
     :grant(parent, [plain.orphaned()]),
   ]
@@ -536,7 +540,7 @@ test "a late result for a borrowed task goes to the victim, and isn't salvage" {
   thief.hear(0, :grant([1, 1], []))
   thief.hear(2, :heartbeat(Heartbeat {}), life: 1)
   plain = outcome_of(primes, [1, 1])
-  thief.hear(2, if each(true, false) { :results([plain], []) } else { :grant([1], [plain]) })
+  thief.hear(2, if each(true, false) { results_of([plain], []) } else { :grant([1], [plain]) })
   thief.wait(1)
   expect thief.told(0) == [results_for([[1, 1]])] and thief.told(2) == []
 }
@@ -553,13 +557,13 @@ test "a node that has come back and stolen the same task is sent its own late re
 
   victim.hear(1, results_for([[0]]))
   victim.wait(1)
-  expect victim.told(1) == [:grant([0], []), :results([outcome_of(primes, [0])], [])]
+  expect victim.told(1) == [:grant([0], []), results_of([outcome_of(primes, [0])], [])]
 }
 
 test "a late result doesn't orphan what its sender has been entrusted with since" {
   var node = new_node(1)
   node.hear(2, :grant([0, 0, 0, 0], []), life: 1)
-  node.hear(2, :results([outcome_of(primes, [0, 1])], []), life: 1)
+  node.hear(2, results_of([outcome_of(primes, [0, 1])], []), life: 1)
   node.wait(1)
   node.hear(2, each(messages_carrying([1, 1])))
   node.wait(1)
@@ -603,7 +607,7 @@ fn slow_node(id: NodeId) -> Node {
 }
 
 fn slow_orphan(path: TaskPath) -> Message {
-  :results([outcome_of(slow_job(), path).orphaned()], [])
+  results_of([outcome_of(slow_job(), path).orphaned()], [])
 }
 
 fn Node.ticks_spent_on(self, path: TaskPath) -> Int {
