@@ -16,11 +16,13 @@ fn Known.stamp(self) -> Stamp { (@order, @outcome.is_orphan()) }
 pub type Parcel { pub readonly outcomes: Frozen<List<Outcome>>, stamps: List<Stamp> }
 
 pub type Results {
-  by_path: SortedMap<TaskPath, Known> = SortedMap.new(),
+  by_path: Map<TaskPath, Known> = Map(),
+  paths: SortedMap<TaskPath, ()> = SortedMap.new(),  // to find those above or below a task
   stamps: Set<Stamp> = Set(),
   learned: Int = 0,
 }
-  claim @by_path.is_valid()
+  claim @paths.is_valid()
+  claim every path: TaskPath { @paths.has(path) == @by_path.has(path) }
   claim every path: TaskPath {
     if @by_path.get(path) is some(known) { known.outcome.path == path }
   }
@@ -55,15 +57,16 @@ fn Results.find_covering(self, path: TaskPath) -> read Known? {
   claim (result is not none) == @settles(path)
   claim if result is some(known) { known.outcome.path.is_prefix_of(path) }
 
-  var earlier = @by_path.iter().at_most(path).descending()
+  if @by_path.get(path) is some(known) { return known }
+  var earlier = @paths.iter().at_most(path).descending()
   nearest = try earlier.next()
-  if is_within(path, nearest.key) { nearest.value } else { none }
+  if is_within(path, nearest.key) { @by_path[nearest.key] } else { none }
 }
 
-pub fn Results.paths_within(self, top: TaskPath) -> List<TaskPath> { paths_within(@by_path, top) }
+pub fn Results.paths_within(self, top: TaskPath) -> List<TaskPath> { paths_within(@paths, top) }
 
 pub fn Results.orphan_paths(self) -> List<TaskPath> {
-  @by_path.iter().filter_map((path, known) => {
+  @by_path.filter_map((path, known) => {
     if known.outcome.is_orphan() { copy path } else { none }
   })
 }
@@ -100,12 +103,14 @@ pub fn Results.add(edit self, take news: Outcome) {
   proved require not @settles(news.path)
 
   for part in @paths_within(news.path) {
-    if @by_path.remove(part) is some(known) { @stamps.swap_remove(known.stamp()) }
+    _ = @paths.remove(part)
+    if @by_path.swap_remove(part) is some(known) { @stamps.swap_remove(known.stamp()) }
   }
 
   known = Known { outcome: news, order: @learned }
   @stamps.add(known.stamp())
-  _ = @by_path.put(known.outcome.path, known)
+  _ = @paths.put(known.outcome.path, ())
+  @by_path.put(known.outcome.path, known)
   @learned += 1
 }
 
