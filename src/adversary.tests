@@ -5,7 +5,7 @@ import random
 import ./calculation { Calculation }
 import ./event { Event }
 import ./helpers {
-  Sample, add_up_costs, count_tasks, draw_file, draw_min_steal, from_file, run_alone,
+  Sample, add_up_costs, count_tasks, draw_file, draw_min_steal, from_file, run_alone, tasks_on,
 }
 import ./job { TaskSize }
 import ./message { Packet }
@@ -46,7 +46,7 @@ fn Game.is_worth_lending(self, path: TaskPath) -> Bool {
 
 // These are in the order that they were created.
 fn Game.waiting_at(self, id: Int) -> List<TaskPath> {
-  @nodes[id].board.tasks.filter(task => task.stage is :waiting).map(task => task.path)
+  tasks_on(@nodes[id].board).filter(task => task.1 is :waiting).map(task => copy task.0)
 }
 
 fn Game.lendable(self, waiting: [TaskPath]) -> List<TaskPath> {

@@ -5,7 +5,9 @@ import random
 import ./calculation { Calculation }
 import ./cluster { Entry, NoSurvivors, Setup }
 import ./event { Event }
-import ./helpers { Sample, add_up_costs, count_tasks, draw_file, draw_min_steal, from_file }
+import ./helpers {
+  Sample, add_up_costs, count_tasks, draw_file, draw_min_steal, from_file, tasks_on,
+}
 import ./message { Packet }
 import ./network { Conditions, Network, Percent }
 import ./node { Charter, Node }
@@ -41,14 +43,14 @@ fn Desk.new(setup: Setup, id: Int, life: Int) -> Desk {
 
 // Returns whether the node took up a task.
 fn Desk.receive(edit self, letter: Letter) -> Bool {
-  tasks_before = copy @node.board.tasks
+  tasks_before = tasks_on(@node.board)
   @node.receive(letter.packet)
   for known in @node.board.results.within([]) {
     if not @ledger.has(known.path) { @ledger[known.path] = letter.ledger[known.path] }
   }
 
   @collect()
-  @node.board.tasks.any(task => task.stage is :split and not tasks_before.has(task))
+  tasks_on(@node.board).any(task => task.1 is :split and not tasks_before.has(task))
 }
 
 // Returns whether the node finished a task.

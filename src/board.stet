@@ -1,25 +1,16 @@
 // What one node has in memory: the tasks that it hasn't finished, and the results that it knows.
+import ./agenda { Agenda, has_lendable, is_shallowest_lendable }
 import ./calculation { Calculation, is_below }
 import ./job { TaskSize }
-import ./outcome { Outcome, are_children }
 import ./known_results { Results }
-import ./task_path { TaskPath, is_child, is_within }
-
-pub type Stage =
-  | waiting  // Nobody has started it.
-  | lent     // Another node is working on it.
-  | split    // It was started here, and can finish once each of its children has a result.
-
-pub data Task {
-  path: TaskPath,
-  stage: Stage,
-  is_small: Bool,  // It isn't worth lending. Keeping this spares each request a search of the job.
-}
+import ./outcome { Outcome, are_children }
+import ./task_path { TaskPath, is_within }
 
 // A task that's partway through being finished.
 pub data Progress {
   path: TaskPath,
   children: List<Outcome>,
+  cost: Int,  // Keeping this spares each tick a search of the job.
   spent: Int = 0,
   is_abandoned: Bool = false,  // The work around it was dropped, so its result will be an orphan.
 }
@@ -30,7 +21,7 @@ pub type Step = started(TaskPath) | advanced(TaskPath) | finished(Outcome)
 pub type Board {
   pub readonly calculation: Calculation,
   pub readonly min_steal: TaskSize,  // the size of the smallest task that may be lent
-  pub readonly tasks: List<Task> = [],
+  pub readonly tasks: Agenda = Agenda(),
   pub readonly results: Results = Results(),
   pub readonly finishing: Progress? = none,
 }
@@ -38,22 +29,23 @@ pub type Board {
     if @results.get(path) is some(known) { known.calculation == @calculation }
   }
   // There's no work to do on a task whose result is known, nor on any part of it.
-  claim every task in @tasks { not @results.settles(task.path) }
+  claim every path: TaskPath {
+    if @tasks.has(path) { not @results.settles(path) }
+  }
   // A task is small just if its whole cost is below the cutoff, and a small one is never on loan.
-  claim every task in @tasks {
-    task.is_small == is_below(@calculation, task.path, @min_steal)
+  claim every path: TaskPath {
+    if @tasks.get(path) is some(task) {
+      task.is_small == is_below(@calculation, path, @min_steal)
+        and not (task.is_small and task.stage == :lent)
+    }
   }
-  claim every task in @tasks { not (task.is_small and task.stage == :lent) }
   claim every method { @min_steal == old @min_steal }
-  // No task is in hand twice, as when it's both lent and waiting.
-  claim every index, task in @tasks {
-    every other in 0..index { @tasks[other].path != task.path }
-  }
-  // Nor is such a task being finished. One that is has its children's results, and ticks to go.
+  // Nor is a known task being finished. One that is has its children's results, and ticks to go.
   claim if @finishing is some(progress) {
     not @results.settles(progress.path)
       and are_children(progress.children, @calculation, progress.path)
-      and 0 <= progress.spent < @calculation.cost(progress.path)
+      and 0 <= progress.spent < progress.cost
+      and progress.cost == @calculation.cost(progress.path)
   }
   // Only `work` spends a tick or finishes a task, and its claims say when.
   claim every method except [work] { keeps_progress(old self, self) }
@@ -90,29 +82,6 @@ pub spec fn adds_no_result(before: Results, after: Results) -> Bool {
   }
 }
 
-// Whether this task may be lent, once no waiting task is shallower.
-spec fn is_on_offer(task: Task) -> Bool { task.stage == :waiting and not task.is_small }
-
-// Whether one of the shallowest waiting tasks is large enough to lend.
-pub spec fn has_lendable(tasks: [Task]) -> Bool {
-  any task in tasks { is_on_offer(task) and none_shallower(tasks, task.path) }
-}
-
-pub spec fn is_lendable(tasks: [Task], path: TaskPath) -> Bool {
-  any task in tasks { is_on_offer(task) and task.path == path }
-}
-
-// This covers every waiting task, small or not.
-pub spec fn none_shallower(tasks: [Task], path: TaskPath) -> Bool {
-  every task in tasks {
-    if task.stage == :waiting { path.size <= task.path.size }
-  }
-}
-
-pub spec fn is_shallowest_lendable(tasks: [Task], path: TaskPath) -> Bool {
-  is_lendable(tasks, path) and none_shallower(tasks, path)
-}
-
 pub fn Board.new(calculation: Calculation, min_steal: TaskSize = 1) -> Board {
   Board { calculation, min_steal }
 }
@@ -125,24 +94,21 @@ pub fn Board.is_settled(self, path: TaskPath) -> Bool {
   @results.covering(path) is not none
 }
 
-pub fn Board.has_task(self, path: [Int]) -> Bool { @tasks.any(task => task.path == path) }
+pub fn Board.has_task(self, path: TaskPath) -> Bool { @tasks.has(path) }
 
 // Splits a task. Only the children that have no result, and aren't in hand already, have to wait.
 pub fn Board.start(edit self, path: TaskPath) {
   proved require not @results.settles(path)
 
-  @tasks.retain(task => task.path != path)
-  @tasks.push(@new_task(path, :split))
-  for index in 0..@calculation.width(path) {
-    child = task_path.child(path, index)
-    is_in_hand = @has_task(child) or (@finishing is some(progress) and progress.path == child)
-    if not is_in_hand and not @results.has(child) { @tasks.push(@new_task(child, :waiting)) }
+  unknown = List
+    .filled_by(@calculation.width(path), index => task_path.child(path, index))
+    .filter(child => not @results.has(child))
+  @tasks.create(path, :split, @calculation.is_smaller_than(path, @min_steal), missing: unknown.size)
+  for child in take unknown {
+    if @has_task(child) or (@finishing is some(progress) and progress.path == child) { continue }
+    is_small = @calculation.is_smaller_than(child, @min_steal)
+    @tasks.create(child, :waiting, is_small)
   }
-}
-
-fn Board.new_task(self, take path: TaskPath, stage: Stage) -> Task {
-  is_small = @calculation.is_smaller_than(path, @min_steal)
-  Task { path, stage, is_small }
 }
 
 // Records a result, and drops whatever work it makes needless. Only the first result for a task
@@ -152,7 +118,8 @@ pub fn Board.learn(edit self, news: Outcome) {
   claim @results.settles(news.path)
 
   if @is_settled(news.path) { return }
-  @tasks.retain(task => not is_within(task.path, news.path))
+  @tasks.remove_within(news.path)
+  if not news.path.is_empty() { @tasks.count_result(news.path[..news.path.size - 1]) }
   @results.add(news)
   if @finishing is some(progress) and is_within(progress.path, news.path) { @finishing = none }
 }
@@ -160,7 +127,7 @@ pub fn Board.learn(edit self, news: Outcome) {
 // Spends a tick on finishing a task if one is ready, and keeps to that task until it's done. Or
 // else starts one that's waiting. Returns none if there's nothing to do.
 pub fn Board.work(edit self) -> Step? {
-  claim if any task in old @tasks { task.stage == :waiting } { result is not none }
+  claim if any path: TaskPath { (old @tasks).stage_of(path) == :waiting } { result is not none }
   claim if result is some(:started(path) | :advanced(path)) { not (old @results).settles(path) }
   claim if result is some(:finished(done)) {
     not (old @results).settles(done.path) and @results.settles(done.path)
@@ -193,12 +160,13 @@ pub fn Board.work(edit self) -> Step? {
     }
   }
 
-  if @finishing is none and @find_ready() is some((path, children)) {
-    @finishing = Progress { path, children }
+  if @finishing is none and @tasks.first_ready() is some(path) {
+    children = @results_of_children(path)
+    @finishing = Progress { path, children, cost: @calculation.cost(path) }
   }
 
   if edit @finishing is some(progress) {
-    if progress.spent + 1 < @calculation.cost(progress.path) {
+    if progress.spent + 1 < progress.cost {
       progress.spent += 1
       return :advanced(progress.path)
     }
@@ -209,7 +177,7 @@ pub fn Board.work(edit self) -> Step? {
     return :finished(done)
   }
 
-  path = @tasks[try @find_next()].path
+  path = copy try @tasks.next_to_start()
   @start(path)
   :started(path)
 }
@@ -222,27 +190,24 @@ pub fn Board.lend(edit self) -> TaskPath? {
   claim if result is some(path) { not @results.settles(path) }
   claim if result is some(path) { not is_below(@calculation, path, @min_steal) }
 
-  index = try @find_shallowest()
-  if @tasks[index].is_small { return none }
-  @tasks[index].stage = :lent
-  @tasks[index].path
+  path = copy try @tasks.next_to_lend()
+  @tasks.set_stage(path, :lent)
+  path
 }
 
 // Lets a lent task wait again.
-pub fn Board.take_back(edit self, path: [Int]) {
-  if @tasks.find_where(task => task.path == path and task.stage == :lent) is some(index) {
-    @tasks[index].stage = :waiting
-  }
+pub fn Board.take_back(edit self, path: TaskPath) {
+  if @tasks.stage_of(path) == :lent { @tasks.set_stage(path, :waiting) }
 }
 
 // Drops a task and its unfinished parts, but keeps their results. A part that's partway through
 // being finished is carried on with.
-pub fn Board.abandon(edit self, path: [Int]) {
+pub fn Board.abandon(edit self, path: TaskPath) {
   claim if old @finishing is some(progress) {
     @finishing?.is_abandoned == (progress.is_abandoned or path.is_prefix_of(progress.path))
   }
 
-  @tasks.retain(task => not is_within(task.path, path))
+  @tasks.remove_within(path)
   if edit @finishing is some(progress) and is_within(progress.path, path) {
     progress.is_abandoned = true
   }
@@ -257,69 +222,21 @@ pub fn Board.mark_orphans(edit self, paths: [TaskPath]) -> Int {
 
 // Whether the task's parent was split here, and so needs its result.
 pub fn Board.has_parent_of(self, path: [Int]) -> Bool {
-  claim result == any task in @tasks {
-    task.stage == :split and not path.is_empty() and task.path == path[..path.size - 1]
-  }
-
-  @tasks.any(task => task.stage == :split and is_child(path, task.path))
+  not path.is_empty() and @tasks.stage_of(path[..path.size - 1]) == :split
 }
 
 // Whether every unfinished task is waiting for another node.
 pub fn Board.is_idle(self) -> Bool {
-  @finishing is none and @tasks.all(task => task.stage != :waiting) and @find_ready() is none
+  @finishing is none and @tasks.first_ready() is none and @tasks.next_to_start() is none
 }
 
-// The deepest waiting task is started next, which leaves the large ones for thieves. But if small
-// ones are keeping thieves from a deeper one, the way is cleared first.
-fn Board.find_next(self) -> Int? {
-  shallowest = try @find_shallowest()
-  is_in_the_way =
-    @tasks[shallowest].is_small and @tasks.any(task => task.stage == :waiting and not task.is_small)
-  if is_in_the_way { shallowest } else { @find_waiting(task => -task.path.size) }
-}
-
-// Of equally shallow waiting tasks, this finds a small one only if they're all small.
-fn Board.find_shallowest(self) -> Int? {
-  @find_waiting(task => 2 * task.path.size + Int(task.is_small))
-}
-
-// Returns the position of the first waiting task that ranks lowest.
-fn Board.find_waiting(self, rank: fn(Task) -> Int) -> Int? {
-  index = try @tasks.find_min_by(task => {
-    if task.stage == :waiting { rank(task) } else { Int.max_value() }
-  })
-
-  if @tasks[index].stage == :waiting { index } else { none }
-}
-
-// Returns a task that can finish now, and its children's results.
-fn Board.find_ready(self) -> (TaskPath, List<Outcome>)? {
-  claim if result is some((path, children)) {
-    are_children(children, @calculation, path) and not @results.settles(path)
-  }
-
-  for index, task in @tasks {
-    if task.stage != :split or @has_unfinished_child(index) { continue }
-    if @results_of_children(task.path) is some(children) { return (task.path, children) }
-  }
-
-  none
-}
-
-// This spares a wide task the search for each child's result on every tick. Its children nearly
-// always come right after it.
-fn Board.has_unfinished_child(self, index: Size) -> Bool {
-  parent = @tasks[index].path
-  @tasks[index + 1..].any(task => is_child(task.path, parent))
-    or @tasks[..index].any(task => is_child(task.path, parent))
-}
-
-fn Board.results_of_children(self, parent: TaskPath) -> List<Outcome>? {
-  claim if result is some(children) { are_children(children, @calculation, parent) }
+fn Board.results_of_children(self, parent: TaskPath) -> List<Outcome> {
+  claim are_children(result, @calculation, parent)
 
   var children = List<Outcome>()
   for index in 0..@calculation.width(parent) {
-    children.push(try @result_of(task_path.child(parent, index)))
+    child = task_path.child(parent, index)
+    children.push(@result_of(child) else panic("a ready task's children have results"))
   }
 
   children

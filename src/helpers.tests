@@ -1,5 +1,7 @@
 // A single machine, which the tests compare the nodes with.
 import random
+import ./agenda { Stage }
+import ./board { Board }
 import ./calculation { Answer, Calculation }
 import ./job { TaskSize }
 import ./job_file
@@ -92,4 +94,11 @@ pub table Sample | calculation: Calculation {
   lopsided       | :fibonacci(8)
   wide           | :queens(4)
   ordered        | :primes(40)
+}
+
+// A board's unfinished tasks, in the order that they were created.
+pub fn tasks_on(board: Board) -> List<(TaskPath, Stage)> {
+  board.tasks.paths_within([])
+    .sorted_by(path => board.tasks.get(path)?.created else panic("it's there"))
+    .map(path => (copy path, board.tasks.stage_of(path) else panic("it's there")))
 }

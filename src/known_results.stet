@@ -1,8 +1,8 @@
 // The results that a node knows. There may be very many, so they're found by path, and never by a
 // search of them all.
-import sorted { SortedMap }
 import ./outcome { Outcome }
-import ./task_path { TaskPath, is_within, paths_within }
+import ./path_map { PathMap }
+import ./task_path { TaskPath, is_within }
 
 // Results are sent in the order that they were learned.
 data Known { outcome: Outcome, order: Int }
@@ -16,13 +16,10 @@ fn Known.stamp(self) -> Stamp { (@order, @outcome.is_orphan()) }
 pub type Parcel { pub readonly outcomes: Frozen<List<Outcome>>, stamps: List<Stamp> }
 
 pub type Results {
-  by_path: Map<TaskPath, Known> = Map(),
-  paths: SortedMap<TaskPath, ()> = SortedMap.new(),  // to find those above or below a task
+  by_path: PathMap<Known> = PathMap(),
   stamps: Set<Stamp> = Set(),
   learned: Int = 0,
 }
-  claim @paths.is_valid()
-  claim every path: TaskPath { @paths.has(path) == @by_path.has(path) }
   claim every path: TaskPath {
     if @by_path.get(path) is some(known) { known.outcome.path == path }
   }
@@ -50,25 +47,12 @@ pub fn Results.has(self, path: TaskPath) -> Bool { @by_path.has(path) }
 pub fn Results.get(self, path: TaskPath) -> read Outcome? { @by_path.get(path)?.outcome }
 
 // Returns the result of a task, or of one that it's part of.
-pub fn Results.covering(self, path: TaskPath) -> read Outcome? { @find_covering(path)?.outcome }
+pub fn Results.covering(self, path: TaskPath) -> read Outcome? { @by_path.covering(path)?.outcome }
 
-// No other result can sort between a task and the one that covers it.
-fn Results.find_covering(self, path: TaskPath) -> read Known? {
-  claim (result is not none) == @settles(path)
-  claim if result is some(known) { known.outcome.path.is_prefix_of(path) }
-
-  if @by_path.get(path) is some(known) { return known }
-  var earlier = @paths.iter().at_most(path).descending()
-  nearest = try earlier.next()
-  if is_within(path, nearest.key) { @by_path[nearest.key] } else { none }
-}
-
-pub fn Results.paths_within(self, top: TaskPath) -> List<TaskPath> { paths_within(@paths, top) }
+pub fn Results.paths_within(self, top: TaskPath) -> List<TaskPath> { @by_path.paths_within(top) }
 
 pub fn Results.orphan_paths(self) -> List<TaskPath> {
-  @by_path.filter_map((path, known) => {
-    if known.outcome.is_orphan() { copy path } else { none }
-  })
+  @paths_within([]).filter(path => @get(path) is some(known) and known.is_orphan())
 }
 
 pub fn Results.within(self, top: TaskPath) -> List<Outcome> {
@@ -86,7 +70,7 @@ pub fn Results.pack(self, paths: [TaskPath]) -> Parcel {
   var found = List<read Known>()
   for path in paths {
     if found.last() is some(last) and is_within(path, last.outcome.path) { continue }
-    found.push(@find_covering(path) else panic("that task's result is known"))
+    found.push(@by_path.covering(path) else panic("that task's result is known"))
   }
 
   found.sort_by(known => known.order)
@@ -102,15 +86,10 @@ pub fn Results.is_current(self, parcel: Parcel) -> Bool {
 pub fn Results.add(edit self, take news: Outcome) {
   proved require not @settles(news.path)
 
-  for part in @paths_within(news.path) {
-    _ = @paths.remove(part)
-    if @by_path.swap_remove(part) is some(known) { @stamps.swap_remove(known.stamp()) }
-  }
-
+  for part in @by_path.take_within(news.path) { @stamps.swap_remove(part.value.stamp()) }
   known = Known { outcome: news, order: @learned }
   @stamps.add(known.stamp())
-  _ = @paths.put(known.outcome.path, ())
-  @by_path.put(known.outcome.path, known)
+  @by_path.add(known.outcome.path, known)
   @learned += 1
 }
 
@@ -118,7 +97,7 @@ pub fn Results.add(edit self, take news: Outcome) {
 pub fn Results.mark_orphan(edit self, path: TaskPath) -> Int {
   edit known = @by_path.get(path) else panic("that result is known")
   @stamps.swap_remove(known.stamp())
-  known.outcome = known.outcome.orphaned()
+  known.outcome = (copy known.outcome).orphaned()
   @stamps.add(known.stamp())
   known.outcome.tasks
 }

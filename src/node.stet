@@ -2,10 +2,8 @@
 part node/stealing, node/failures, node/orphans
 
 import random
-import ./board {
-  Board, Task, adds_no_result, has_lendable, is_lendable, is_shallowest_lendable, keeps_progress,
-  none_shallower,
-}
+import ./agenda { Agenda, has_lendable, is_lendable, is_shallowest_lendable, none_shallower }
+import ./board { Board, adds_no_result, keeps_progress }
 import ./calculation { Calculation, is_below }
 import ./event { Event }
 import ./job { TaskSize }
@@ -94,8 +92,10 @@ spec fn only_settled_work_ends(before: Node, after: Node) -> Bool {
   adds_no_task(before.board.tasks, after.board.tasks)
     and only_settled_loans_end(before.lent.all, after.lent.all, after.board.results)
     and only_settled_loans_end(before.borrowed.all, after.borrowed.all, after.board.results)
-    and every task in before.board.tasks {
-      after.board.tasks.has(task) or after.board.results.settles(task.path)
+    and every path: TaskPath {
+      if before.board.has_task(path) {
+        after.board.has_task(path) or after.board.results.settles(path)
+      }
     }
 }
 

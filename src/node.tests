@@ -1,5 +1,5 @@
 // Each test plays a node's peers by hand.
-import ./helpers { from_file, outcome_of }
+import ./helpers { from_file, outcome_of, tasks_on }
 
 const primes = Calculation.primes(16)
 
@@ -78,7 +78,7 @@ test "a repeat of a grant that was given back is ignored, but a new one isn't" {
   thief.hear(0, :grant([0], []))
   thief.wait(1)
   thief.hear(0, :grant([0], []))
-  expect thief.told(0) == [:release([0])] and thief.board.tasks.is_empty()
+  expect thief.told(0) == [:release([0])] and tasks_on(thief.board).is_empty()
 
   // A node that has come back counts its packets from 0 again.
   (life, number) = each((0, 1), (1, 0))
@@ -172,7 +172,7 @@ test "a thief waits 8 round trips for a silent victim, and a victim or a survivo
   thief.wait(16)
   expect thief.board.has_task([1])
   thief.wait(1)
-  expect thief.board.tasks.is_empty()
+  expect tasks_on(thief.board).is_empty()
 
   thief.wait(7)
   victim.wait(24)
@@ -225,7 +225,7 @@ test "a thief whose victim falls silent stops, and releases its own thieves" {
   thief.hear(2, :steal)
   thief.wait_hearing(20, 2, Heartbeat { borrowed: [[1, 0]] })
   expect thief.told(2).first_items(2) == [:grant([1, 0], []), :release([1, 0])]
-  expect thief.board.tasks.is_empty()
+  expect tasks_on(thief.board).is_empty()
 }
 
 test "a thief keeps a released task if it now has the parent too" {
@@ -279,7 +279,7 @@ test "the node with the fewest crashes, after its first, restarts the original p
 test "a node that comes back leaves the original problem where it is" {
   var reborn = Node(0, 1, new_node(0).charter, random.new(1))
   reborn.wait_hearing(100, 2, Heartbeat { has_root: true })
-  expect reborn.board.tasks.is_empty() and reborn.output.events.is_empty()
+  expect tasks_on(reborn.board).is_empty() and reborn.output.events.is_empty()
 }
 
 test "of two nodes with the original problem, the lower keeps it" {
@@ -288,7 +288,7 @@ test "of two nodes with the original problem, the lower keeps it" {
   node.hear(2, :heartbeat(Heartbeat { has_root: true }))
   expect node.board.has_task([])
   node.hear(0, :heartbeat(Heartbeat { has_root: true }))
-  expect node.board.tasks.is_empty()
+  expect tasks_on(node.board).is_empty()
 }
 
 fn orphans_for(paths: [TaskPath]) -> Message {
@@ -382,7 +382,7 @@ test "a thief that already has the result returns it without working" {
   thief.hear(2, orphans_for([[1]]))
   thief.hear(0, :grant([1, 0], []))
   thief.wait(1)
-  expect thief.told(0) == [orphans_for([[1]])] and thief.board.tasks.is_empty()
+  expect thief.told(0) == [orphans_for([[1]])] and tasks_on(thief.board).is_empty()
 }
 
 test "a crash too short to be missed still orphans the results" {
@@ -394,7 +394,7 @@ test "a crash too short to be missed still orphans the results" {
   thief.wait(6)
   thief.hear(0, :steal, life: 1)
   thief.wait(1)
-  expect thief.told(2) == [orphans_for([[1, 1, 1], [0, 0, 0]])] and thief.board.tasks.is_empty()
+  expect thief.told(2) == [orphans_for([[1, 1, 1], [0, 0, 0]])] and tasks_on(thief.board).is_empty()
 }
 
 test "a node that comes back is sent the orphans, whatever it confirmed before" {
@@ -447,7 +447,7 @@ test "a thief that abandons a task gives back the parts of it that it stole back
   for _ in 0..2 { thief.hear(0, :steal) }
   thief.hear(2, :grant([1, 1, 0, 1], []))
   thief.hear(0, :release([1, 1]), number: 1)
-  expect thief.told(2) == [:release([1, 1, 0, 1])] and thief.board.tasks.is_empty()
+  expect thief.told(2) == [:release([1, 1, 0, 1])] and tasks_on(thief.board).is_empty()
 }
 
 test "a thief that's told its task's result passes it to the victim, until that's confirmed" {
@@ -587,7 +587,7 @@ test "a late message gets no grant, starts no task, touches no loan and is no si
 
   before = copy node
   node.hear(0, each(others + messages_carrying([1, 1])), number: 9)
-  expect node.board.tasks == before.board.tasks and node.told(0) == [:grant([0, 0], [])]
+  expect tasks_on(node.board) == tasks_on(before.board) and node.told(0) == [:grant([0, 0], [])]
   expect node.lent.all == before.lent.all and node.borrowed.all == before.borrowed.all
   expect node.peers[0].heard_at == 0 and node.root_heard_at == 0
 }
@@ -648,7 +648,7 @@ test "a node that abandons its work does all that it would, but finishes the tas
   node.hear(0, :release([1]), number: 1)
   node.hear(0, :grant([1, 0], []), number: 2)
   node.wait_hearing(48, 0, Heartbeat { has_root: true })
-  expect node.told(2) == [:grant([1, 1], []), :release([1, 1])] and node.board.tasks.is_empty()
+  expect node.told(2) == [:grant([1, 1], []), :release([1, 1])] and tasks_on(node.board).is_empty()
   expect node.told(0) == [:release([1, 0])]
   node.wait(1)
   expect node.told(0) == [slow_orphan([1, 0])] and node.ticks_spent_on([1, 0]) == 50

@@ -10,7 +10,13 @@ pub fn show(path: [Int]) -> Text { "/" + path.map(index => "{index}").join("/") 
 expect show([]) == "/"
 expect show([0, 12]) == "/0/12"
 
-pub fn child(parent: [Int], index: Int) -> TaskPath { copy parent + [index] }
+pub fn child(parent: [Int], index: Int) -> TaskPath {
+  var path = TaskPath()
+  path.reserve(parent.size + 1)
+  path.extend(parent)
+  path.push(index)
+  path
+}
 
 // Whether a task is `top` itself, or any part of it.
 pub fn is_within(path: [Int], top: [Int]) -> Bool {

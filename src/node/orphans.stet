@@ -1,9 +1,13 @@
 // How finished results outlive the parent that was waiting for them.
 part of node
 
-spec fn adds_no_task(before: [Task], after: [Task]) -> Bool {
-  every task in after {
-    any earlier in before { earlier == task }
+spec fn adds_no_task(before: Agenda, after: Agenda) -> Bool {
+  every path: TaskPath {
+    if after.get(path) is some(task) {
+      before.get(path) is some(earlier)
+        and earlier.stage == task.stage
+        and earlier.is_small == task.is_small
+    }
   }
 }
 
