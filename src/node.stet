@@ -222,7 +222,7 @@ pub fn Node.receive(edit self, packet: Packet) {
   // Only a peer's own confirmation, in its latest life, ends the sending of a result to it.
   claim every id, peer in old @peers {
     every path: TaskPath {
-      if peer.outbox.is_owed(path) and not @peers[id].outbox.is_owed(path) {
+      if peer.is_owed(path) and not @peers[id].is_owed(path) {
         id == packet.from
           and packet.life >= known_life
           and packet.message is :confirm(paths)
@@ -256,7 +256,7 @@ pub fn Node.receive(edit self, packet: Packet) {
       for news in outcomes.value { @learn(packet.from, packet.life, news) }
       @acknowledge(packet.from, outcomes.value, returned)
     }
-    :confirm(paths) => for path in paths { @peers[packet.from].outbox.confirm(path) }
+    :confirm(paths) => for path in paths { @peers[packet.from].confirm(path) }
     :heartbeat(heartbeat) => @hear_heartbeat(packet.from, heartbeat)
   }
 }

@@ -29,6 +29,8 @@ pub spec fn Outbox.is_due(self, path: TaskPath, now: Int) -> Bool {
 
 pub fn Outbox.new() -> Outbox { Outbox {} }
 
+pub fn Outbox.is_empty(self) -> Bool { @owed.is_empty() }
+
 pub fn Outbox.owe(edit self, path: TaskPath) {
   if @owed.has(path) { return }
   _ = @owed.put(path, @open)

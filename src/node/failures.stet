@@ -49,7 +49,7 @@ fn Node.welcome_back(edit self, id: NodeId, life: Int) {
   for loan in @borrowed.end_with(id) { @abandon(loan.path) }
 
   @advertise_entrusted(id)
-  for path in @board.results.orphan_paths() { @peers[id].outbox.owe(path) }
+  for path in @board.results.orphan_paths() { @peers[id].owe(path) }
 }
 
 // Nobody lent the original problem, so the steadiest survivor stands in for its victim.

@@ -14,13 +14,13 @@ spec fn adds_no_task(before: Agenda, after: Agenda) -> Bool {
 spec fn still_owes(before: [Peer], after: [Peer]) -> Bool {
   after.size == before.size and every id in 0..before.size {
     every path: TaskPath {
-      if before[id].outbox.is_owed(path) { after[id].outbox.is_owed(path) }
+      if before[id].is_owed(path) { after[id].is_owed(path) }
     }
   }
 }
 
 spec fn Node.owes_everyone(self, path: TaskPath) -> Bool {
-  every id, peer in @peers { id == @id or peer.outbox.is_owed(path) }
+  every id, peer in @peers { id == @id or peer.is_owed(path) }
 }
 
 // Whether every result that's known within a task is on its way to every other node.
@@ -62,7 +62,7 @@ fn Node.inherit(edit self, from: NodeId, life: Int, news: Outcome) {
   is_borrowed = @borrowed.all.any(loan => loan.path == news.path)
   @learn(from, life, news)
   if news.is_orphan() {
-    @peers[from].outbox.owe(news.path)
+    @peers[from].owe(news.path)
   } else if not is_borrowed {  // A borrowed task's result goes to its living parent.
     @advertise_if_parentless(news.path)
   }
@@ -101,7 +101,7 @@ fn Node.owe_everyone(edit self, path: TaskPath) {
   claim @owes_everyone(path)
 
   for id, edit peer in @peers {
-    if id != @id { peer.outbox.owe(path) }
+    if id != @id { peer.owe(path) }
   }
 }
 

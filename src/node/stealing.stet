@@ -89,7 +89,7 @@ fn Node.tell_thieves(edit self, from: NodeId, life: Int, news: Outcome) {
   claim every loan in old @lent.all {
     overlaps = loan.path.is_prefix_of(news.path) or news.path.is_prefix_of(loan.path)
     if news.is_orphan() and overlaps and (loan.peer != from or loan.life > life) {
-      loan.peer < @peers.size and @peers[loan.peer].outbox.is_owed(news.path)
+      loan.peer < @peers.size and @peers[loan.peer].is_owed(news.path)
     }
   }
 
@@ -98,12 +98,12 @@ fn Node.tell_thieves(edit self, from: NodeId, life: Int, news: Outcome) {
   for index, loan in loans {
     invariant every told in loans[..index] {
       if told.peer != from or told.life > life {
-        told.peer < @peers.size and @peers[told.peer].outbox.is_owed(news.path)
+        told.peer < @peers.size and @peers[told.peer].is_owed(news.path)
       }
     }
 
     // The sender knows the result, unless it has crashed since and stolen the task afresh.
-    if loan.peer != from or loan.life > life { @peers[loan.peer].outbox.owe(news.path) }
+    if loan.peer != from or loan.life > life { @peers[loan.peer].owe(news.path) }
   }
 }
 
@@ -117,7 +117,7 @@ fn Node.tell_victims(edit self, news: Outcome) {
 
 fn Node.send_results(edit self, to: NodeId) {
   claim every path: TaskPath {
-    if (old @peers)[to].outbox.is_due(path, @now) {
+    if (old @peers)[to].is_due(path, @now) {
       @output.packets.last() is some(packet)
         and packet.to == to
         and packet.message is :results(sent, _)
@@ -125,7 +125,7 @@ fn Node.send_results(edit self, to: NodeId) {
     }
   }
 
-  outcomes = @peers[to].outbox.take_due(@board.results, @now, @charter.round_trip) else return
+  outcomes = @peers[to].take_due(@board.results, @now, @charter.round_trip) else return
   returned = outcomes.value.filter_map(known => {
     is_returned = not known.is_orphan() and @peers[to].was_returned(known.path)
     if is_returned { copy known.path } else { none }
