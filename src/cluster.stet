@@ -143,7 +143,7 @@ fn Cluster.outcome(self, calculation: Calculation) -> Outcome? {
 
   for machine in @machines {
     node = machine.node else continue
-    whole = node.board.result_of([]) else continue
+    whole = node.board.results.whole() else continue
     if whole.calculation != calculation { panic("every node has the same calculation") }
     return whole
   }

@@ -46,6 +46,11 @@ pub fn Results.has(self, path: TaskPath) -> Bool { @by_path.has(path) }
 
 pub fn Results.get(self, path: TaskPath) -> read Outcome? { @by_path.get(path)?.outcome }
 
+// Returns the original problem's result. That replaces all others, so there's seldom a search.
+pub fn Results.whole(self) -> read Outcome? {
+  if @by_path.size() == 1 { @get([]) } else { none }
+}
+
 // Returns the result of a task, or of one that it's part of.
 pub fn Results.covering(self, path: TaskPath) -> read Outcome? { @by_path.covering(path)?.outcome }
 

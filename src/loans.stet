@@ -3,7 +3,7 @@ import ./message { NodeId }
 import ./task_path { TaskPath, is_within }
 
 pub data Loan {
-  path: TaskPath,
+  path: Frozen<TaskPath>,  // Every heartbeat names it, so they share one copy.
   peer: NodeId,
   life: Int,  // the peer's, when the loan was opened or last renewed
   renewed_at: Int,
@@ -14,23 +14,23 @@ pub type Loans { pub readonly all: List<Loan> }
 pub fn Loans.new() -> Loans { Loans { all: [] } }
 
 pub fn Loans.open(edit self, path: TaskPath, peer: NodeId, life: Int, now: Int) {
-  @all.push(Loan { path, peer, life, renewed_at: now })
+  @all.push(Loan { path: Frozen.of(path), peer, life, renewed_at: now })
 }
 
 pub fn Loans.has(self, path: [Int], peer: NodeId) -> Bool {
-  @all.any(loan => loan.peer == peer and loan.path == path)
+  @all.any(loan => loan.peer == peer and loan.path.value == path)
 }
 
-pub fn Loans.paths_with(self, peer: NodeId) -> List<TaskPath> {
+pub fn Loans.paths_with(self, peer: NodeId) -> List<Frozen<TaskPath>> {
   @all.filter_map(loan => if loan.peer == peer { loan.path } else { none })
 }
 
 // Returns the loans whose tasks have this one as a part.
 pub fn Loans.over(self, path: [Int]) -> List<Loan> {
-  @all.filter(loan => is_within(path, loan.path))
+  @all.filter(loan => is_within(path, loan.path.value))
 }
 
-pub fn Loans.renew(edit self, paths: [TaskPath], peer: NodeId, life: Int, now: Int) {
+pub fn Loans.renew(edit self, paths: [Frozen<TaskPath>], peer: NodeId, life: Int, now: Int) {
   for edit loan in @all {
     if loan.peer == peer and paths.has(loan.path) {
       loan.life = life
@@ -41,7 +41,7 @@ pub fn Loans.renew(edit self, paths: [TaskPath], peer: NodeId, life: Int, now: I
 
 // Returns false if there was no such loan.
 pub fn Loans.end(edit self, path: [Int], peer: NodeId) -> Bool {
-  not @end_where(loan => loan.peer == peer and loan.path == path).is_empty()
+  not @end_where(loan => loan.peer == peer and loan.path.value == path).is_empty()
 }
 
 pub fn Loans.end_with(edit self, peer: NodeId) -> List<Loan> {
@@ -49,7 +49,7 @@ pub fn Loans.end_with(edit self, peer: NodeId) -> List<Loan> {
 }
 
 pub fn Loans.end_within(edit self, top: [Int]) -> List<Loan> {
-  @end_where(loan => is_within(loan.path, top))
+  @end_where(loan => is_within(loan.path.value, top))
 }
 
 pub fn Loans.end_older_than(edit self, tick: Int) -> List<Loan> {
@@ -57,6 +57,7 @@ pub fn Loans.end_older_than(edit self, tick: Int) -> List<Loan> {
 }
 
 fn Loans.end_where(edit self, is_over: fn(Loan) -> Bool) -> List<Loan> {
+  if not @all.any(is_over) { return [] }
   ended = @all.filter(is_over)
   @all.retain(loan => not is_over(loan))
   ended

@@ -16,9 +16,9 @@ pub type Message =
 
 // Every node sends one to each peer regularly. A loan that they stop naming soon ends.
 pub data Heartbeat {
-  lent: List<TaskPath> = [],      // the tasks that the sender has lent to the receiver
-  borrowed: List<TaskPath> = [],  // and those that it's doing for the receiver
-  has_root: Bool = false,         // whether the sender is in charge of the original problem
+  lent: List<Frozen<TaskPath>> = [],      // the tasks that the sender has lent to the receiver
+  borrowed: List<Frozen<TaskPath>> = [],  // and those that it's doing for the receiver
+  has_root: Bool = false,                 // whether the sender is in charge of the original problem
 }
 
 pub data Packet {

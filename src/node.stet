@@ -101,7 +101,7 @@ spec fn only_settled_work_ends(before: Node, after: Node) -> Bool {
 
 spec fn only_settled_loans_end(before: [Loan], after: [Loan], results: Results) -> Bool {
   (every loan in after { before.has(loan) })
-    and every loan in before { after.has(loan) or results.settles(loan.path) }
+    and every loan in before { after.has(loan) or results.settles(loan.path.value) }
 }
 
 // A task that's been begun gets this tick, and no other task does. A result is new only if this
@@ -172,7 +172,7 @@ fn Node.work(edit self) {
 
   step = @board.work() else return @try_to_steal()
   @turned_down = 0
-  match step {
+  match take step {
     :started(path) => @adopt_children(path)
     :advanced(path) => @note(:advanced(path))
     :finished(done) => {

@@ -146,6 +146,8 @@ test "each copy of a result is confirmed, since the first confirmation may be lo
   expect victim.output.packets.count(packet => packet.message == :confirm([[1]])) == 2
 }
 
+fn naming(path: TaskPath) -> List<Frozen<TaskPath>> { [Frozen.of(path)] }
+
 // Lets time pass while a peer sends the same heartbeat.
 fn Node.wait_hearing(edit self, ticks: Int, from: NodeId, heartbeat: Heartbeat) {
   for _ in 0..ticks {
@@ -157,11 +159,11 @@ fn Node.wait_hearing(edit self, ticks: Int, from: NodeId, heartbeat: Heartbeat) 
 test "a loan lasts for as long as the thief says that it has the task" {
   var victim = new_node(0)
   victim.hear(1, :steal)
-  victim.wait_hearing(200, 1, Heartbeat { borrowed: [[0]] })
+  victim.wait_hearing(200, 1, Heartbeat { borrowed: naming([0]) })
   expect victim.finished().all(path => path.starts_with([1]))
 
   // A claim to have lent the same task doesn't count.
-  victim.wait_hearing(200, 1, Heartbeat { lent: [[0]] })
+  victim.wait_hearing(200, 1, Heartbeat { lent: naming([0]) })
   expect victim.output.events.has(:gave_up_on([0], 1)) and victim.board.is_settled([])
 }
 
@@ -187,7 +189,7 @@ test "only a task's own thief can renew or end its loan" {
   (thief, other) = each((1, 2), (2, 1))
   victim.hear(thief, :steal)
   victim.hear(other, :release([0]))
-  victim.wait_hearing(25, other, Heartbeat { borrowed: [[0]] })
+  victim.wait_hearing(25, other, Heartbeat { borrowed: naming([0]) })
   expect victim.output.events.has(:gave_up_on([0], thief))
 }
 
@@ -223,7 +225,7 @@ test "a thief whose victim falls silent stops, and releases its own thieves" {
   var thief = new_node(1)
   thief.hear(0, :grant([1], []))
   thief.hear(2, :steal)
-  thief.wait_hearing(20, 2, Heartbeat { borrowed: [[1, 0]] })
+  thief.wait_hearing(20, 2, Heartbeat { borrowed: naming([1, 0]) })
   expect thief.told(2).first_items(2) == [:grant([1, 0], []), :release([1, 0])]
   expect tasks_on(thief.board).is_empty()
 }
@@ -552,7 +554,7 @@ test "a node that has come back and stolen the same task is sent its own late re
   } else {
     // It asked before its crash, and the grant reached it afterwards.
     victim.hear(1, :steal)
-    victim.hear(1, :heartbeat(Heartbeat { borrowed: [[0]] }), life: 1)
+    victim.hear(1, :heartbeat(Heartbeat { borrowed: naming([0]) }), life: 1)
   }
 
   victim.hear(1, results_for([[0]]))
@@ -582,7 +584,7 @@ test "a late message gets no grant, starts no task, touches no loan and is no si
     :grant([1], []),
     :release([0]),
     :release([0, 0]),
-    :heartbeat(Heartbeat { lent: [[0]], borrowed: [[0, 0]], has_root: true }),
+    :heartbeat(Heartbeat { lent: naming([0]), borrowed: naming([0, 0]), has_root: true }),
   ]
 
   before = copy node
@@ -620,7 +622,7 @@ test "a node that's finishing a task lends and sends heartbeats, but asks for no
   node.wait(2)
   node.hear(2, :steal)
   node.hear(2, :grant([0], []))
-  node.wait_hearing(48, 0, Heartbeat { lent: [[1]], has_root: true })
+  node.wait_hearing(48, 0, Heartbeat { lent: naming([1]), has_root: true })
   expect node.told(2) == [:grant([1, 1], []), :release([0])]
   expect node.output.packets.count(packet => packet.message is :heartbeat(_)) == 25
   expect node.output.packets.all(packet => packet.message is not :steal)
@@ -657,7 +659,7 @@ test "a node that abandons its work does all that it would, but finishes the tas
 test "an abandoned parent's children are advertised at once, and it follows when it's finished" {
   var node = slow_node(1)
   node.hear(0, :grant([1], []))
-  node.wait_hearing(60, 0, Heartbeat { lent: [[1]], has_root: true })
+  node.wait_hearing(60, 0, Heartbeat { lent: naming([1]), has_root: true })
   _ = node.take_output()
   node.hear(0, :release([1]), number: 1)
   expect node.output.events == [:advertised([1], 2, 2)]

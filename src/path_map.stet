@@ -19,6 +19,8 @@ pub type PathMap<V> {
 
 pub fn PathMap.new<V>() -> PathMap<V> { PathMap {} }
 
+pub fn PathMap.size(self) -> Int { @listed.size + @indexed.size }
+
 pub fn PathMap.get(self, path: [Int]) -> edit V? {
   if not @indexed.is_empty() { return @indexed.get(path) }
   at = try @listed.find_last_where(

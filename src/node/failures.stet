@@ -32,11 +32,11 @@ fn Node.hear_heartbeat(edit self, from: NodeId, heartbeat: Heartbeat) {
 
 // Silence can't tell a crash from lost messages, so everything that follows is safe for both.
 fn Node.expire_loans(edit self) {
-  for loan in @borrowed.end_older_than(@ago(thief_patience)) { @abandon(loan.path) }
+  for loan in @borrowed.end_older_than(@ago(thief_patience)) { @abandon(loan.path.value) }
 
   for loan in @lent.end_older_than(@ago(victim_patience)) {
-    @board.take_back(loan.path)
-    @note(:gave_up_on(loan.path, loan.peer))
+    @board.take_back(loan.path.value)
+    @note(:gave_up_on(loan.path.value, loan.peer))
   }
 }
 
@@ -46,7 +46,7 @@ fn Node.welcome_back(edit self, id: NodeId, life: Int) {
   claim adds_no_task(old @board.tasks, @board.tasks)
 
   @peers[id].life = life
-  for loan in @borrowed.end_with(id) { @abandon(loan.path) }
+  for loan in @borrowed.end_with(id) { @abandon(loan.path.value) }
 
   @advertise_entrusted(id)
   for path in @board.results.orphan_paths() { @peers[id].owe(path) }

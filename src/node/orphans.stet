@@ -39,7 +39,7 @@ fn Node.abandon(edit self, path: TaskPath) {
   if @board.has_parent_of(path) { return }  // Its parent has been restarted here.
   @board.abandon(path)
   ended = @lent.end_within(path) + @borrowed.end_within(path)
-  for loan in ended { @send(loan.peer, :release(loan.path)) }
+  for loan in ended { @send(loan.peer, :release(loan.path.value)) }
   @advertise(path)
 }
 
@@ -59,7 +59,7 @@ fn Node.inherit(edit self, from: NodeId, life: Int, news: Outcome) {
   claim only_settled_work_ends(old self, self) and heard_from_nobody(old self, self)
 
   if @board.is_settled(news.path) { return }
-  is_borrowed = @borrowed.all.any(loan => loan.path == news.path)
+  is_borrowed = @borrowed.all.any(loan => loan.path.value == news.path)
   @learn(from, life, news)
   if news.is_orphan() {
     @peers[from].owe(news.path)

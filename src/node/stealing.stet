@@ -87,7 +87,7 @@ fn Node.tell_thieves(edit self, from: NodeId, life: Int, news: Outcome) {
 
   // A thief hears of an orphan that overlaps its task, though that came after the grant.
   claim every loan in old @lent.all {
-    overlaps = loan.path.is_prefix_of(news.path) or news.path.is_prefix_of(loan.path)
+    overlaps = loan.path.value.is_prefix_of(news.path) or news.path.is_prefix_of(loan.path.value)
     if news.is_orphan() and overlaps and (loan.peer != from or loan.life > life) {
       loan.peer < @peers.size and @peers[loan.peer].is_owed(news.path)
     }
@@ -112,7 +112,7 @@ fn Node.tell_victims(edit self, news: Outcome) {
   proved require @board.results.settles(news.path)
   claim only_settled_loans_end(old @borrowed.all, @borrowed.all, @board.results)
 
-  for loan in @borrowed.end_within(news.path) { @peers[loan.peer].return_result(loan.path) }
+  for loan in @borrowed.end_within(news.path) { @peers[loan.peer].return_result(loan.path.value) }
 }
 
 fn Node.send_results(edit self, to: NodeId) {
