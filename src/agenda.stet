@@ -1,6 +1,6 @@
 // The tasks that a node hasn't finished. There may be very many, so they're found by path or from a
 // queue, and never by a search of them all.
-import sorted { SortedMap }
+import sorted { Entry, SortedMap }
 import ./path_map { PathMap }
 import ./task_path { TaskPath }
 
@@ -147,9 +147,13 @@ fn Agenda.first_in_the_way(self) -> [Int]? {
 
 // Returns the first created of the deepest waiting tasks.
 fn Agenda.deepest(self) -> [Int]? {
-  depth = max(@queues.large.last()?.key.0 else -1, @queues.small.last()?.key.0 else -1)
-  var larges = @queues.large.iter().at_least((depth, 0))
-  var smalls = @queues.small.iter().at_least((depth, 0))
-  large = larges.next() else return smalls.next()?.value
-  if smalls.next() is some(small) and small.key < large.key { small.value } else { large.value }
+  large = first_deepest(@queues.large) else return first_deepest(@queues.small)?.value
+  small = first_deepest(@queues.small) else return large.value
+  if (-small.key.0, small.key.1) < (-large.key.0, large.key.1) { small.value } else { large.value }
+}
+
+fn first_deepest(queue: Queue) -> read Entry<Place, TaskPath>? {
+  depth = (try queue.last()).key.0
+  var deepest = queue.iter().at_least((depth, Int.min_value()))
+  deepest.next()
 }

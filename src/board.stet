@@ -50,7 +50,7 @@ pub type Board {
   // Only `work` spends a tick or finishes a task, and its claims say when.
   claim every method except [work] { keeps_progress(old self, self) }
   claim every method except [work] { outcome.combine never called }
-  claim every method except [work, learn] { adds_no_result(old @results, @results) }
+  claim every method except [work, learn, record] { adds_no_result(old @results, @results) }
   // What's known stays known.
   claim every method {
     @calculation == old @calculation and every path: TaskPath {
@@ -100,9 +100,8 @@ pub fn Board.has_task(self, path: TaskPath) -> Bool { @tasks.has(path) }
 pub fn Board.start(edit self, path: TaskPath) {
   proved require not @results.settles(path)
 
-  unknown = List
-    .filled_by(@calculation.width(path), index => task_path.child(path, index))
-    .filter(child => not @results.has(child))
+  var unknown = List.filled_by(@calculation.width(path), index => task_path.child(path, index))
+  unknown.retain(child => not @results.has(child))
   @tasks.create(path, :split, @calculation.is_smaller_than(path, @min_steal), missing: unknown.size)
   for child in take unknown {
     if @has_task(child) or (@finishing is some(progress) and progress.path == child) { continue }
@@ -117,11 +116,16 @@ pub fn Board.learn(edit self, news: Outcome) {
   require news.calculation == @calculation
   claim @results.settles(news.path)
 
-  if @is_settled(news.path) { return }
+  if not @is_settled(news.path) { @record(news) }
+}
+
+fn Board.record(edit self, take news: Outcome) {
+  proved require news.calculation == @calculation and not @results.settles(news.path)
+
   @tasks.remove_within(news.path)
   if not news.path.is_empty() { @tasks.count_result(news.path[..news.path.size - 1]) }
-  @results.add(news)
   if @finishing is some(progress) and is_within(progress.path, news.path) { @finishing = none }
+  @results.add(news)
 }
 
 // Spends a tick on finishing a task if one is ready, and keeps to that task until it's done. Or
@@ -173,7 +177,7 @@ pub fn Board.work(edit self) -> Step? {
 
     var done = outcome.combine(@calculation, progress.path, progress.children)
     if progress.is_abandoned { done = done.orphaned() }
-    @learn(done)
+    @record(done)
     return :finished(done)
   }
 
