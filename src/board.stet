@@ -25,16 +25,14 @@ pub type Board {
   pub readonly results: Results = Results(),
   pub readonly finishing: Progress? = none,
 }
-  claim every path: TaskPath {
-    if @results.get(path) is some(known) { known.calculation == @calculation }
-  }
+  claim @results.are_all_for(@calculation)
   // There's no work to do on a task whose result is known, nor on any part of it.
   claim every path: TaskPath {
-    if @tasks.has(path) { not @results.settles(path) }
+    if @tasks.task_at(path) is not none { not @results.settles(path) }
   }
   // A task is small just if its whole cost is below the cutoff, and a small one is never on loan.
   claim every path: TaskPath {
-    if @tasks.get(path) is some(task) {
+    if @tasks.task_at(path) is some(task) {
       task.is_small == is_below(@calculation, path, @min_steal)
         and not (task.is_small and task.stage == :lent)
     }
@@ -94,16 +92,22 @@ pub fn Board.is_settled(self, path: TaskPath) -> Bool {
   @results.covering(path) is not none
 }
 
-pub fn Board.has_task(self, path: TaskPath) -> Bool { @tasks.has(path) }
+pub fn Board.has_task(self, path: TaskPath) -> Bool { @tasks.get(path) is not none }
 
 // Splits a task. Only the children that have no result, and aren't in hand already, have to wait.
 pub fn Board.start(edit self, path: TaskPath) {
   proved require not @results.settles(path)
 
   var unknown = List.filled_by(@calculation.width(path), index => task_path.child(path, index))
-  unknown.retain(child => not @results.has(child))
+  unknown.retain(child => @result_of(child) is none)
+  prove every child in unknown { child[..child.size - 1] == path and not @results.has(child) }
+  prove every child in unknown { not @results.settles(child) }
   @tasks.create(path, :split, @calculation.is_smaller_than(path, @min_steal), missing: unknown.size)
-  for child in take unknown {
+  for child in unknown {
+    invariant every other: TaskPath {
+      if @tasks.task_at(other) is not none { not @results.settles(other) }
+    }
+
     if @has_task(child) or (@finishing is some(progress) and progress.path == child) { continue }
     is_small = @calculation.is_smaller_than(child, @min_steal)
     @tasks.create(child, :waiting, is_small)
@@ -131,7 +135,7 @@ fn Board.record(edit self, take news: Outcome) {
 // Spends a tick on finishing a task if one is ready, and keeps to that task until it's done. Or
 // else starts one that's waiting. Returns none if there's nothing to do.
 pub fn Board.work(edit self) -> Step? {
-  claim if any path: TaskPath { (old @tasks).stage_of(path) == :waiting } { result is not none }
+  claim if any path: TaskPath { (old @tasks).is_at(path, :waiting) } { result is not none }
   claim if result is some(:started(path) | :advanced(path)) { not (old @results).settles(path) }
   claim if result is some(:finished(done)) {
     not (old @results).settles(done.path) and @results.settles(done.path)
@@ -201,7 +205,7 @@ pub fn Board.lend(edit self) -> TaskPath? {
 
 // Lets a lent task wait again.
 pub fn Board.take_back(edit self, path: TaskPath) {
-  if @tasks.stage_of(path) == :lent { @tasks.set_stage(path, :waiting) }
+  if @tasks.get(path)?.stage == :lent { @tasks.set_stage(path, :waiting) }
 }
 
 // Drops a task and its unfinished parts, but keeps their results. A part that's partway through
@@ -226,7 +230,7 @@ pub fn Board.mark_orphans(edit self, paths: [TaskPath]) -> Int {
 
 // Whether the task's parent was split here, and so needs its result.
 pub fn Board.has_parent_of(self, path: [Int]) -> Bool {
-  not path.is_empty() and @tasks.stage_of(path[..path.size - 1]) == :split
+  not path.is_empty() and @tasks.get(path[..path.size - 1])?.stage == :split
 }
 
 // Whether every unfinished task is waiting for another node.

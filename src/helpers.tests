@@ -100,5 +100,5 @@ pub table Sample | calculation: Calculation {
 pub fn tasks_on(board: Board) -> List<(TaskPath, Stage)> {
   board.tasks.paths_within([])
     .sorted_by(path => board.tasks.get(path)?.created else panic("it's there"))
-    .map(path => (copy path, board.tasks.stage_of(path) else panic("it's there")))
+    .map(path => (copy path, board.tasks.get(path)?.stage else panic("it's there")))
 }

@@ -1,5 +1,6 @@
 // The results that a node knows. There may be very many, so they're found by path, and never by a
 // search of them all.
+import ./calculation { Calculation }
 import ./outcome { Outcome }
 import ./path_map { PathMap }
 import ./task_path { TaskPath, is_within }
@@ -21,14 +22,18 @@ pub type Results {
   learned: Int = 0,
 }
   claim every path: TaskPath {
-    if @by_path.get(path) is some(known) { known.outcome.path == path }
+    if @by_path.value_of(path) is some(known) { known.outcome.path == path }
   }
   // A result replaces those of its task's parts.
-  claim every top: TaskPath {
-    every path: TaskPath {
-      if @by_path.has(top) and @by_path.has(path) and top.is_prefix_of(path) { top == path }
-    }
+  claim @by_path.has_no_part_of_another()
+
+pub spec fn Results.has(self, path: TaskPath) -> Bool { @by_path.value_of(path) is not none }
+
+pub spec fn Results.are_all_for(self, calculation: Calculation) -> Bool {
+  every path: TaskPath {
+    if @by_path.value_of(path) is some(known) { known.outcome.calculation == calculation }
   }
+}
 
 // Whether one of the results is for this task, or for a task that it's part of.
 pub spec fn Results.settles(self, path: TaskPath) -> Bool {
@@ -41,8 +46,6 @@ pub spec fn settles(outcomes: [Outcome], path: TaskPath) -> Bool {
 }
 
 pub fn Results.new() -> Results { Results {} }
-
-pub fn Results.has(self, path: TaskPath) -> Bool { @by_path.has(path) }
 
 pub fn Results.get(self, path: TaskPath) -> read Outcome? { @by_path.get(path)?.outcome }
 
@@ -73,7 +76,11 @@ pub fn Results.pack(self, paths: [TaskPath]) -> Parcel {
   claim every path in paths { settles(result.outcomes.value, path) }
 
   var found = List<read Known>()
-  for path in paths {
+  for at, path in paths {
+    invariant every done in paths[..at] {
+      any known in found { known.outcome.path.is_prefix_of(done) }
+    }
+
     if found.last() is some(last) and is_within(path, last.outcome.path) { continue }
     found.push(@by_path.covering(path) else panic("that task's result is known"))
   }
@@ -92,17 +99,21 @@ pub fn Results.add(edit self, take news: Outcome) {
   proved require not @settles(news.path)
 
   for part in @by_path.take_within(news.path) { @stamps.swap_remove(part.value.stamp()) }
+  path = copy news.path
   known = Known { outcome: news, order: @learned }
   @stamps.add(known.stamp())
-  @by_path.add(known.outcome.path, known)
+  _ = @by_path.put(path, known)
   @learned += 1
 }
 
 // Returns how many tasks the result holds.
 pub fn Results.mark_orphan(edit self, path: TaskPath) -> Int {
-  edit known = @by_path.get(path) else panic("that result is known")
+  known = @by_path.get(path) else panic("that result is known")
+  tasks = known.outcome.tasks
+  if known.outcome.is_orphan() { return tasks }
+  orphan = Known { outcome: known.outcome.orphaned(), order: known.order }
   @stamps.swap_remove(known.stamp())
-  known.outcome = (copy known.outcome).orphaned()
-  @stamps.add(known.stamp())
-  known.outcome.tasks
+  @stamps.add(orphan.stamp())
+  _ = @by_path.put(path, orphan)
+  tasks
 }

@@ -2,7 +2,7 @@
 part node/stealing, node/failures, node/orphans
 
 import random
-import ./agenda { Agenda, has_lendable, is_lendable, is_shallowest_lendable, none_shallower }
+import ./agenda { adds_no_task, has_lendable, is_lendable, is_shallowest_lendable, none_shallower }
 import ./board { Board, adds_no_result, keeps_progress }
 import ./calculation { Calculation, is_below }
 import ./event { Event }
@@ -67,11 +67,11 @@ spec fn grants_in(output: Output) -> [Packet] {
   output.packets.filter(packet => packet.message is :grant(_, _))
 }
 
-// The task that a thief was sent, if the only grant that a node has added to its output is to it.
-spec fn new_grant(before: Output, after: Output, thief: NodeId) -> TaskPath? {
+// The grant that a thief was sent, if that's the only one that a node has added to its output.
+spec fn new_grant(before: Output, after: Output, thief: NodeId) -> Message? {
   packet = try after.packets.last()
-  :grant(path, _) = packet.message else return none
-  if packet.to == thief and grants_in(after) == grants_in(before) + [packet] { path } else { none }
+  is_new = packet.message is :grant(_, _) and grants_in(after) == grants_in(before) + [packet]
+  if is_new and packet.to == thief { packet.message } else { none }
 }
 
 // Whether the latest packet is a grant of an unfinished task, with all its parts that are known.
@@ -93,8 +93,8 @@ spec fn only_settled_work_ends(before: Node, after: Node) -> Bool {
     and only_settled_loans_end(before.lent.all, after.lent.all, after.board.results)
     and only_settled_loans_end(before.borrowed.all, after.borrowed.all, after.board.results)
     and every path: TaskPath {
-      if before.board.has_task(path) {
-        after.board.has_task(path) or after.board.results.settles(path)
+      if before.board.tasks.task_at(path) is not none {
+        after.board.tasks.task_at(path) is not none or after.board.results.settles(path)
       }
     }
 }
@@ -197,7 +197,7 @@ pub fn Node.receive(edit self, packet: Packet) {
   // A request to steal gets one grant, of a shallowest waiting task, unless those are all small.
   // Nothing else gets any.
   claim if is_request and packet.life == known_life and has_lendable(old @board.tasks) {
-    new_grant(old @output, @output, packet.from) is some(granted)
+    new_grant(old @output, @output, packet.from) is some(:grant(granted, _))
       and is_shallowest_lendable(old @board.tasks, granted)
   }
 
@@ -209,9 +209,9 @@ pub fn Node.receive(edit self, packet: Packet) {
   // The grant is then the shallowest of the rest.
   claim if is_request {
     match new_grant(old @output, @output, packet.from) {
-      some(granted) =>
+      some(:grant(granted, _)) =>
         is_lendable(old @board.tasks, granted) and none_shallower(@board.tasks, granted)
-      none => not has_lendable(@board.tasks) and grants_in(@output) == grants_in(old @output)
+      else => not has_lendable(@board.tasks) and grants_in(@output) == grants_in(old @output)
     }
   }
 

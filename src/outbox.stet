@@ -32,12 +32,20 @@ pub fn Outbox.new() -> Outbox { Outbox {} }
 pub fn Outbox.is_empty(self) -> Bool { @owed.is_empty() }
 
 pub fn Outbox.owe(edit self, path: TaskPath) {
+  claim every other: TaskPath {
+    @is_owed(other) == (other == path or (old self).is_owed(other))
+  }
+
   if @owed.has(path) { return }
   _ = @owed.put(path, @open)
   @batches[@open] = Batch { due_at: 0 }
 }
 
 pub fn Outbox.confirm(edit self, top: TaskPath) {
+  claim every path: TaskPath {
+    if (old self).is_owed(path) { @is_owed(path) or top.is_prefix_of(path) }
+  }
+
   for path in paths_within(@owed, top) {
     if @owed.remove(path) is some(number) { @batches[number].sent = none }
   }
@@ -52,6 +60,7 @@ pub fn Outbox.take_due(
   now: Int,
   round_trip: Int,
 ) -> Frozen<List<Outcome>>? {
+  claim every path: TaskPath { @is_owed(path) == (old self).is_owed(path) }
   claim every path: TaskPath {
     if (old self).is_due(path, now) { result is some(outcomes) and settles(outcomes.value, path) }
   }
@@ -64,19 +73,52 @@ pub fn Outbox.take_due(
     return parcel.outcomes
   }
 
-  // The batches that are due become one, which is packed afresh.
-  entries = @owed.iter().filter_map((path, number) => {
-    if @batches[number].due_at <= now { (copy path, number) } else { none }
-  })
-
-  @open += 1
-  for number in due { @batches.swap_remove(number) }
-  if entries.is_empty() { return none }
-  for (path, number) in entries {
-    if number != oldest { _ = @owed.put(path, oldest) }
+  paths = @merge(now, oldest)
+  if paths.is_empty() {
+    @batches.swap_remove(oldest)
+    return none
   }
 
-  parcel = results.pack(entries.map(((path, _)) => copy path))
+  parcel = results.pack(paths)
   @batches[oldest] = Batch { due_at: now + round_trip, sent: parcel }
   parcel.outcomes
+}
+
+// Makes one batch of those that are due, and returns its tasks in order.
+fn Outbox.merge(edit self, now: Int, into: Int) -> List<TaskPath> {
+  proved require @batches.get(into) is some(batch) and batch.due_at <= now
+  claim every path: TaskPath { @is_owed(path) == (old self).is_owed(path) }
+  claim every path: TaskPath {
+    if (old self).is_due(path, now) or @owed.get(path) == into { result.has(path) }
+  }
+
+  var paths = List<TaskPath>(), moving = List<TaskPath>()
+  for entry in @owed.iter() {
+    invariant _rest.is_valid() and not _rest.is_reversed()
+    invariant every later in _rest.entries() { @owed.get(later.key) == later.value }
+    invariant every path in moving { paths.has(path) and @is_owed(path) }
+    invariant every path: TaskPath {
+      if @is_due(path, now) and every later in _rest.entries() { later.key != path } {
+        paths.has(path) and (moving.has(path) or @owed.get(path) == into)
+      }
+    }
+
+    if @batches[entry.value].due_at > now { continue }
+    paths.push(entry.key)
+    if entry.value != into { moving.push(entry.key) }
+  }
+
+  for at, path in moving {
+    invariant @owed.is_valid()
+    invariant every other: TaskPath {
+      @owed.get(other) == if moving[..at].has(other) { some(into) } else { (old @owed).get(other) }
+    }
+
+    _ = @owed.put(path, into)
+  }
+
+  @batches.retain((_, batch) => batch.due_at > now)
+  @batches[into] = Batch { due_at: now }
+  @open += 1
+  paths
 }

@@ -16,8 +16,10 @@ test "a map agrees with a plain list, as it grows large and shrinks again" (seed
     if step >= 150 and rng.below(3) == 0 {
       expect map.take_within(path).sorted_by(entry => entry.path) == within
       model.retain(entry => not entry.path.starts_with(path))
-    } else if not map.has(path) {
-      map.add(path, step)
+    } else if map.put(path, step) is none {
+      model.push(Entry { path, value: step })
+    } else {
+      model.retain(entry => entry.path != path)
       model.push(Entry { path, value: step })
     }
 
@@ -30,7 +32,7 @@ test "a map agrees with a plain list, as it grows large and shrinks again" (seed
 test "the task that covers a path is found among few or many" {
   count = each(3, 200)
   var map = PathMap.new<Int>()
-  for index in 0..count { map.add([1, 2 * index], index) }
+  for index in 0..count { _ = map.put([1, 2 * index], index) }
   for index in 0..count {
     expect map.covering([1, 2 * index]) == index and map.covering([1, 2 * index, 5, 0]) == index
     expect map.covering([1, 2 * index + 1]) is none and map.covering([1, 2 * index + 1, 0]) is none

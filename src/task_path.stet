@@ -44,6 +44,15 @@ pub fn paths_within<V>(map: SortedMap<TaskPath, V>, top: TaskPath) -> List<TaskP
 
   var paths = List<TaskPath>()
   for entry in map.iter().at_least(top) {
+    invariant _rest.is_valid() and not _rest.is_reversed()
+    invariant every later in _rest.entries() { top <= later.key and map.has(later.key) }
+    invariant every path in paths { map.has(path) and top.is_prefix_of(path) }
+    invariant every path: TaskPath {
+      if map.has(path) and top.is_prefix_of(path) {
+        paths.has(path) or any later in _rest.entries() { later.key == path }
+      }
+    }
+
     if not is_within(entry.key, top) { break }
     paths.push(entry.key)
   }

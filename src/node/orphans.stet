@@ -1,16 +1,6 @@
 // How finished results outlive the parent that was waiting for them.
 part of node
 
-spec fn adds_no_task(before: Agenda, after: Agenda) -> Bool {
-  every path: TaskPath {
-    if after.get(path) is some(task) {
-      before.get(path) is some(earlier)
-        and earlier.stage == task.stage
-        and earlier.is_small == task.is_small
-    }
-  }
-}
-
 spec fn still_owes(before: [Peer], after: [Peer]) -> Bool {
   after.size == before.size and every id in 0..before.size {
     every path: TaskPath {

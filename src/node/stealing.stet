@@ -24,7 +24,7 @@ fn Node.try_to_steal(edit self) {
 fn Node.lend(edit self, thief: NodeId) {
   // The thief is sent a shallowest waiting task, with its known parts, unless those are all small.
   claim if has_lendable(old @board.tasks) {
-    new_grant(old @output, @output, thief) is some(granted)
+    new_grant(old @output, @output, thief) is some(:grant(granted, _))
       and is_shallowest_lendable(old @board.tasks, granted)
       and none_shallower(@board.tasks, granted)
       and spares_thief(@output, @board.results)
