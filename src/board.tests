@@ -1,5 +1,10 @@
+import random
 import sim
-import ./helpers { Sample, count_tasks, from_file, outcome_of, run_alone }
+import ./agenda { Stage }
+import ./helpers {
+  Sample, add_up_costs, count_tasks, draw_file, draw_min_steal, from_file, outcome_of, run_alone,
+  tasks_on,
+}
 
 // Works until there's nothing to do, and returns the tasks that were finished.
 fn Board.drain(edit self) -> List<TaskPath> {
@@ -105,4 +110,128 @@ test "parts whose results are known count toward a task's size" {
   for index in 0..2 { board.learn(outcome_of(job, [0, index])) }
   board.start([])
   expect board.lend() == [0]
+}
+
+// A board's rules for choosing a task, done by searching plain lists.
+type Model {
+  calculation: Calculation,
+  min_steal: Int,
+  tasks: List<(TaskPath, Stage)> = [],  // in the order that they were created
+  known: List<TaskPath> = [],           // in the order that they were learned
+  finishing: TaskPath? = none,
+}
+
+fn Model.at(self, stage: Stage) -> List<TaskPath> {
+  @tasks.filter(task => task.1 == stage).map(task => copy task.0)
+}
+
+fn Model.is_large(self, path: TaskPath) -> Bool { add_up_costs(@calculation, path) >= @min_steal }
+
+fn Model.is_settled(self, path: TaskPath) -> Bool { @known.any(top => path.starts_with(top)) }
+
+fn Model.children(self, parent: TaskPath) -> List<TaskPath> {
+  List.filled_by(@calculation.width(parent), index => copy parent + [index])
+}
+
+fn Model.start(edit self, path: TaskPath) {
+  @tasks.retain(task => task.0 != path)
+  @tasks.push((path, :split))
+  for child in @children(path) {
+    is_in_hand = @finishing == child or @tasks.any(task => task.0 == child)
+    if not is_in_hand and not @is_settled(child) { @tasks.push((child, :waiting)) }
+  }
+}
+
+fn Model.learn(edit self, path: TaskPath) {
+  if @is_settled(path) { return }
+  @tasks.retain(task => not task.0.starts_with(path))
+  @known.retain(part => not part.starts_with(path))
+  @known.push(path)
+  if @finishing is some(begun) and begun.starts_with(path) { @finishing = none }
+}
+
+fn Model.move(edit self, path: TaskPath, from: Stage, to: Stage) {
+  if @tasks.find((path, from)) is some(at) { @tasks[at].1 = to }
+}
+
+fn Model.next_to_lend(self) -> TaskPath? {
+  waiting = @at(:waiting)
+  waiting.first_where(path => @is_large(path) and waiting.all(other => other.size >= path.size))
+}
+
+fn Model.next_to_finish(self) -> TaskPath? {
+  if @finishing is not none { return @finishing }
+  @at(:split).first_where(path => @children(path).all(child => @is_settled(child)))
+}
+
+fn Model.next_to_start(self) -> TaskPath? {
+  waiting = @at(:waiting)
+  is_clearing = @next_to_lend() is none and waiting.any(path => @is_large(path))
+  waiting.min_by(path => if is_clearing { path.size } else { -path.size })
+}
+
+fn Model.check_work(edit self, step: Step?) {
+  match step {
+    some(:advanced(path)) => {
+      expect @next_to_finish() == path
+      @finishing = path
+    }
+    some(:finished(done)) => {
+      expect @next_to_finish() == done.path
+      @learn(done.path)
+    }
+    some(:started(path)) => {
+      expect @next_to_finish() is none and @next_to_start() == path
+      @start(path)
+    }
+    none => expect @next_to_finish() is none and @next_to_start() is none
+  }
+}
+
+test "a board lends, starts and finishes the tasks that a plain model does" (seed: Int) {
+  set_time_limit(120s)
+
+  // The wide file has too many tasks and results for a board to keep in lists.
+  wide =
+    "top = join row pair\nrow = sum {"one ".repeat(80)}pair\npair = sum one one cost=3\none = 1"
+  job = from_file(each(wide, draw_file(seed).text))
+  min_steal = draw_min_steal(job, seed)
+  var board = Board(job, min_steal), model = Model { calculation: job, min_steal }
+  var rng = random.new(seed)
+  for _ in 0..200 {
+    var path = TaskPath()
+    while job.width(path) > 0 and rng.below(10) > 0 { path.push(rng.below(job.width(path))) }
+    match rng.below(40) {
+      0..=3 => {
+        lent = board.lend()
+        expect lent == model.next_to_lend()
+        if lent is some(task) { model.move(task, :waiting, :lent) }
+      }
+      4..=6 => if rng.choice(model.at(:lent)) is some(task) {
+        board.take_back(task)
+        model.move(task, :lent, :waiting)
+      }
+      7..=9 => if path.size > 1 {
+        board.learn(outcome_of(job, path))
+        model.learn(path)
+      }
+      10 => {
+        board.abandon(path)
+        model.tasks.retain(task => not task.0.starts_with(path))
+      }
+      roll => {
+        if model.tasks.is_empty() { path = [] }
+        if (roll == 11 or model.tasks.is_empty()) and not model.is_settled(path) {
+          board.start(path)
+          model.start(path)
+        }
+
+        model.check_work(board.work())
+      }
+    }
+
+    expect tasks_on(board) == model.tasks
+    expect board.results.within([]).map(known => copy known.path) == model.known
+    expect board.is_idle() == (model.next_to_finish() is none and model.next_to_start() is none)
+  }
 }
