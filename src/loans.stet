@@ -9,12 +9,16 @@ pub data Loan {
   renewed_at: Int,
 }
 
-pub type Loans { pub readonly all: List<Loan> }
+pub type Loans {
+  pub readonly all: List<Loan>,
+  oldest: Int = Int.max_value(),  // No loan was last renewed before this.
+}
 
 pub fn Loans.new() -> Loans { Loans { all: [] } }
 
 pub fn Loans.open(edit self, path: TaskPath, peer: NodeId, life: Int, now: Int) {
   @all.push(Loan { path: Frozen.of(path), peer, life, renewed_at: now })
+  @oldest = min(@oldest, now)
 }
 
 pub fn Loans.has(self, path: [Int], peer: NodeId) -> Bool {
@@ -31,8 +35,11 @@ pub fn Loans.over(self, path: [Int]) -> List<Loan> {
 }
 
 pub fn Loans.renew(edit self, paths: [Frozen<TaskPath>], peer: NodeId, life: Int, now: Int) {
+  var position = -1  // Both ends nearly always list their loans in the same order.
   for edit loan in @all {
-    if loan.peer == peer and paths.has(loan.path) {
+    if loan.peer != peer { continue }
+    position += 1
+    if paths.get(position) == loan.path or paths.has(loan.path) {
       loan.life = life
       loan.renewed_at = now
     }
@@ -53,11 +60,13 @@ pub fn Loans.end_within(edit self, top: [Int]) -> List<Loan> {
 }
 
 pub fn Loans.end_older_than(edit self, tick: Int) -> List<Loan> {
-  @end_where(loan => loan.renewed_at < tick)
+  if tick <= @oldest { return [] }
+  ended = @end_where(loan => loan.renewed_at < tick)
+  @oldest = @all.min_by(loan => loan.renewed_at)?.renewed_at else Int.max_value()
+  ended
 }
 
 fn Loans.end_where(edit self, is_over: fn(Loan) -> Bool) -> List<Loan> {
-  if not @all.any(is_over) { return [] }
   ended = @all.filter(is_over)
   @all.retain(loan => not is_over(loan))
   ended
