@@ -193,7 +193,7 @@ test "a board lends, starts and finishes the tasks that a plain model does" (see
 
   // The wide file has too many tasks and results for a board to keep in lists.
   wide =
-    "top = join row pair\nrow = sum {"one ".repeat(80)}pair\npair = sum one one cost=3\none = 1"
+    "top = join row pair\nrow = sum {"one ".repeat(140)}pair\npair = sum one one cost=3\none = 1"
   job = from_file(each(wide, draw_file(seed).text))
   min_steal = draw_min_steal(job, seed)
   var board = Board(job, min_steal), model = Model { calculation: job, min_steal }

@@ -5,8 +5,8 @@ import ./task_path { TaskPath, is_within, paths_within }
 
 // A node usually holds a few dozen tasks or results, and works on the newest. Searching a list of
 // those is several times as fast as using an index.
-const most_listed = 64
-const fewest_indexed = 32
+const most_listed = 128
+const fewest_indexed = 64
 
 pub data Entry<V> { path: TaskPath, value: V }
 

@@ -1,19 +1,19 @@
 import random
 
 fn draw_path(edit rng: random.Rng, fewest_steps: Int) -> TaskPath {
-  List.filled_by(fewest_steps + rng.below(5 - fewest_steps), _ => rng.below(4))
+  List.filled_by(fewest_steps + rng.below(5 - fewest_steps), _ => rng.below(6))
 }
 
 test "a map agrees with a plain list, as it grows large and shrinks again" (seed: Int) {
   set_time_limit(120s)
   var map = PathMap.new<Int>(), model = List<Entry<Int>>(), rng = random.new(seed)
   var was_indexed = false
-  for step in 0..300 {
-    path = draw_path(edit rng, if step < 150 { 3 } else { 0 })
+  for step in 0..400 {
+    path = draw_path(edit rng, if step < 200 { 3 } else { 0 })
     within = model.filter(entry => entry.path.starts_with(path)).sorted_by(entry => entry.path)
     expect map.paths_within(path) == within.map(entry => copy entry.path)
     expect map.get(path) == model.first_where(entry => entry.path == path)?.value
-    if step >= 150 and rng.below(3) == 0 {
+    if step >= 200 and rng.below(3) == 0 {
       expect map.take_within(path).sorted_by(entry => entry.path) == within
       model.retain(entry => not entry.path.starts_with(path))
     } else if map.put(path, step) is none {
