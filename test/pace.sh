@@ -37,8 +37,12 @@ measure() {
   awk -F '[ms]' 'NR == 2 { printf "%d\n", ($1 * 60 + $2) * 1000000 }' used
 }
 
-# Counts a step for each tick of each of the four nodes, and for each message.
-steps() { tr -d , < out | awk '/^ticks:/ { n = 4 * $2 } /^messages:/ { print n + $2 }'; }
+# Counts a step for each tick of each of the four nodes, and for each message. An advertisement may
+# hold thousands of results, so each of those counts for each node that it's sent to.
+steps() {
+  tr -d , < out \
+    | awk '/^ticks:/ { n += 4 * $2 } /^messages:/ { n += $2 } / advertised / { n += 3 * $6 } END { print n }'
+}
 
 # A tenth of a second is allowed for starting up, and for the clock's coarseness.
 expect_within() {
@@ -58,12 +62,12 @@ for shape in rows bush stages backlog roadblock; do
     expect_within "$took" $((40 * usual_time * $(steps) / usual_steps)) "$shape with $trouble"
   done
 
-  # A long task adds its own time, and no more.
+  # A long task adds about its own time. That allows for heartbeats that name up to 100 loans.
   for cutoff in 1 200; do
     write $shape 300
     short_time=$(measure file job.txt --min-steal $cutoff)
     write $shape 1000000
     took=$(measure file job.txt --min-steal $cutoff)
-    expect_within "$took" $((4 * (short_time + lone_time))) "$shape with a long task"
+    expect_within "$took" $((2 * short_time + 12 * lone_time)) "$shape with a long task"
   done
 done
