@@ -34,3 +34,8 @@ expect_run 'the longest path and the highest cost' 10,000,000 1
 for n in $(seq 0 99); do echo "t$n = join t$((n + 1)) $(uses leaf 999)"; done > job.txt
 printf 't100 = 2\nleaf = 1\n' >> job.txt
 expect_run '1,000 children at each of 100 steps' 100,001 99901
+
+# With the middling cutoff, every row is split to clear the way, so a million tasks wait at once.
+printf 'all = join big %s\nbig = join half half\n' "$(uses row 999)" > job.txt
+printf 'half = 2 cost=5000\nrow = join %s\nleaf = 1\n' "$(uses leaf 998)" >> job.txt
+expect_run 'a large task behind 999 small ones' 1,008,003 997004
