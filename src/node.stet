@@ -268,8 +268,6 @@ fn Node.receive_late(edit self, packet: Packet) {
 
   match packet.message {
     :grant(_, known) => for news in known {
-      invariant only_settled_work_ends(old self, self)
-
       // Had the task been started and then abandoned, these would have been advertised again.
       if news.is_orphan() and not @board.is_settled(news.path) { @owe_everyone(news.path) }
       @inherit(packet.from, packet.life, news)

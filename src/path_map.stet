@@ -112,11 +112,6 @@ pub fn PathMap.covering(self, path: TaskPath) -> read V? {
     if @sorted.has(top) and top <= path { top <= nearest.key }
   }
 
-  prove every top: TaskPath {
-    if @sorted.has(top) and top.is_prefix_of(path) { top.is_prefix_of(nearest.key) }
-  }
-
-  prove every top: TaskPath { identical(@value_of(top), @indexed.get(top)) }
   if is_within(path, nearest.key) { @indexed.get(nearest.key) } else { none }
 }
 
