@@ -17,6 +17,7 @@ None.
 11. A task is finished only by one node spending its whole cost, in ticks in a row.
 12. No task whose size is below `--min-steal` is ever lent, by any node. Its size is its own cost plus that of all its parts, counting every use, whether or not their results are known.
 13. With `--min-steal 1`, a file's run is the same as without the option.
+14. A run's time grows about as its ticks and messages do, counting what the messages carry. It doesn't grow with how many tasks or results a node holds.
 
 ## Other rules
 - Of the nodes that seem alive, the one with the fewest crashes restarts the original problem. A node's first crash doesn't count, and ties go to the lowest number.

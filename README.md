@@ -35,9 +35,11 @@ A task is named by its path: `/0/1` is the second child of the original problem'
 | `--seed N` | 1 | The same seed gives the same run |
 | `--min-steal N` | 1 | For `file` only: no task whose size is below N is lent, 1 to 10,000,000. See [below](#keeping-small-tasks) |
 
-It exits with 0 for an answer, 1 if every node is dead for good, 2 for a wrong option or a refused file, and 102 if memory runs out. A million tasks take about 3 seconds on 8 nodes. Every node sends heartbeats to every other, so memory and the time for a tick grow with the square of `--nodes`: `queens 8` takes about a second on 256 nodes, or 15 seconds and 80 MB with a crash and lost messages. Idle ticks are simulated too, so noticing a crash takes about 15 seconds with `--nodes 256 --delay 1000`.
+It exits with 0 for an answer, 1 if every node is dead for good, 2 for a wrong option or a refused file, and 102 if memory runs out. A million tasks take under 2 seconds on 8 nodes. Every node sends heartbeats to every other, so memory and the time for a tick grow with the square of `--nodes`: `queens 8` takes about a second on 256 nodes, or 5 seconds and 200 MB with `--loss 20 --crash 0@100`. Idle ticks are simulated too, so noticing a crash takes about 7 seconds with `--nodes 256 --delay 1000`.
 
-A report may show a pause of 1,000 ticks or more. Two nodes can fall into step, and pass their last tasks back and forth without working. That ends once a node has turned down 1,000 tasks, when it misses one request to steal. It's been seen only with `--delay 1 --repeats 100` and no loss, on two nodes, or on three or four with a crash. It happens to built-in calculations and to files, with or without `--min-steal`. For example, `fibonacci 6 --nodes 2 --delay 1 --repeats 100 --crash 0@27-33` prints nothing between tick 59 and the answer at tick 2,071.
+A run's time follows its ticks, its messages and the results that those carry. Heavy loss makes nodes give up on each other over and over, and each time they advertise all that they have of the abandoned work. So `fibonacci 27 --nodes 8` takes a second, and 20 to 30 with `--loss 80`, where it advertises 1.2 million results to seven nodes each.
+
+A report may show a pause of 1,000 ticks or more. Two nodes can fall into step, and pass their last tasks back and forth without working. That ends once a node has turned down 1,000 tasks, when it misses one request to steal. It's been seen only with `--delay 1 --repeats 100` and no loss, on two nodes, or on three to five with crashes. It happens to built-in calculations and to files, with or without `--min-steal`. For example, `fibonacci 6 --nodes 2 --delay 1 --repeats 100 --crash 0@27-33` prints nothing between tick 59 and the answer at tick 2,071.
 
 ## Your own calculation
 `file PATH` takes all of the same options. The file has one definition on each line, and the first is the original problem:
@@ -73,7 +75,18 @@ Each path is followed by its task's name. The `work` line has the total cost, ev
 
 A file is refused, with its line number, for a malformed line, a name's second definition, an undefined name, a task that's part of itself, or a definition that the original problem never reaches. It's also refused if it can't be read, or has no definition, a path longer than 100 steps, or a total cost above 10,000,000, counting every use.
 
-On 4 nodes, a cost of 10,000,000 takes 5 to 30 seconds, and nine million tasks in parents of ten take 16 seconds and 460 MB. A step takes longer the more tasks and results its node holds. So 1,000 parents of 1,000 children take 16 seconds too, and 1,000 children at each of 100 steps take 90. slow/largest.sh runs those.
+A step takes about as long however many tasks and results its node holds. These times are for 4 nodes, unless they say otherwise, and test/speed.sh and slow/largest.sh run most of them:
+
+| File | Seconds |
+|-|-|
+| One leaf that costs 9,000,000 | 3 |
+| 10 or 100 stages, each a sum of 999 leaves and the next stage | under 1, or 1 to 2 |
+| The same, with that leaf as the last stage | 4, or 6 to 10 |
+| A sum of 100 rows of 1,000 leaves | 0.2 |
+| The same, with `--loss 60` or `--loss 80` | 1, or 25 |
+| The same, with `--nodes 64`, or that and `--crash 0@2000` | 1, or 5 and 830 MB |
+| 1,000 parents of 1,000 children | 2 |
+| Nine million tasks in parents of ten | 11, and 460 MB |
 
 ### Keeping small tasks
 On a slow network, lending a small task takes longer than doing it. With `--min-steal N`, a node doesn't lend a task whose size is below N, and does it itself. A task's size is its own cost plus that of all its parts, counting every use, even those whose results are known. A sum of 40 leaves that cost 2 each averages 444 ticks on four nodes with `--delay 100 --loss 10`, over seeds 1 to 100. With `--min-steal 3`, it takes 121, as on one node.
@@ -89,7 +102,7 @@ On a slow network, lending a small task takes longer than doing it. With `--min-
 - **Failures** (src/node/failures.stet). No node is told of a crash. A loan ends when heartbeats stop naming it, and the lender restarts the task. The survivor with the fewest crashes restarts the original problem. A first crash doesn't count, and ties go to the lowest number. Once a node is known to have come back, what it sent before its crash counts only for the results in it.
 - **Orphans** (src/node/orphans.stet). A thief that loses its lender stops, and advertises to every node what it has finished, including what it had already returned. A restarted parent adopts those results, whether they come before the restart or after. It doesn't wait for orphans that it hasn't heard of, so some work may be repeated. An orphan isn't advertised again when its advertiser crashes, so a node that missed it may repeat that work too.
 
-src/board.stet holds one node's tasks and results, and src/cluster.stet runs the nodes on src/network.stet. src/job_file.stet reads a file.
+src/board.stet holds one node's tasks (src/agenda.stet) and results (src/known_results.stet), and src/outbox.stet what it owes a peer. src/cluster.stet runs the nodes on src/network.stet. src/job_file.stet reads a file.
 
 ## What's proved
 Below, a *grant* is the message that lends a task, and an *orphan* is a result that has outlived the parent that asked for it. The rules about a node hold from one of its crashes to the next, since a crash empties its memory.
@@ -108,7 +121,7 @@ Below, a *grant* is the message that lends a task, and an *orphan* is a result t
 **Stealing**
 - No node lends a task whose size is below the cutoff, even after it has crashed and come back. That size is the total cost of the task and all its parts, known or not. That the sizes add up is checked whenever a file is read.
 - A node never lends a task while a shallower one is waiting there, small or not. It answers a request to steal with one grant, whenever one of its shallowest waiting tasks isn't below the cutoff. It sends no other grant. If the request shows that the thief has crashed and come back, the node may first drop some tasks, and then does the same with the rest.
-- A node's list of tasks never has one twice, as both waiting and lent, say. That leaves out an abandoned task that it's still finishing.
+- A node never has a task twice, as both waiting and lent, say. That leaves out an abandoned task that it's still finishing.
 
 **Known results**
 - A node records every result that reaches it, even if it has heard that the sender has crashed since, and forgets none.
@@ -124,12 +137,14 @@ These say what each step does. That a node takes each step at the right time is 
 - When a node abandons a task, it queues every result that it knows within that task, to be sent to every other node. It needn't if it has the task's parent itself.
 - When it finishes a task that it had abandoned, it queues that result for every other node, even if it adopts the result itself.
 - When it tells its thieves of an orphan, it queues that for each one whose task it overlaps, unless that thief sent it and so has it already.
-- When it sends results to a peer, it includes every queued one that's due to be sent.
+- When it sends results to a peer, it includes every queued one that's due to be sent, or a larger one that covers it. That it knows each of those is checked on every call.
 - A result stays queued until its receiver confirms it, and a node confirms only what it has recorded.
 
 ## What's only tested
 - That the answer does arrive while one node stays up, though the others go on crashing, and however high `--min-steal` is. Which node restarts the original problem, and which keeps it.
-- That a node clears the way for a thief, and which of equally shallow or deep tasks is lent or started.
+- That a node clears the way for a thief, which of equally shallow or deep tasks is lent or started, and that a task is finished once its children's results are there.
+- That a message which is sent again has the latest form of its results, in the order that they were learned.
+- How long a run takes. test/pace.sh compares runs whose nodes hold a lot with runs whose nodes hold little.
 - That the value of `--min-steal` becomes the run's cutoff, and that 1 gives the same run as no option.
 - That a node notices a crash in time, and that what it has queued gets through despite lost messages. Until an orphan arrives, its receiver may repeat some work, and so may a thief whose lender learned of it after the grant.
 - That a node records that a peer has come back as soon as it hears from it, and remembers that. The rule on messages from before a crash depends on this.
