@@ -60,7 +60,7 @@ pub fn Results.covering(self, path: TaskPath) -> read Outcome? { @by_path.coveri
 pub fn Results.paths_within(self, top: TaskPath) -> List<TaskPath> { @by_path.paths_within(top) }
 
 pub fn Results.orphan_paths(self) -> List<TaskPath> {
-  @paths_within([]).filter(path => @get(path) is some(known) and known.is_orphan())
+  @by_path.paths_where(known => known.outcome.is_orphan())
 }
 
 pub fn Results.within(self, top: TaskPath) -> List<Outcome> {

@@ -7,11 +7,11 @@ import ./board { Board, adds_no_result, keeps_progress }
 import ./calculation { Calculation, is_below }
 import ./event { Event }
 import ./job { TaskSize }
+import ./known_results { Results, settles }
 import ./loans { Loan, Loans }
 import ./message { Heartbeat, Message, NodeId, Packet }
 import ./outcome { Outcome }
 import ./peer { Peer }
-import ./known_results { Results, settles }
 import ./task_path { TaskPath, is_child, is_within }
 
 // What every node is told when it starts.

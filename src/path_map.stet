@@ -131,6 +131,12 @@ pub fn PathMap.paths_within(self, top: TaskPath) -> List<TaskPath> {
   paths
 }
 
+// This looks at every value, but copies only the chosen paths.
+pub fn PathMap.paths_where(self, is_chosen: fn(V) -> Bool) -> List<TaskPath> {
+  @listed.filter_map(entry => if is_chosen(entry.value) { copy entry.path } else { none })
+    + @indexed.filter_map((path, value) => if is_chosen(value) { copy path } else { none })
+}
+
 // Returns the value that the task had.
 pub fn PathMap.put(edit self, path: [Int], take value: V) -> V? {
   claim identical(result, (old self).value_of(path))

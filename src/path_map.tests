@@ -13,6 +13,8 @@ test "a map agrees with a plain list, as it grows large and shrinks again" (seed
     within = model.filter(entry => entry.path.starts_with(path)).sorted_by(entry => entry.path)
     expect map.paths_within(path) == within.map(entry => copy entry.path)
     expect map.get(path) == model.first_where(entry => entry.path == path)?.value
+    even = model.filter(entry => entry.value % 2 == 0).map(entry => copy entry.path)
+    expect map.paths_where(value => value % 2 == 0).sorted() == even.sorted()
     if step >= 200 and rng.below(3) == 0 {
       expect map.take_within(path).sorted_by(entry => entry.path) == within
       model.retain(entry => not entry.path.starts_with(path))
