@@ -230,6 +230,8 @@ pub fn Board.mark_orphans(edit self, paths: [TaskPath]) -> Int {
 
 // Whether the task's parent was split here, and so needs its result.
 pub fn Board.has_parent_of(self, path: [Int]) -> Bool {
+  claim result == (not path.is_empty() and @tasks.is_at(path[..path.size - 1], :split))
+
   not path.is_empty() and @tasks.get(path[..path.size - 1])?.stage == :split
 }
 

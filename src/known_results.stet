@@ -74,11 +74,18 @@ pub fn Results.within(self, top: TaskPath) -> List<Outcome> {
 // Returns the results that cover these tasks, which are given in order of path. Each comes once.
 pub fn Results.pack(self, paths: [TaskPath]) -> Parcel {
   claim every path in paths { settles(result.outcomes.value, path) }
+  claim every known in result.outcomes.value {
+    any path in paths { known.path.is_prefix_of(path) }
+  }
 
   var found = List<read Known>()
   for at, path in paths {
     invariant every done in paths[..at] {
       any known in found { known.outcome.path.is_prefix_of(done) }
+    }
+
+    invariant every known in found {
+      any done in paths { known.outcome.path.is_prefix_of(done) }
     }
 
     if found.last() is some(last) and is_within(path, last.outcome.path) { continue }

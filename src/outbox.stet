@@ -20,6 +20,14 @@ pub type Outbox {
         and (batch.sent is not some(parcel) or settles(parcel.outcomes.value, path))
     }
   }
+  // A message that's kept has nothing else in it.
+  claim every number: Int {
+    if @batches.get(number) is some(batch) and batch.sent is some(parcel) {
+      every known in parcel.outcomes.value {
+        any path: TaskPath { @owed.get(path) == number and known.path.is_prefix_of(path) }
+      }
+    }
+  }
 
 pub spec fn Outbox.is_owed(self, path: TaskPath) -> Bool { @owed.has(path) }
 
@@ -65,6 +73,14 @@ pub fn Outbox.take_due(
     if (old self).is_due(path, now) { result is some(outcomes) and settles(outcomes.value, path) }
   }
 
+  claim if result is some(outcomes) {
+    every known in outcomes.value {
+      any path: TaskPath {
+        (old self).is_due(path, now) and known.path.is_prefix_of(path)
+      }
+    }
+  }
+
   due = @batches.filter_map((number, batch) => if batch.due_at <= now { number } else { none })
   oldest = try due.min()
   edit batch = @batches[oldest]
@@ -92,11 +108,17 @@ fn Outbox.merge(edit self, now: Int, into: Int) -> List<TaskPath> {
     if (old self).is_due(path, now) or @owed.get(path) == into { result.has(path) }
   }
 
+  claim every path in result { (old self).is_due(path, now) and @owed.get(path) == into }
+
   var paths = List<TaskPath>(), moving = List<TaskPath>()
   for entry in @owed.iter() {
     invariant _rest.is_valid() and not _rest.is_reversed()
     invariant every later in _rest.entries() { @owed.get(later.key) == later.value }
-    invariant every path in moving { paths.has(path) and @is_owed(path) }
+    invariant every path in moving { paths.has(path) }
+    invariant every path in paths {
+      @is_due(path, now) and (moving.has(path) or @owed.get(path) == into)
+    }
+
     invariant every path: TaskPath {
       if @is_due(path, now) and every later in _rest.entries() { later.key != path } {
         paths.has(path) and (moving.has(path) or @owed.get(path) == into)
