@@ -37,7 +37,7 @@ A task is named by its path: `/0/1` is the second child of the original problem'
 
 It exits with 0 for an answer, 1 if every node is dead for good, 2 for a wrong option or a refused file, and 102 if memory runs out. A million tasks take under 2 seconds on 8 nodes. Every node sends heartbeats to every other, so memory and the time for a tick grow with the square of `--nodes`: `queens 8` takes about a second on 256 nodes, or 5 seconds and 200 MB with `--loss 20 --crash 0@100`. Idle ticks are simulated too, so noticing a crash takes about 7 seconds with `--nodes 256 --delay 1000`.
 
-A run's time follows its ticks, its messages and the results that those carry. Heavy loss makes nodes give up on each other over and over, and each time they advertise all that they have of the abandoned work. So `fibonacci 27 --nodes 8` takes a second, and 20 to 30 with `--loss 80`, where it advertises 1.2 million results to seven nodes each.
+A run's time follows its ticks, its messages and the results that those carry. Heavy loss makes nodes give up on each other over and over, and each time they advertise all that they have of the abandoned work. So `fibonacci 27 --nodes 8` takes a second, and 20 to 30 with `--loss 80`, where it advertises 1.2 million results to seven nodes each. slow/lossy.sh runs that.
 
 A report may show a pause of 1,000 ticks or more. Two nodes can fall into step, and pass their last tasks back and forth without working. That ends once a node has turned down 1,000 tasks, when it misses one request to steal. It's been seen only with `--delay 1 --repeats 100` and no loss, on two nodes, or on three to five with crashes. It happens to built-in calculations and to files, with or without `--min-steal`. For example, `fibonacci 6 --nodes 2 --delay 1 --repeats 100 --crash 0@27-33` prints nothing between tick 59 and the answer at tick 2,071.
 

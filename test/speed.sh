@@ -23,7 +23,6 @@ expect_report() {
 rows 100 leaf > rows.txt
 expect_report 10 '2088866793 1520018' file rows.txt --loss 60
 expect_report 60 '1117810572 897878' file rows.txt --nodes 64 --crash 0@2000
-expect_report 120 '4154785608 5423237' fibonacci 27 --nodes 8 --loss 80
 
 rows 16 x > rows.txt
 expect_report 10 '1857736578 117326' file rows.txt --nodes 64 --crash 0@1500 --min-steal 2
