@@ -39,7 +39,7 @@ It exits with 0 for an answer, 1 if every node is dead for good, 2 for a wrong o
 
 A run's time follows its ticks, its messages and the results that those carry. Heavy loss makes nodes give up on each other over and over, and each time they advertise all that they have of the abandoned work. So `fibonacci 27 --nodes 8` takes a second, and 20 to 30 with `--loss 80`, where it advertises 1.2 million results to seven nodes each. slow/lossy.sh runs that.
 
-A report may show a pause of 1,000 ticks or more. Two nodes can fall into step, and pass their last tasks back and forth without working. That ends once a node has turned down 1,000 tasks, when it misses one request to steal. It's been seen only with `--delay 1 --repeats 100` and no loss, on two nodes, or on three to five with crashes. It happens to built-in calculations and to files, with or without `--min-steal`. For example, `fibonacci 6 --nodes 2 --delay 1 --repeats 100 --crash 0@27-33` prints nothing between tick 59 and the answer at tick 2,071.
+A report may show a pause of 1,000 ticks or more. Two nodes can fall into step, and pass their last tasks back and forth without working. That ends once a node has turned down 1,000 tasks for being busy, with no work in between, when it misses one request to steal. It's been seen only with `--delay 1 --repeats 100` and no loss, on two nodes, or on three to five with crashes. It happens to built-in calculations and to files, with or without `--min-steal`. For example, `fibonacci 6 --nodes 2 --delay 1 --repeats 100 --crash 0@27-33` prints nothing between tick 59 and the answer at tick 2,071.
 
 ## Your own calculation
 `file PATH` takes all of the same options. The file has one definition on each line, and the first is the original problem:
@@ -99,7 +99,7 @@ On a slow network, lending a small task takes longer than doing it. With `--min-
 ## How it works
 - **Stealing** (src/node/stealing.stet). A node works on its own deepest task, unless it's clearing the way for a thief. An idle one asks a random peer, and gets one of that peer's shallowest waiting tasks that isn't below `--min-steal`, along with the parts of it that are already known. Results are sent until they're confirmed, and packets are numbered so that one that's repeated or overtaken can't start or end a loan.
 - **Time** (src/board.stet). A node that's finishing a task does no other work, and neither asks for a task nor accepts one, but it still answers, lends and sends heartbeats. It stops at once if a result that covers the task arrives, and its own crash loses the progress. If it abandons the work around the task, it finishes that one task anyway, and the result is an orphan, which every other node is sent.
-- **Failures** (src/node/failures.stet). No node is told of a crash. A loan ends when heartbeats stop naming it, and the lender restarts the task. The survivor with the fewest crashes restarts the original problem. A first crash doesn't count, and ties go to the lowest number. Once a node is known to have come back, what it sent before its crash counts only for the results in it.
+- **Failures** (src/node/failures.stet). No node is told of a crash. A loan ends when heartbeats stop naming it, and the lender restarts the task. Of the nodes that seem alive, the one with the fewest crashes restarts the original problem. A first crash doesn't count, and ties go to the lowest number. Once a node is known to have come back, what it sent before its crash counts only for the results in it.
 - **Orphans** (src/node/orphans.stet). A thief that loses its lender stops, and advertises to every node what it has finished, including what it had already returned. A restarted parent adopts those results, whether they come before the restart or after. It doesn't wait for orphans that it hasn't heard of, so some work may be repeated. An orphan isn't advertised again when its advertiser crashes, so a node that missed it may repeat that work too.
 
 src/board.stet holds one node's tasks (src/agenda.stet) and results (src/known_results.stet), and src/outbox.stet what it owes a peer. src/cluster.stet runs the nodes on src/network.stet. src/job_file.stet reads a file.
