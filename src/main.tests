@@ -209,6 +209,7 @@ test "a file that can't be run is refused in one line that names it" with scenar
     ("# Totals\nall = sum a b\na = 1\n\nb = join a b\n", "line 5: b is part of itself"),
     (doubling, "the total cost is above 10,000,000"),
     ("", "it has no definition"),
+    ("all = sum a missing\na = 1\nspare = 2\na = 3\n", "line 4: a is already defined"),
   )
 
   with_tool(() => {
@@ -665,4 +666,151 @@ test "the lower node restarts the original problem until it has crashed more oft
     expect run_file("solo = 7 cost=60\n", "--nodes 2 --delay 1 {crashes}")
       == CommandResult { stdout: expected + "\n" }
   })
+}
+
+// Expects the command to print just this report, and to exit with 0.
+fn expect_report(command: Str, report: Str) {
+  with_tool(() => {
+    expect run_command(command) == CommandResult { stdout: "{report}\n" }
+  })
+}
+
+// The same, for `file job.txt` with this text in the file.
+fn expect_file_report(job: Str, options: Str, report: Str) {
+  with_tool(() => {
+    expect run_file(job, options) == CommandResult { stdout: "{report}\n" }
+  })
+}
+
+test "one node computes each task once, and sends nothing" with scenarios {
+  expected = """
+    answer:   10
+    ticks:    441
+    steals:   0
+    tasks:    221 needed, 221 computed
+    salvaged: 0 tasks
+    messages: 0 sent, 0 lost, 0 repeated
+    """
+  expect_report("queens 5 --nodes 1", expected)
+}
+
+test "an empty answer is printed as none" with scenarios {
+  expected = """
+    answer:   none
+    ticks:    1
+    steals:   0
+    tasks:    1 needed, 1 computed
+    salvaged: 0 tasks
+    messages: 3 sent, 0 lost, 0 repeated
+    """
+  expect_report("primes 1", expected)
+}
+
+test "the answer arrives though every message is lost" with scenarios {
+  expected = """
+    tick 25: node 1 restarted the original problem
+    answer:   1 2
+    ticks:    108
+    steals:   0
+    tasks:    3 needed, 4 computed
+    salvaged: 0 tasks
+    work:     106 needed, 188 spent, 0 salvaged
+    messages: 116 sent, 116 lost, 0 repeated
+    """
+  expect_file_report(east_and_west(100), "--nodes 2 --delay 1 --loss 100", expected)
+}
+
+test "crashes may overlap, and one that's set for after the answer doesn't happen" with scenarios {
+  expected = """
+    tick 3: node 1 stole /1:west from node 0
+    tick 10: node 0 crashed
+    tick 18: node 0 came back, with its memory empty
+    tick 42: node 0 restarted the original problem
+    tick 102: node 1 advertised 1 result within /1:west (1 task)
+    tick 103: node 0 adopted /1:west (1 task)
+    answer:   1 2
+    ticks:    103
+    steals:   1
+    tasks:    3 needed, 4 computed
+    salvaged: 1 task
+    work:     106 needed, 165 spent, 100 salvaged
+    messages: 117 sent, 0 lost, 0 repeated
+    """
+  expect_file_report(
+    east_and_west(100),
+    "--nodes 2 --delay 1 --crash 0@10-14 --crash 0@12-18 --crash 1@500",
+    expected,
+  )
+}
+
+test "there's no answer if the node that restarted the original problem dies too" with scenarios {
+  events = """
+    tick 3: node 1 stole /1:west from node 0
+    tick 10: node 0 crashed
+    tick 33: node 1 restarted the original problem
+    tick 40: node 1 crashed
+    """
+  with_tool(() => {
+    expect run_file(east_and_west(100), "--nodes 2 --delay 1 --crash 0@10 --crash 1@40")
+      == CommandResult {
+        exit_code: 1,
+        stdout: events + "\n",
+        stderr: "salvage: no answer, since every node is dead for good\n",
+      }
+  })
+}
+
+test "a node that restarted the original problem in vain leaves it to the one that has it"
+    with scenarios {
+  expected = """
+    tick 17: node 2 stole /1 from node 0
+    tick 25: node 1 restarted the original problem
+    tick 35: node 1 left the original problem to node 0
+    tick 35: node 1 advertised 3 results within / (3 tasks)
+    tick 37: node 1 stole /1/0/1/1/1 from node 2
+    tick 40: node 0 took back /0/1, with no word of it from node 2
+    tick 44: node 2 took back /1/1, with no word of it from node 1
+    tick 46: node 1 stole /0/1/1 from node 0
+    tick 57: node 2 advertised 6 results within /1 (14 tasks)
+    tick 81: node 0 took back /1, with no word of it from node 2
+    tick 82: node 0 adopted /1/0/0 (5 tasks)
+    tick 83: node 0 adopted /1/0/1/0 (3 tasks)
+    tick 84: node 0 adopted /1/0/1/1/1 (1 task)
+    tick 108: node 0 took back /1/1, with no word of it from node 2
+    tick 109: node 0 adopted /1/1/0/0 (3 tasks)
+    tick 110: node 0 adopted /1/1/0/1/0, /1/1/0/1/1 (2 tasks)
+    tick 146: node 0 took back /1/1/1/1/1, with no word of it from node 2
+    answer:   2 3 5 7 11 13 17 19 23 29
+    ticks:    152
+    steals:   3
+    tasks:    59 needed, 62 computed
+    salvaged: 14 tasks
+    messages: 680 sent, 468 lost, 60 repeated
+    """
+  expect_report("primes 30 --nodes 3 --delay 1 --loss 70 --repeats 30 --seed 107", expected)
+}
+
+test "the README's pause: two nodes that have fallen into step find the answer in the end"
+    with scenarios {
+  expected = """
+    tick 3: node 1 stole /1 from node 0
+    tick 22: node 1 stole /0/0/1 from node 0
+    tick 25: node 0 stole /0/0/1/1 from node 1
+    tick 27: node 0 crashed
+    tick 33: node 0 came back, with its memory empty
+    tick 33: node 0 advertised 1 result within /0/0/1 (3 tasks)
+    tick 34: node 1 advertised 1 result within /1 (9 tasks)
+    tick 34: node 1 advertised 1 result within /0/0/1 (3 tasks)
+    tick 57: node 0 restarted the original problem
+    tick 57: node 0 adopted /1 (9 tasks)
+    tick 59: node 1 stole /0/0 from node 0
+    tick 59: node 1 adopted /0/0/1 (3 tasks)
+    answer:   8
+    ticks:    2,071
+    steals:   4
+    tasks:    25 needed, 35 computed
+    salvaged: 12 tasks
+    messages: 8,128 sent, 0 lost, 8,128 repeated
+    """
+  expect_report("fibonacci 6 --nodes 2 --delay 1 --repeats 100 --crash 0@27-33", expected)
 }
