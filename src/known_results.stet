@@ -9,16 +9,16 @@ import ./task_path { TaskPath, is_within }
 data Known { outcome: Outcome, order: Int }
 
 // This tells a result from every other, and from itself once it's an orphan.
-type Stamp = (Int, Bool)
+data Stamp { order: Int, is_orphan: Bool }
 
-fn Known.stamp(self) -> Stamp { (@order, @outcome.is_orphan()) }
+fn Known.stamp(self) -> Stamp { Stamp { order: @order, is_orphan: @outcome.is_orphan() } }
 
-// Some results as they were when they were packed.
+// Some results as they were when they were packed. src/outbox.stet says how parcels are reused.
 pub type Parcel { pub readonly outcomes: Frozen<List<Outcome>>, stamps: List<Stamp> }
 
 pub type Results {
   by_path: PathMap<Known> = PathMap(),
-  stamps: Set<Stamp> = Set(),
+  current: Set<Stamp> = Set(),  // the stamp of each result in by_path, and no other
   learned: Int = 0,
 }
   claim every path: TaskPath {
@@ -68,16 +68,28 @@ pub fn Results.within(self, top: TaskPath) -> List<Outcome> {
     if @has(path) and top.is_prefix_of(path) { settles(result, path) }
   }
 
-  @pack(@paths_within(top)).outcomes.value
+  @find_covering(@paths_within(top)).map(known => known.outcome)
 }
 
-// Returns the results that cover these tasks, which are given in order of path. Each comes once.
+// Packs the results that cover these tasks, which are given in order of path.
 pub fn Results.pack(self, paths: [TaskPath]) -> Parcel {
   claim every path in paths { settles(result.outcomes.value, path) }
   claim every known in result.outcomes.value {
     any path in paths { known.path.is_prefix_of(path) }
   }
 
+  found = @find_covering(paths)
+  outcomes = found.map(known => known.outcome)
+  Parcel { outcomes: Frozen.of(outcomes), stamps: found.map(known => known.stamp()) }
+}
+
+// Whether packing the same tasks again would give the same parcel.
+pub fn Results.is_current(self, parcel: Parcel) -> Bool {
+  parcel.stamps.all(stamp => @current.has(stamp))
+}
+
+// The tasks are given in order of path. Their results come once each, in the order of learning.
+fn Results.find_covering(self, paths: [TaskPath]) -> List<read Known> {
   var found = List<read Known>()
   for at, path in paths {
     invariant every done in paths[..at] {
@@ -93,22 +105,16 @@ pub fn Results.pack(self, paths: [TaskPath]) -> Parcel {
   }
 
   found.sort_by(known => known.order)
-  outcomes = found.map(known => known.outcome)
-  Parcel { outcomes: Frozen.of(outcomes), stamps: found.map(known => known.stamp()) }
-}
-
-// Whether packing the same tasks again would give the same parcel.
-pub fn Results.is_current(self, parcel: Parcel) -> Bool {
-  parcel.stamps.all(stamp => @stamps.has(stamp))
+  found
 }
 
 pub fn Results.add(edit self, take news: Outcome) {
   proved require not @settles(news.path)
 
-  for part in @by_path.take_within(news.path) { @stamps.swap_remove(part.value.stamp()) }
+  for part in @by_path.take_within(news.path) { @current.swap_remove(part.value.stamp()) }
   path = copy news.path
   known = Known { outcome: news, order: @learned }
-  @stamps.add(known.stamp())
+  @current.add(known.stamp())
   _ = @by_path.put(path, known)
   @learned += 1
 }
@@ -119,8 +125,8 @@ pub fn Results.mark_orphan(edit self, path: TaskPath) -> Int {
   tasks = known.outcome.tasks
   if known.outcome.is_orphan() { return tasks }
   orphan = Known { outcome: known.outcome.orphaned(), order: known.order }
-  @stamps.swap_remove(known.stamp())
-  @stamps.add(orphan.stamp())
+  @current.swap_remove(known.stamp())
+  @current.add(orphan.stamp())
   _ = @by_path.put(path, orphan)
   tasks
 }

@@ -1,12 +1,22 @@
 // The results that a peer is owed, which are sent again and again until it confirms them.
+//
+// The outbox holds just their tasks' paths, in batches that each fall due together. On a bad
+// network most batches are sent many times, and packing is slow, so a batch keeps the Parcel that
+// it last sent. That parcel is sent again only while packing afresh would give the same one, which
+// takes two things:
+// - The batch has the same tasks. `owe` and `confirm` throw away the parcel of a batch that they
+//   change, and batches that fall due together are merged and packed afresh.
+// - No result in it has become an orphan, or been replaced by a larger one. A parcel has a Stamp
+//   for each of its results, and Results withdraws a stamp when either of those happens. So
+//   `Results.is_current` can tell without looking up any path.
 import sorted { SortedMap }
 import ./known_results { Parcel, Results, settles }
 import ./outcome { Outcome }
 import ./task_path { TaskPath, paths_within }
 
-// Results that are due at the same time. On a bad network most messages are sent many times, so the
-// last one is kept for as long as it's right.
-data Batch { due_at: Int, sent: Parcel? = none }
+data Batch { due_at: Int, kept: Parcel? = none }
+
+const at_once = 0  // Ticks start at 1, so a batch with this time is always due.
 
 pub type Outbox {
   owed: SortedMap<TaskPath, Int> = SortedMap.new(),  // the number of each one's batch
@@ -17,12 +27,12 @@ pub type Outbox {
   claim every path: TaskPath {
     if @owed.get(path) is some(number) {
       @batches.get(number) is some(batch)
-        and (batch.sent is not some(parcel) or settles(parcel.outcomes.value, path))
+        and (batch.kept is not some(parcel) or settles(parcel.outcomes.value, path))
     }
   }
-  // A message that's kept has nothing else in it.
+  // A parcel that's kept has nothing else in it.
   claim every number: Int {
-    if @batches.get(number) is some(batch) and batch.sent is some(parcel) {
+    if @batches.get(number) is some(batch) and batch.kept is some(parcel) {
       every known in parcel.outcomes.value {
         any path: TaskPath { @owed.get(path) == number and known.path.is_prefix_of(path) }
       }
@@ -46,7 +56,7 @@ pub fn Outbox.owe(edit self, path: TaskPath) {
 
   if @owed.has(path) { return }
   _ = @owed.put(path, @open)
-  @batches[@open] = Batch { due_at: 0 }
+  @batches[@open] = Batch { due_at: at_once }
 }
 
 pub fn Outbox.confirm(edit self, top: TaskPath) {
@@ -55,7 +65,7 @@ pub fn Outbox.confirm(edit self, top: TaskPath) {
   }
 
   for path in paths_within(@owed, top) {
-    if @owed.remove(path) is some(number) { @batches[number].sent = none }
+    if @owed.remove(path) is some(number) { @batches[number].kept = none }
   }
 }
 
@@ -83,24 +93,44 @@ pub fn Outbox.take_due(
 
   due = @batches.filter_map((number, batch) => if batch.due_at <= now { number } else { none })
   oldest = try due.min()
-  edit batch = @batches[oldest]
-  if due.size == 1 and batch.sent is some(parcel) and results.is_current(parcel) {
-    batch.due_at = now + round_trip
-    return parcel.outcomes
-  }
+  due_again = now + round_trip
+  if due.size == 1 and @reuse(oldest, results, due_again) is some(outcomes) { return outcomes }
+  @repack(oldest, results, now, due_again)
+}
 
-  paths = @merge(now, oldest)
-  if paths.is_empty() {
-    @batches.swap_remove(oldest)
-    return none
-  }
-
-  parcel = results.pack(paths)
-  @batches[oldest] = Batch { due_at: now + round_trip, sent: parcel }
+// Returns the results in a batch's kept parcel, if that's still right.
+fn Outbox.reuse(
+  edit self,
+  number: Int,
+  results: Results,
+  due_again: Int,
+) -> Frozen<List<Outcome>>? {
+  edit batch = @batches[number]
+  parcel = try batch.kept
+  if not results.is_current(parcel) { return none }
+  batch.due_at = due_again
   parcel.outcomes
 }
 
-// Makes one batch of those that are due, and returns its tasks in order.
+// Packs all that's due into a new parcel, which the batch `into` keeps, and returns its results.
+fn Outbox.repack(
+  edit self,
+  into: Int,
+  results: Results,
+  now: Int,
+  due_again: Int,
+) -> Frozen<List<Outcome>>? {
+  proved require @batches.get(into) is some(batch) and batch.due_at <= now
+
+  paths = @merge(now, into)
+  if paths.is_empty() { return none }
+  parcel = results.pack(paths)
+  @batches[into] = Batch { due_at: due_again, kept: parcel }
+  parcel.outcomes
+}
+
+// Makes one batch of those that are due, and returns its tasks in order. If those have all been
+// confirmed, it leaves no batch.
 fn Outbox.merge(edit self, now: Int, into: Int) -> List<TaskPath> {
   proved require @batches.get(into) is some(batch) and batch.due_at <= now
   claim every path: TaskPath { @is_owed(path) == (old self).is_owed(path) }
@@ -140,7 +170,7 @@ fn Outbox.merge(edit self, now: Int, into: Int) -> List<TaskPath> {
   }
 
   @batches.retain((_, batch) => batch.due_at > now)
-  @batches[into] = Batch { due_at: now }
+  if not paths.is_empty() { @batches[into] = Batch { due_at: now } }
   @open += 1
   paths
 }

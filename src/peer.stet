@@ -31,9 +31,7 @@ pub fn Peer.new() -> Peer { Peer {} }
 pub fn Peer.owe(edit self, path: TaskPath) {
   claim @is_owed(path)
 
-  var outbox = @outbox.take() else Box.of(Outbox())
-  outbox.value.owe(path)
-  @outbox = outbox
+  @ensure_outbox().owe(path)
 }
 
 pub fn Peer.confirm(edit self, top: TaskPath) {
@@ -42,8 +40,9 @@ pub fn Peer.confirm(edit self, top: TaskPath) {
   if outbox.value.is_empty() { @outbox = none }
 }
 
-// Returns the results that should be sent now.
-pub fn Peer.take_due(
+// Returns the results that should be sent now. It's inline since every tick asks this of every
+// peer.
+pub inline fn Peer.take_due(
   edit self,
   results: Results,
   now: Int,
@@ -56,7 +55,7 @@ pub fn Peer.take_due(
 // A confirmed result is still lost if the peer dies, so the task is remembered.
 pub fn Peer.return_result(edit self, path: TaskPath) {
   @owe(path)
-  @entrust().returned.add(path)
+  @ensure_entrusted().returned.add(path)
 }
 
 pub fn Peer.was_returned(self, path: TaskPath) -> Bool {
@@ -64,7 +63,7 @@ pub fn Peer.was_returned(self, path: TaskPath) -> Bool {
 }
 
 // A result that the peer is taking to a parent elsewhere is no orphan while the peer lives.
-pub fn Peer.keep_spare(edit self, path: TaskPath) { @entrust().spares.push(path) }
+pub fn Peer.keep_spare(edit self, path: TaskPath) { @ensure_entrusted().spares.push(path) }
 
 // Returns the results that may never reach their parents if the peer dies.
 pub fn Peer.take_entrusted(edit self) -> List<TaskPath> {
@@ -72,7 +71,13 @@ pub fn Peer.take_entrusted(edit self) -> List<TaskPath> {
   entrusted.returned.keys() + entrusted.spares
 }
 
-fn Peer.entrust(edit self) -> edit Entrusted {
+fn Peer.ensure_outbox(edit self) -> edit Outbox {
+  if @outbox is none { @outbox = Box.of(Outbox()) }
+  edit outbox = @outbox else panic("it was just made")
+  outbox.value
+}
+
+fn Peer.ensure_entrusted(edit self) -> edit Entrusted {
   if @entrusted is none { @entrusted = Box.of(Entrusted {}) }
   edit entrusted = @entrusted else panic("it was just made")
   entrusted.value
