@@ -16,14 +16,16 @@ pub data Task {
   missing: Int = 0,  // once it's split, how many of its children have no result
 }
 
+// Waiting tasks are lent and started by depth. Ready ones are finished in the order that they were
+// split, however deep they are, so they all count as depth 0.
 fn Task.slot(self, path: [Int]) -> Slot? {
   match @stage {
     :waiting => Slot {
-      line: if @is_small { :small } else { :large },
+      kind: if @is_small { :small } else { :large },
       depth: path.size,
       created: @created,
     }
-    :split if @missing == 0 => Slot { line: :ready, depth: 0, created: @created }
+    :split if @missing == 0 => Slot { kind: :ready, depth: 0, created: @created }
     :split | :lent => none
   }
 }

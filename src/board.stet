@@ -48,7 +48,7 @@ pub type Board {
   // Only `work` spends a tick or finishes a task, and its claims say when.
   claim every method except [work] { keeps_progress(old self, self) }
   claim every method except [work] { outcome.combine never called }
-  claim every method except [work, learn, record] { adds_no_result(old @results, @results) }
+  claim every method except [work, record_if_new, record] { adds_no_result(old @results, @results) }
   // What's known stays known.
   claim every method {
     @calculation == old @calculation and every path: TaskPath {
@@ -116,7 +116,7 @@ pub fn Board.start(edit self, path: TaskPath) {
 
 // Records a result, and drops whatever work it makes needless. Only the first result for a task
 // counts.
-pub fn Board.learn(edit self, news: Outcome) {
+pub fn Board.record_if_new(edit self, news: Outcome) {
   require news.calculation == @calculation
   claim @results.settles(news.path)
 

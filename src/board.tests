@@ -29,7 +29,7 @@ test "one board finishes every task once" {
 test "results that come backwards and twice are combined once each, in order" {
   var board = Board(:primes(12))
   board.start([])
-  for index in [1, 1, 0, 1, 0] { board.learn(outcome_of(:primes(12), [index])) }
+  for index in [1, 1, 0, 1, 0] { board.record_if_new(outcome_of(:primes(12), [index])) }
   expect board.drain() == [[]]
   expect board.results.within([])[0].answer.value == [2, 3, 5, 7, 11]
 }
@@ -39,7 +39,7 @@ test "a known result isn't computed again, whenever it came" {
   var board = Board(calculation)
   board.start([])
   for _ in 0..each(0..20) { _ = board.work() }
-  board.learn(outcome_of(calculation, [1, 0]))
+  board.record_if_new(outcome_of(calculation, [1, 0]))
   expect board.drain().all(path => not path.starts_with([1, 0]))
   expect board.results.within([])[0].answer.value == [2, 3, 5, 7]
 }
@@ -67,7 +67,7 @@ test "a step costs no more when a sibling's answer is long" {
   calculation = Calculation.primes(4000)
   var board = Board(calculation)
   board.start([])
-  board.learn(outcome_of(calculation, [0]))
+  board.record_if_new(outcome_of(calculation, [0]))
   answer_bytes = 8 * board.results.within([])[0].answer.value.size
   expect sim.bytes_allocated(() => { _ = board.work() }) < answer_bytes
 }
@@ -79,7 +79,7 @@ test "a task takes its cost in ticks in a row, though another becomes ready mean
   expect board.lend() == [0, 0]
   board.start([1])
   expect board.work() == :advanced([1]) and not board.is_idle()
-  board.learn(outcome_of(job, [0, 0]))
+  board.record_if_new(outcome_of(job, [0, 0]))
   expect board.work() == :advanced([1]) and board.work() == :finished(outcome_of(job, [1]))
   expect board.work() == :finished(outcome_of(job, [0]))
 }
@@ -107,7 +107,7 @@ test "with no large task waiting, the board takes the deepest though a small one
 test "parts whose results are known count toward a task's size" {
   job = from_file("top = join pair\npair = sum half half\nhalf = 1 cost=10")
   var board = Board(job, min_steal: 21)
-  for index in 0..2 { board.learn(outcome_of(job, [0, index])) }
+  for index in 0..2 { board.record_if_new(outcome_of(job, [0, index])) }
   board.start([])
   expect board.lend() == [0]
 }
@@ -142,7 +142,7 @@ fn Model.start(edit self, path: TaskPath) {
   }
 }
 
-fn Model.learn(edit self, path: TaskPath) {
+fn Model.record(edit self, path: TaskPath) {
   if @is_settled(path) { return }
   @tasks.retain(task => not task.0.starts_with(path))
   @known.retain(part => not part.starts_with(path))
@@ -178,7 +178,7 @@ fn Model.check_work(edit self, step: Step?) {
     }
     some(:finished(done)) => {
       expect @next_to_finish() == done.path
-      @learn(done.path)
+      @record(done.path)
     }
     some(:started(path)) => {
       expect @next_to_finish() is none and @next_to_start() == path
@@ -212,8 +212,8 @@ test "a board lends, starts and finishes the tasks that a plain model does" (see
         model.move(task, :lent, :waiting)
       }
       7..=9 => if path.size > 1 {
-        board.learn(outcome_of(job, path))
-        model.learn(path)
+        board.record_if_new(outcome_of(job, path))
+        model.record(path)
       }
       10 => {
         board.abandon(path)

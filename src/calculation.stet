@@ -31,7 +31,7 @@ pub spec fn right_answer(calculation: Calculation) -> [Int] {
 
 // What a single machine gets for a task, by plain recursion.
 pub spec fn one_machine(calculation: Calculation, path: TaskPath) -> [Int] {
-  decreases (max(Int(calculation.size()) - path.size, 0), calculation.width(path) + 1)
+  decreases (max(Int(calculation.depth_limit()) - path.size, 0), calculation.width(path) + 1)
 
   width = calculation.width(path)
   if width == 0 { return calculation.solve(path) }
@@ -40,7 +40,7 @@ pub spec fn one_machine(calculation: Calculation, path: TaskPath) -> [Int] {
 
 // What it gets for a task's first few children, one after another.
 pub spec fn first_answers(calculation: Calculation, path: TaskPath, count: Int) -> [Int] {
-  decreases (max(Int(calculation.size()) - path.size, 0), max(count, 0))
+  decreases (max(Int(calculation.depth_limit()) - path.size, 0), max(count, 0))
 
   if count <= 0 or count > calculation.width(path) { return [] }
   first_answers(calculation, path, count - 1) + one_machine(calculation, path + [count - 1])
@@ -48,13 +48,13 @@ pub spec fn first_answers(calculation: Calculation, path: TaskPath, count: Int) 
 
 // How many tasks that recursion has: this one, and all that are below it.
 pub spec fn task_count(calculation: Calculation, path: TaskPath) -> Int {
-  decreases (max(Int(calculation.size()) - path.size, 0), calculation.width(path) + 1)
+  decreases (max(Int(calculation.depth_limit()) - path.size, 0), calculation.width(path) + 1)
 
   1 + first_task_counts(calculation, path, calculation.width(path))
 }
 
 pub spec fn first_task_counts(calculation: Calculation, path: TaskPath, count: Int) -> Int {
-  decreases (max(Int(calculation.size()) - path.size, 0), max(count, 0))
+  decreases (max(Int(calculation.depth_limit()) - path.size, 0), max(count, 0))
 
   if count <= 0 or count > calculation.width(path) { return 0 }
   first_task_counts(calculation, path, count - 1) + task_count(calculation, path + [count - 1])
@@ -62,13 +62,13 @@ pub spec fn first_task_counts(calculation: Calculation, path: TaskPath, count: I
 
 // The cost of those same tasks.
 pub spec fn total_cost(calculation: Calculation, path: TaskPath) -> Int {
-  decreases (max(Int(calculation.size()) - path.size, 0), calculation.width(path) + 1)
+  decreases (max(Int(calculation.depth_limit()) - path.size, 0), calculation.width(path) + 1)
 
   calculation.cost(path) + first_total_costs(calculation, path, calculation.width(path))
 }
 
 pub spec fn first_total_costs(calculation: Calculation, path: TaskPath, count: Int) -> Int {
-  decreases (max(Int(calculation.size()) - path.size, 0), max(count, 0))
+  decreases (max(Int(calculation.depth_limit()) - path.size, 0), max(count, 0))
 
   if count <= 0 or count > calculation.width(path) { return 0 }
   first_total_costs(calculation, path, count - 1) + total_cost(calculation, path + [count - 1])
@@ -90,7 +90,8 @@ pub spec fn merged(calculation: Calculation, path: TaskPath, numbers: [Int]) -> 
   }
 }
 
-pub fn Calculation.size(self) -> u32 {
+// No task's path has more steps than this.
+pub fn Calculation.depth_limit(self) -> u32 {
   match self {
     :fibonacci(n) => u32(n)
     :queens(n) => n
@@ -102,7 +103,7 @@ pub fn Calculation.size(self) -> u32 {
 // Returns how many children a task splits into, which is 0 for a leaf.
 pub fn Calculation.width(self, path: [Int]) -> Size {
   claim never panics
-  claim if result > 0 { path.size < @size() }  // So splitting comes to an end.
+  claim if result > 0 { path.size < @depth_limit() }  // So splitting comes to an end.
 
   match self {
     :fibonacci(n) => if fibonacci_index(n, path) >= 2 { 2 } else { 0 }

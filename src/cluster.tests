@@ -230,10 +230,10 @@ fn expect_survivors_work_kept(setup: Setup) {
 test "when any one node crashes at any time, only its own work is done again" {
   set_time_limit(120s)
   calculation = each(Calculation.fibonacci(9), Calculation.queens(4))
-  victim = each(0..4)
+  crashed = each(0..4)
   for from in 1..90 by 4 {
     for until in [none, some(u32(from + 1)), some(u32(from + 30)), some(u32(from + 60))] {
-      outages = [Outage { node: victim, from: u32(from), until }]
+      outages = [Outage { node: crashed, from: u32(from), until }]
       expect_survivors_work_kept(Setup { calculation, node_count: 4, outages, seed: from })
     }
   }

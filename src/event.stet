@@ -5,7 +5,7 @@ import ./task_path { TaskPath }
 pub type Event =
   | advanced(TaskPath)  // It spent a tick on finishing a task, which needs more.
   | finished(TaskPath)
-  | stole(TaskPath, victim: NodeId)
+  | stole(TaskPath, lender: NodeId)
   | gave_up_on(TaskPath, thief: NodeId)
   | advertised(top: TaskPath, results: Int, tasks: Int)
   | adopted(List<TaskPath>, tasks: Int)

@@ -1,4 +1,5 @@
-// A single machine, which the tests compare the nodes with.
+// What several modules' tests share: plain recursion to compare the nodes with, calculations to
+// run, and a view of a board's tasks.
 import random
 import ./agenda { Stage }
 import ./board { Board }

@@ -1,5 +1,5 @@
-// The results that a node knows. There may be very many, so they're found by path, and never by a
-// search of them all.
+// The results that a node knows. There may be very many, so they're found by path. Only
+// `orphan_paths` searches them all.
 import ./calculation { Calculation }
 import ./outcome { Outcome }
 import ./path_map { PathMap }
@@ -59,6 +59,7 @@ pub fn Results.covering(self, path: TaskPath) -> read Outcome? { @by_path.coveri
 
 pub fn Results.paths_within(self, top: TaskPath) -> List<TaskPath> { @by_path.paths_within(top) }
 
+// This looks at every result, but it's needed only when a peer comes back.
 pub fn Results.orphan_paths(self) -> List<TaskPath> {
   @by_path.paths_where(known => known.outcome.is_orphan())
 }

@@ -53,9 +53,14 @@ pub type Node {
   // Only a tick moves a task toward its finish, and only a result or a crash stops it.
   claim every method except [tick, work] { keeps_progress(old @board, @board) }
   // And a result comes only from a tick or a message.
-  claim every method except [tick, work, receive, receive_late, inherit, learn] {
-    adds_no_result(old @board.results, @board.results)
-  }
+  claim every method except [
+    tick,
+    work,
+    receive,
+    receive_late,
+    receive_late_result,
+    receive_result,
+  ] { adds_no_result(old @board.results, @board.results) }
   // A result that's owed to a peer stays owed, until `receive` hears that it has arrived.
   claim every method except [receive] { still_owes(old @peers, @peers) }
   // Only `receive` sends a grant, and its claims say when.
@@ -177,7 +182,7 @@ fn Node.work(edit self) {
     :advanced(path) => @note(:advanced(path))
     :finished(done) => {
       @note(:finished(done.path))
-      @tell_victims(done)
+      @tell_lenders(done)
       if done.is_orphan() { @adopt_or_advertise(done) }
     }
   }
@@ -248,12 +253,12 @@ pub fn Node.receive(edit self, packet: Packet) {
   match packet.message {
     :steal => @lend(packet.from)
     :grant(path, known) => {
-      for news in known { @learn(packet.from, packet.life, news) }
+      for news in known { @receive_result(packet.from, packet.life, news) }
       if @record_if_latest(packet, path) { @borrow(packet.from, path) }
     }
     :release(path) => if @record_if_latest(packet, path) { @end_loan(packet.from, path) }
     :results(outcomes, returned) => {
-      for news in outcomes.value { @learn(packet.from, packet.life, news) }
+      for news in outcomes.value { @receive_result(packet.from, packet.life, news) }
       @acknowledge(packet.from, outcomes.value, returned)
     }
     :confirm(paths) => for path in paths { @peers[packet.from].confirm(path) }
@@ -270,13 +275,13 @@ fn Node.receive_late(edit self, packet: Packet) {
     :grant(_, known) => for news in known {
       // Had the task been started and then abandoned, these would have been advertised again.
       if news.is_orphan() and not @board.is_settled(news.path) { @owe_everyone(news.path) }
-      @inherit(packet.from, packet.life, news)
+      @receive_late_result(packet.from, packet.life, news)
     }
     :results(outcomes, returned) => {
       for news in outcomes.value {
         invariant only_settled_work_ends(old self, self)
 
-        @inherit(packet.from, packet.life, news)
+        @receive_late_result(packet.from, packet.life, news)
       }
 
       @acknowledge(packet.from, outcomes.value, returned)

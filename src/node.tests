@@ -44,11 +44,11 @@ test "only an idle node steals, and it waits for the reply" {
 }
 
 test "a thief is granted the shallowest waiting task" {
-  var victim = new_node(0)
-  victim.wait(2)
-  victim.hear(1, :steal)
-  victim.hear(2, :steal)
-  expect victim.told(1) == [:grant([1], [])] and victim.told(2) == [:grant([0, 1], [])]
+  var lender = new_node(0)
+  lender.wait(2)
+  lender.hear(1, :steal)
+  lender.hear(2, :steal)
+  expect lender.told(1) == [:grant([1], [])] and lender.told(2) == [:grant([0, 1], [])]
 }
 
 test "a thief does a task once, and returns its result" {
@@ -65,11 +65,11 @@ test "a thief that has found other work gives a task back, and it waits again" {
   thief.hear(0, :grant([0], []))
   expect thief.told(0) == [:release([0])]
 
-  var victim = new_node(0)
-  victim.hear(1, :steal)
-  victim.hear(1, :release([0]))
-  victim.hear(2, :steal)
-  expect victim.told(2) == [:grant([0], [])]
+  var lender = new_node(0)
+  lender.hear(1, :steal)
+  lender.hear(1, :release([0]))
+  lender.hear(2, :steal)
+  expect lender.told(2) == [:grant([0], [])]
 }
 
 test "a repeat of a grant that was given back is ignored, but a new one isn't" {
@@ -87,20 +87,20 @@ test "a repeat of a grant that was given back is ignored, but a new one isn't" {
 }
 
 test "a repeat of a release doesn't end the task's next loan" {
-  var victim = new_node(0)
+  var lender = new_node(0)
   for _ in 0..2 {
-    victim.hear(1, :steal)
-    victim.hear(1, :release([0]))
+    lender.hear(1, :steal)
+    lender.hear(1, :release([0]))
   }
 
-  victim.hear(2, :steal)
-  expect victim.told(1) == List.filled(2, :grant([0], [])) and victim.told(2) == [:grant([1], [])]
+  lender.hear(2, :steal)
+  expect lender.told(1) == List.filled(2, :grant([0], [])) and lender.told(2) == [:grant([1], [])]
 }
 
 type Word = grant | release
 type Words = List<Word> where 1 <= it.size <= 6
 
-test "a thief follows its victim's last word on a task, however the words arrive" (
+test "a thief follows its lender's last word on a task, however the words arrive" (
   words: Words,
   seed: Int,
 ) {
@@ -141,9 +141,9 @@ test "a new result doesn't hurry an earlier one, whose confirmation may be on it
 }
 
 test "each copy of a result is confirmed, since the first confirmation may be lost" {
-  var victim = new_node(0)
-  for _ in 0..2 { victim.hear(1, results_for([[1]])) }
-  expect victim.output.packets.count(packet => packet.message == :confirm([[1]])) == 2
+  var lender = new_node(0)
+  for _ in 0..2 { lender.hear(1, results_for([[1]])) }
+  expect lender.output.packets.count(packet => packet.message == :confirm([[1]])) == 2
 }
 
 fn naming(path: TaskPath) -> List<Frozen<TaskPath>> { [Frozen.of(path)] }
@@ -157,40 +157,40 @@ fn Node.wait_hearing(edit self, ticks: Int, from: NodeId, heartbeat: Heartbeat) 
 }
 
 test "a loan lasts for as long as the thief says that it has the task" {
-  var victim = new_node(0)
-  victim.hear(1, :steal)
-  victim.wait_hearing(200, 1, Heartbeat { borrowed: naming([0]) })
-  expect victim.finished().all(path => path.starts_with([1]))
+  var lender = new_node(0)
+  lender.hear(1, :steal)
+  lender.wait_hearing(200, 1, Heartbeat { borrowed: naming([0]) })
+  expect lender.finished().all(path => path.starts_with([1]))
 
   // A claim to have lent the same task doesn't count.
-  victim.wait_hearing(200, 1, Heartbeat { lent: naming([0]) })
-  expect victim.output.events.has(:gave_up_on([0], 1)) and victim.board.is_settled([])
+  lender.wait_hearing(200, 1, Heartbeat { lent: naming([0]) })
+  expect lender.output.events.has(:gave_up_on([0], 1)) and lender.board.is_settled([])
 }
 
-test "a thief waits 8 round trips for a silent victim, and a victim or a survivor waits 12" {
-  var thief = new_node(1), victim = new_node(0)
+test "a thief waits 8 round trips for a silent lender, and a lender or a survivor waits 12" {
+  var thief = new_node(1), lender = new_node(0)
   thief.hear(0, :grant([1], []))
-  victim.hear(1, :steal)
+  lender.hear(1, :steal)
   thief.wait(16)
   expect thief.board.has_task([1])
   thief.wait(1)
   expect tasks_on(thief.board).is_empty()
 
   thief.wait(7)
-  victim.wait(24)
-  expect not thief.board.has_task([]) and not victim.output.events.has(:gave_up_on([0], 1))
+  lender.wait(24)
+  expect not thief.board.has_task([]) and not lender.output.events.has(:gave_up_on([0], 1))
   thief.wait(1)
-  victim.wait(1)
-  expect thief.board.has_task([]) and victim.output.events.has(:gave_up_on([0], 1))
+  lender.wait(1)
+  expect thief.board.has_task([]) and lender.output.events.has(:gave_up_on([0], 1))
 }
 
 test "only a task's own thief can renew or end its loan" {
-  var victim = new_node(0)
+  var lender = new_node(0)
   (thief, other) = each((1, 2), (2, 1))
-  victim.hear(thief, :steal)
-  victim.hear(other, :release([0]))
-  victim.wait_hearing(25, other, Heartbeat { borrowed: naming([0]) })
-  expect victim.output.events.has(:gave_up_on([0], thief))
+  lender.hear(thief, :steal)
+  lender.hear(other, :release([0]))
+  lender.wait_hearing(25, other, Heartbeat { borrowed: naming([0]) })
+  expect lender.output.events.has(:gave_up_on([0], thief))
 }
 
 test "an idle node asks only the peers that seem alive" {
@@ -221,7 +221,7 @@ test "a late grant of a task whose result was confirmed is ignored" {
   expect thief.told(0) == [results_for([[1, 1, 1, 1]])]
 }
 
-test "a thief whose victim falls silent stops, and releases its own thieves" {
+test "a thief whose lender falls silent stops, and releases its own thieves" {
   var thief = new_node(1)
   thief.hear(0, :grant([1], []))
   thief.hear(2, :steal)
@@ -241,7 +241,7 @@ test "a thief keeps a released task if it now has the parent too" {
   expect thief.board.is_settled([1, 1])
 }
 
-test "only the lowest-numbered survivor restarts the original problem" {
+test "of two survivors that have never crashed, only the lower restarts the original problem" {
   var first = new_node(1), second = new_node(2)
   first.wait_hearing(30, 2, Heartbeat {})
   second.wait_hearing(30, 1, Heartbeat {})
@@ -284,7 +284,7 @@ test "a node that comes back leaves the original problem where it is" {
   expect tasks_on(reborn.board).is_empty() and reborn.output.events.is_empty()
 }
 
-test "of two nodes with the original problem, the lower keeps it" {
+test "of two nodes that have the original problem and have never crashed, the lower keeps it" {
   var node = new_node(1)
   node.wait(26)
   node.hear(2, :heartbeat(Heartbeat { has_root: true }))
@@ -360,10 +360,10 @@ test "a restarted parent adopts an orphan, whether it came before or after the r
 }
 
 test "a grant carries the parts that are known, and the thief leaves them out" {
-  var victim = new_node(0), thief = new_node(1)
-  victim.hear(2, orphans_for([[0, 0], [1, 1]]))
-  victim.hear(1, :steal)
-  grant = victim.told(1)[0]
+  var lender = new_node(0), thief = new_node(1)
+  lender.hear(2, orphans_for([[0, 0], [1, 1]]))
+  lender.hear(1, :steal)
+  grant = lender.told(1)[0]
   expect grant == :grant([0], [outcome_of(primes, [0, 0]).orphaned()])
   thief.hear(0, grant)
   thief.wait(15)
@@ -371,12 +371,12 @@ test "a grant carries the parts that are known, and the thief leaves them out" {
 }
 
 test "an orphan that comes after a grant is passed on to the thief" {
-  var victim = new_node(0)
-  victim.hear(1, :steal)
+  var lender = new_node(0)
+  lender.hear(1, :steal)
   path: TaskPath = if each(true, false) { [0] } else { [0, 1] }
-  victim.hear(2, orphans_for([path]))
-  victim.wait(1)
-  expect victim.told(1) == [:grant([0], []), orphans_for([path])]
+  lender.hear(2, orphans_for([path]))
+  lender.wait(1)
+  expect lender.told(1) == [:grant([0], []), orphans_for([path])]
 }
 
 test "a thief that already has the result returns it without working" {
@@ -452,7 +452,7 @@ test "a thief that abandons a task gives back the parts of it that it stole back
   expect thief.told(2) == [:release([1, 1, 0, 1])] and tasks_on(thief.board).is_empty()
 }
 
-test "a thief that's told its task's result passes it to the victim, until that's confirmed" {
+test "a thief that's told its task's result passes it to the lender, until that's confirmed" {
   var thief = new_node(1)
   thief.hear(0, :grant([1, 1], []))
   path: TaskPath = if each(true, false) { [1, 1] } else { [1] }
@@ -528,16 +528,16 @@ test "a late result with no parent here reaches a restarted parent on a third no
 }
 
 test "a late result that's returned to its living parent isn't salvage, and isn't sent back" {
-  var victim = new_node(0)
-  victim.hear(1, :steal)
-  victim.hear(1, :heartbeat(Heartbeat {}), life: 1)
-  for _ in 0..2 { victim.hear(1, results_for([[0]])) }
-  victim.wait(40)
-  expect victim.news_sent() == List.filled(2, (1, :confirm([[0]])))
-  expect victim.finished().size == 16 and victim.board.result_of([])?.salvaged == 0
+  var lender = new_node(0)
+  lender.hear(1, :steal)
+  lender.hear(1, :heartbeat(Heartbeat {}), life: 1)
+  for _ in 0..2 { lender.hear(1, results_for([[0]])) }
+  lender.wait(40)
+  expect lender.news_sent() == List.filled(2, (1, :confirm([[0]])))
+  expect lender.finished().size == 16 and lender.board.result_of([])?.salvaged == 0
 }
 
-test "a late result for a borrowed task goes to the victim, and isn't salvage" {
+test "a late result for a borrowed task goes to the lender, and isn't salvage" {
   var thief = new_node(1)
   thief.hear(0, :grant([1, 1], []))
   thief.hear(2, :heartbeat(Heartbeat {}), life: 1)
@@ -548,18 +548,18 @@ test "a late result for a borrowed task goes to the victim, and isn't salvage" {
 }
 
 test "a node that has come back and stolen the same task is sent its own late result" {
-  var victim = new_node(0)
+  var lender = new_node(0)
   if each(true, false) {
-    victim.hear(1, :steal, life: 1)
+    lender.hear(1, :steal, life: 1)
   } else {
     // It asked before its crash, and the grant reached it afterwards.
-    victim.hear(1, :steal)
-    victim.hear(1, :heartbeat(Heartbeat { borrowed: naming([0]) }), life: 1)
+    lender.hear(1, :steal)
+    lender.hear(1, :heartbeat(Heartbeat { borrowed: naming([0]) }), life: 1)
   }
 
-  victim.hear(1, results_for([[0]]))
-  victim.wait(1)
-  expect victim.told(1) == [:grant([0], []), results_of([outcome_of(primes, [0])], [])]
+  lender.hear(1, results_for([[0]]))
+  lender.wait(1)
+  expect lender.told(1) == [:grant([0], []), results_of([outcome_of(primes, [0])], [])]
 }
 
 test "a late result doesn't orphan what its sender has been entrusted with since" {

@@ -40,8 +40,7 @@ pub fn Peer.confirm(edit self, top: TaskPath) {
   if outbox.value.is_empty() { @outbox = none }
 }
 
-// Returns the results that should be sent now. It's inline since every tick asks this of every
-// peer.
+// Returns the results that should be sent now. It's inline, as each tick calls it for each peer.
 pub inline fn Peer.take_due(
   edit self,
   results: Results,

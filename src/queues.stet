@@ -1,11 +1,12 @@
-// The tasks that a node could turn to next, each line in order of depth and then of creation.
+// The tasks that a node could turn to next. Each kind has a queue, in order of Slot.
 import sorted { SortedMap }
 import ./task_path { TaskPath }
 
 // Those that can finish now, and the waiting ones of either size.
-pub type Line = ready | large | small
+pub type Kind = ready | large | small
 
-pub data Slot { line: Line, depth: Int, created: Int }
+// A task's place in its queue, which goes by `depth` and then by `created`. Task.slot chooses it.
+pub data Slot { kind: Kind, depth: Int, created: Int }
 
 type Queue = SortedMap<(Int, Int), TaskPath>
 
@@ -15,7 +16,7 @@ pub type Queues { ready: Queue, large: Queue, small: Queue }
 pub spec fn Queues.holds(self, slot: Slot, path: TaskPath) -> Bool {
   opaque
 
-  @of(slot.line).get((slot.depth, slot.created)) == path
+  @of(slot.kind).get((slot.depth, slot.created)) == path
 }
 
 spec fn changes_only(before: Queues, after: Queues, slot: Slot) -> Bool {
@@ -34,8 +35,8 @@ pub fn Queues.new() -> Queues {
   Queues { ready: SortedMap.new(), large: SortedMap.new(), small: SortedMap.new() }
 }
 
-fn Queues.of(self, line: Line) -> edit Queue {
-  match line {
+fn Queues.of(self, kind: Kind) -> edit Queue {
+  match kind {
     :ready => @ready
     :large => @large
     :small => @small
@@ -46,42 +47,42 @@ pub fn Queues.put(edit self, slot: Slot, path: [Int]) {
   claim every other: TaskPath { @holds(slot, other) == (other == path) }
   claim changes_only(old self, self, slot)
 
-  _ = @of(slot.line).put((slot.depth, slot.created), path)
+  _ = @of(slot.kind).put((slot.depth, slot.created), path)
 }
 
 pub fn Queues.remove(edit self, slot: Slot) {
   claim every path: TaskPath { not @holds(slot, path) }
   claim changes_only(old self, self, slot)
 
-  _ = @of(slot.line).remove((slot.depth, slot.created))
+  _ = @of(slot.kind).remove((slot.depth, slot.created))
 }
 
-// Returns the first created of a line's shallowest tasks.
-pub fn Queues.first(self, line: Line) -> (Slot, [Int])? {
-  claim if result is some((slot, path)) { slot.line == line and @holds(slot, path) }
+// Returns the first created of a queue's shallowest tasks.
+pub fn Queues.first(self, kind: Kind) -> (Slot, [Int])? {
+  claim if result is some((slot, path)) { slot.kind == kind and @holds(slot, path) }
   claim every other: Slot {
     every path: TaskPath {
-      if other.line == line and @holds(other, path) {
+      if other.kind == kind and @holds(other, path) {
         result is some((slot, _)) and slot.depth <= other.depth
       }
     }
   }
 
-  first = try @of(line).first()
-  (Slot { line, depth: first.key.0, created: first.key.1 }, first.value)
+  first = try @of(kind).first()
+  (Slot { kind, depth: first.key.0, created: first.key.1 }, first.value)
 }
 
-// Returns the first created of a line's deepest tasks.
-pub fn Queues.first_deepest(self, line: Line) -> (Slot, [Int])? {
-  claim if result is some((slot, path)) { slot.line == line and @holds(slot, path) }
+// Returns the first created of a queue's deepest tasks.
+pub fn Queues.first_deepest(self, kind: Kind) -> (Slot, [Int])? {
+  claim if result is some((slot, path)) { slot.kind == kind and @holds(slot, path) }
   claim every other: Slot {
     every path: TaskPath {
-      if other.line == line and @holds(other, path) { result is not none }
+      if other.kind == kind and @holds(other, path) { result is not none }
     }
   }
 
-  depth = (try @of(line).last()).key.0
-  var deepest = @of(line).iter().at_least((depth, Int.min_value()))
+  depth = (try @of(kind).last()).key.0
+  var deepest = @of(kind).iter().at_least((depth, Int.min_value()))
   first = try deepest.next()
-  (Slot { line, depth: first.key.0, created: first.key.1 }, first.value)
+  (Slot { kind, depth: first.key.0, created: first.key.1 }, first.value)
 }

@@ -8,7 +8,7 @@ import ./task_path { show }
 pub fn describe(calculation: Calculation, entry: Entry) -> Text? {
   deed = match entry.event {
     :advanced(_) | :finished(_) => return none
-    :stole(path, victim) => "stole {label(calculation, path)} from node {victim}"
+    :stole(path, lender) => "stole {label(calculation, path)} from node {lender}"
     :gave_up_on(path, thief) =>
       "took back {label(calculation, path)}, with no word of it from node {thief}"
     :advertised(top, results, tasks) => "advertised {results.with_noun("result", "results")} within {label(calculation, top)} ({count_tasks(tasks)})"

@@ -1,11 +1,11 @@
 // How a node notices that a peer has died or a message was lost, and restarts the work.
 part of node
 
-// A heartbeat goes out once in each round trip. A thief gives up on its victim after this many.
+// A heartbeat goes out once in each round trip. A thief gives up on its lender after this many.
 const thief_patience = 8
 
-// A victim waits longer, so that what a dead thief left behind has been dealt with first.
-const victim_patience = 12
+// A lender waits longer, so that what a dead thief left behind has been dealt with first.
+const lender_patience = 12
 
 fn Node.send_heartbeat(edit self, to: NodeId) {
   heartbeat = Heartbeat {
@@ -34,7 +34,7 @@ fn Node.hear_heartbeat(edit self, from: NodeId, heartbeat: Heartbeat) {
 fn Node.expire_loans(edit self) {
   for loan in @borrowed.end_older_than(@ago(thief_patience)) { @abandon(loan.path.value) }
 
-  for loan in @lent.end_older_than(@ago(victim_patience)) {
+  for loan in @lent.end_older_than(@ago(lender_patience)) {
     @board.take_back(loan.path.value)
     @note(:gave_up_on(loan.path.value, loan.peer))
   }
@@ -52,9 +52,9 @@ fn Node.welcome_back(edit self, id: NodeId, life: Int) {
   for path in @board.results.orphan_paths() { @peers[id].owe(path) }
 }
 
-// Nobody lent the original problem, so the steadiest survivor stands in for its victim.
+// Nobody lent the original problem, so the steadiest survivor stands in for its lender.
 fn Node.should_take_over(self) -> Bool {
-  if @root_heard_at >= @ago(victim_patience) or @board.has_task([]) { return false }
+  if @root_heard_at >= @ago(lender_patience) or @board.has_task([]) { return false }
   for id in 0..@peers.size {
     if id != @id and @seems_alive(id) and @defers_to(id) { return false }
   }

@@ -44,13 +44,13 @@ fn Node.advertise_entrusted(edit self, dead: NodeId) {
 
 // Records a result whose sender has already been welcomed back, and does for it what the welcome
 // would have done. What the sender has been entrusted with in its new life is left alone.
-fn Node.inherit(edit self, from: NodeId, life: Int, news: Outcome) {
+fn Node.receive_late_result(edit self, from: NodeId, life: Int, news: Outcome) {
   claim @board.results.settles(news.path)
   claim only_settled_work_ends(old self, self) and heard_from_nobody(old self, self)
 
   if @board.is_settled(news.path) { return }
   is_borrowed = @borrowed.all.any(loan => loan.path.value == news.path)
-  @learn(from, life, news)
+  @receive_result(from, life, news)
   if news.is_orphan() {
     @peers[from].owe(news.path)
   } else if not is_borrowed {  // A borrowed task's result goes to its living parent.

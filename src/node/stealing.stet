@@ -16,8 +16,8 @@ fn Node.try_to_steal(edit self) {
 
   others =
     List.filled_by(@charter.node_count, id => id).filter(id => id != @id and @seems_alive(id))
-  victim = @rng.choice(others) else return
-  @send(victim, :steal)
+  peer = @rng.choice(others) else return
+  @send(peer, :steal)
   @next_steal = @now + @charter.round_trip
 }
 
@@ -38,21 +38,21 @@ fn Node.lend(edit self, thief: NodeId) {
 }
 
 // A stolen task is started at once, so it can't be stolen again and go around in a circle.
-fn Node.borrow(edit self, victim: NodeId, path: TaskPath) {
+fn Node.borrow(edit self, lender: NodeId, path: TaskPath) {
   // A node that's partway through finishing a task accepts no other.
   claim if old @board.finishing is not none {
     identical(@board, old @board) and @borrowed.all == old @borrowed.all
   }
 
-  // The victim took the task back for want of news, and has lent it here again.
-  if @borrowed.has(path, victim) or @peers[victim].was_returned(path) { return }
-  if @board.is_settled(path) { return @peers[victim].return_result(path) }
+  // The lender took the task back for want of news, and has lent it here again.
+  if @borrowed.has(path, lender) or @peers[lender].was_returned(path) { return }
+  if @board.is_settled(path) { return @peers[lender].return_result(path) }
   is_busy = not @board.is_idle()
   if is_busy { @turned_down += 1 }
-  if is_busy or @board.has_task(path) { return @send(victim, :release(path)) }
+  if is_busy or @board.has_task(path) { return @send(lender, :release(path)) }
 
-  @borrowed.open(path, victim, @peers[victim].life, @now)
-  @note(:stole(path, victim))
+  @borrowed.open(path, lender, @peers[lender].life, @now)
+  @note(:stole(path, lender))
   @board.start(path)
   @adopt_children(path)
   @next_steal = @now
@@ -63,8 +63,8 @@ fn Node.end_loan(edit self, peer: NodeId, path: TaskPath) {
   if @borrowed.end(path, peer) { @abandon(path) }
 }
 
-// Records a result that a peer sent in the given life.
-fn Node.learn(edit self, from: NodeId, life: Int, news: Outcome) {
+// Records a result that a peer sent in the given life, and tells the nodes that need it.
+fn Node.receive_result(edit self, from: NodeId, life: Int, news: Outcome) {
   claim @board.results.settles(news.path)
   claim only_settled_work_ends(old self, self) and heard_from_nobody(old self, self)
 
@@ -74,9 +74,9 @@ fn Node.learn(edit self, from: NodeId, life: Int, news: Outcome) {
   is_spare = not news.is_orphan() and not has_parent and life == @peers[from].life
   if is_spare { @peers[from].keep_spare(news.path) }
 
-  @board.learn(news)
+  @board.record_if_new(news)
   @tell_thieves(from, life, news)
-  @tell_victims(news)
+  @tell_lenders(news)
 }
 
 // Spares this node's thieves the work that a new result covers. A result that isn't an orphan, and
@@ -108,7 +108,7 @@ fn Node.tell_thieves(edit self, from: NodeId, life: Int, news: Outcome) {
 }
 
 // Sends a new result to the nodes that are waiting for it.
-fn Node.tell_victims(edit self, news: Outcome) {
+fn Node.tell_lenders(edit self, news: Outcome) {
   proved require @board.results.settles(news.path)
   claim only_settled_loans_end(old @borrowed.all, @borrowed.all, @board.results)
 
