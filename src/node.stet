@@ -1,5 +1,5 @@
 // The rules that every node follows. A node sees only its own clock and the packets that reach it.
-part node/stealing, node/failures, node/orphans
+part node/stealing, node/failures, node/orphans, node/late
 
 import random
 import ./agenda { adds_no_task, has_lendable, is_lendable, is_shallowest_lendable, none_shallower }
@@ -183,14 +183,13 @@ fn Node.work(edit self) {
     :finished(done) => {
       @note(:finished(done.path))
       @tell_lenders(done)
-      if done.is_orphan() { @adopt_or_advertise(done) }
+      if done.is_orphan() { @broadcast_finished_orphan(done) }
     }
   }
 }
 
 pub fn Node.receive(edit self, packet: Packet) {
   spec known_life = (old @peers)[packet.from].life
-  spec is_request = packet.message is :steal and packet.life >= known_life
 
   // Every result that arrives is known from then on, whatever has happened to its sender.
   claim match packet.message {
@@ -199,20 +198,26 @@ pub fn Node.receive(edit self, packet: Packet) {
     else => true
   }
 
-  // A request to steal gets one grant, of a shallowest waiting task, unless those are all small.
-  // Nothing else gets any.
-  claim if is_request and packet.life == known_life and has_lendable(old @board.tasks) {
-    new_grant(old @output, @output, packet.from) is some(:grant(granted, _))
-      and is_shallowest_lendable(old @board.tasks, granted)
+  // The next three claims say who gets a grant, and each packet falls under just one of them.
+  // Anything but a request to steal gets none, and nor does a late request.
+  claim if packet.message is not :steal or packet.life < known_life {
+    grants_in(@output) == grants_in(old @output)
   }
 
-  claim if not is_request or (packet.life == known_life and not has_lendable(old @board.tasks)) {
-    grants_in(@output) == grants_in(old @output)
+  // An ordinary request gets one grant, of a shallowest waiting task, unless those are all small.
+  claim if packet.message is :steal and packet.life == known_life {
+    match new_grant(old @output, @output, packet.from) {
+      some(:grant(granted, _)) =>
+        is_shallowest_lendable(old @board.tasks, granted) and none_shallower(@board.tasks, granted)
+      else => not has_lendable(old @board.tasks)
+        and not has_lendable(@board.tasks)
+        and grants_in(@output) == grants_in(old @output)
+    }
   }
 
   // If the request shows that the thief has crashed, what was borrowed from it is dropped first.
   // The grant is then the shallowest of the rest.
-  claim if is_request {
+  claim if packet.message is :steal and packet.life > known_life {
     match new_grant(old @output, @output, packet.from) {
       some(:grant(granted, _)) =>
         is_lendable(old @board.tasks, granted) and none_shallower(@board.tasks, granted)
@@ -263,30 +268,6 @@ pub fn Node.receive(edit self, packet: Packet) {
     }
     :confirm(paths) => for path in paths { @peers[packet.from].confirm(path) }
     :heartbeat(heartbeat) => @hear_heartbeat(packet.from, heartbeat)
-  }
-}
-
-// What a peer said before it crashed may no longer be true, as when it confirmed a result. But the
-// results that it sent are still right.
-fn Node.receive_late(edit self, packet: Packet) {
-  claim only_settled_work_ends(old self, self) and heard_from_nobody(old self, self)
-
-  match packet.message {
-    :grant(_, known) => for news in known {
-      // Had the task been started and then abandoned, these would have been advertised again.
-      if news.is_orphan() and not @board.is_settled(news.path) { @owe_everyone(news.path) }
-      @receive_late_result(packet.from, packet.life, news)
-    }
-    :results(outcomes, returned) => {
-      for news in outcomes.value {
-        invariant only_settled_work_ends(old self, self)
-
-        @receive_late_result(packet.from, packet.life, news)
-      }
-
-      @acknowledge(packet.from, outcomes.value, returned)
-    }
-    :steal | :release(_) | :confirm(_) | :heartbeat(_) => {}
   }
 }
 

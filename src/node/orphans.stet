@@ -42,30 +42,15 @@ fn Node.advertise_entrusted(edit self, dead: NodeId) {
   }
 }
 
-// Records a result whose sender has already been welcomed back, and does for it what the welcome
-// would have done. What the sender has been entrusted with in its new life is left alone.
-fn Node.receive_late_result(edit self, from: NodeId, life: Int, news: Outcome) {
-  claim @board.results.settles(news.path)
-  claim only_settled_work_ends(old self, self) and heard_from_nobody(old self, self)
-
-  if @board.is_settled(news.path) { return }
-  is_borrowed = @borrowed.all.any(loan => loan.path.value == news.path)
-  @receive_result(from, life, news)
-  if news.is_orphan() {
-    @peers[from].owe(news.path)
-  } else if not is_borrowed {  // A borrowed task's result goes to its living parent.
-    @advertise_if_parentless(news.path)
-  }
-}
-
-// Finds a parent for the result of a task that this node carried on with after abandoning it.
-fn Node.adopt_or_advertise(edit self, orphan: Outcome) {
-  claim (old @board).has_parent_of(orphan.path) or @has_advertised(orphan.path)
-  claim if (old @board).result_of(orphan.path) is not none { @owes_everyone(orphan.path) }
+// Sends every other node the result of a task that this one carried on with after abandoning it.
+// If the parent has been restarted here it adopts the result, but others may be working on it too.
+fn Node.broadcast_finished_orphan(edit self, orphan: Outcome) {
+  proved require @board.results.has(orphan.path)
+  claim @owes_everyone(orphan.path)
 
   if @board.has_parent_of(orphan.path) {
     @note(:adopted([orphan.path], orphan.tasks))
-    @owe_everyone(orphan.path)  // Another node may be working on it too.
+    @owe_everyone(orphan.path)
   } else {
     @advertise(orphan.path)
   }
