@@ -188,7 +188,7 @@ fn play_against_adversary(
 
   // One machine needs a tick to split each task, and its cost. The rest allows for timeouts.
   for _ in 0..count_tasks(calculation) + add_up_costs(calculation) + 100 {
-    if game.nodes.any(node => node.board.is_settled([])) { break }
+    if game.nodes.any(node => node.board.results.is_settled([])) { break }
     game.play_fair()
   }
 
@@ -196,7 +196,7 @@ fn play_against_adversary(
 }
 
 fn Game.expect_answer(self) {
-  answers = @nodes.filter_map(node => node.board.result_of([])?.answer.value)
+  answers = @nodes.filter_map(node => node.board.results.get([])?.answer.value)
   expect not answers.is_empty() and answers.all(answer => answer == run_alone(@charter.calculation))
 }
 
@@ -218,7 +218,7 @@ test "the answer comes while one node stays up, though the others never stop cra
   survivor = rng.below(node_count)
   setbacks = game.lives[survivor] + 3 + count_tasks(job)
   for tick in 1..=setbacks * 100 + add_up_costs(job) {
-    if game.nodes.any(node => node.board.is_settled([])) { break }
+    if game.nodes.any(node => node.board.results.is_settled([])) { break }
     for id in 0..node_count {
       if id != survivor and tick % lifespans[id] == 0 { game.crash(id) }
     }
@@ -258,7 +258,7 @@ test "while every parent is alive and heard from, no tick is spent in vain" (
 
 fn play_with_harmless_loss(calculation: Calculation, loss: Percent, seed: Int) {
   var game = Game(calculation), rng = random.new(seed)
-  while not game.nodes[0].board.is_settled([]) {
+  while not game.nodes[0].board.results.is_settled([]) {
     game.in_flight =
       game.in_flight.filter(packet => game.is_vital(packet) or rng.below(100) >= loss)
     game.play_fair()

@@ -89,7 +89,7 @@ fn Desk.collect(edit self, finished: TaskPath? = none) {
     }
   }
 
-  @ledger.retain((path, _) => @node.board.result_of(path) is not none)
+  @ledger.retain((path, _) => @node.board.results.get(path) is not none)
   for packet in output.packets { @letters.push(Letter { packet, ledger: @ledger }) }
   @events += output.events
 }

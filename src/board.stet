@@ -1,4 +1,5 @@
 // What one node has in memory: the tasks that it hasn't finished, and the results that it knows.
+// Other modules put their questions about results to `results`, which only the board can change.
 import ./agenda { Agenda, has_lendable, is_shallowest_lendable }
 import ./calculation { Calculation, is_below }
 import ./job { TaskSize }
@@ -84,14 +85,6 @@ pub fn Board.new(calculation: Calculation, min_steal: TaskSize = 1) -> Board {
   Board { calculation, min_steal }
 }
 
-pub fn Board.result_of(self, path: TaskPath) -> read Outcome? { @results.get(path) }
-
-pub fn Board.is_settled(self, path: TaskPath) -> Bool {
-  claim result == @results.settles(path)
-
-  @results.covering(path) is not none
-}
-
 pub fn Board.has_task(self, path: TaskPath) -> Bool { @tasks.get(path) is not none }
 
 // Splits a task. Only the children that have no result, and aren't in hand already, have to wait.
@@ -99,7 +92,7 @@ pub fn Board.start(edit self, path: TaskPath) {
   proved require not @results.settles(path)
 
   var unknown = List.filled_by(@calculation.width(path), index => task_path.child(path, index))
-  unknown.retain(child => @result_of(child) is none)
+  unknown.retain(child => @results.get(child) is none)
   prove every child in unknown { child[..child.size - 1] == path and not @results.has(child) }
   prove every child in unknown { not @results.settles(child) }
   @tasks.create(path, :split, @calculation.is_smaller_than(path, @min_steal), missing: unknown.size)
@@ -120,7 +113,7 @@ pub fn Board.record_if_new(edit self, news: Outcome) {
   require news.calculation == @calculation
   claim @results.settles(news.path)
 
-  if not @is_settled(news.path) { @record(news) }
+  if not @results.is_settled(news.path) { @record(news) }
 }
 
 fn Board.record(edit self, take news: Outcome) {
@@ -246,7 +239,7 @@ fn Board.results_of_children(self, parent: TaskPath) -> List<Outcome> {
   var children = List<Outcome>()
   for index in 0..@calculation.width(parent) {
     child = task_path.child(parent, index)
-    children.push(@result_of(child) else panic("a ready task's children have results"))
+    children.push(@results.get(child) else panic("a ready task's children have results"))
   }
 
   children

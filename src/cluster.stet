@@ -66,7 +66,7 @@ pub fn run(setup: Setup, watch: fn(Entry)) -> Summary {
   loop {
     cluster.skip_blackout()
     cluster.tick(watch)
-    if cluster.outcome(setup.calculation) is some(outcome) {
+    if cluster.outcome() is some(outcome) {
       Cluster { now, steals, computed, spent, network, .. } = cluster
       return Summary { outcome, ticks: now, steals, computed, spent, traffic: network.traffic }
     }
@@ -138,13 +138,13 @@ fn Cluster.skip_blackout(edit self) {
 }
 
 // Returns the result of the original problem, if any node has it.
-fn Cluster.outcome(self, calculation: Calculation) -> Outcome? {
-  claim if result is some(whole) { whole.calculation == calculation and whole.path == [] }
+fn Cluster.outcome(self) -> Outcome? {
+  claim if result is some(whole) { whole.calculation == @setup.calculation and whole.path == [] }
 
   for machine in @machines {
     node = machine.node else continue
     whole = node.board.results.whole() else continue
-    if whole.calculation != calculation { panic("every node has the same calculation") }
+    if whole.calculation != @setup.calculation { panic("every node has the same calculation") }
     return whole
   }
 

@@ -57,6 +57,12 @@ pub fn Results.whole(self) -> read Outcome? {
 // Returns the result of a task, or of one that it's part of.
 pub fn Results.covering(self, path: TaskPath) -> read Outcome? { @by_path.covering(path)?.outcome }
 
+pub fn Results.is_settled(self, path: TaskPath) -> Bool {
+  claim result == @settles(path)
+
+  @covering(path) is not none
+}
+
 pub fn Results.paths_within(self, top: TaskPath) -> List<TaskPath> { @by_path.paths_within(top) }
 
 // This looks at every result, but it's needed only when a peer comes back.

@@ -164,7 +164,7 @@ test "a loan lasts for as long as the thief says that it has the task" {
 
   // A claim to have lent the same task doesn't count.
   lender.wait_hearing(200, 1, Heartbeat { lent: naming([0]) })
-  expect lender.output.events.has(:gave_up_on([0], 1)) and lender.board.is_settled([])
+  expect lender.output.events.has(:gave_up_on([0], 1)) and lender.board.results.is_settled([])
 }
 
 test "a thief waits 8 round trips for a silent lender, and a lender or a survivor waits 12" {
@@ -238,7 +238,7 @@ test "a thief keeps a released task if it now has the parent too" {
   thief.hear(0, :release([1, 1, 1]), number: 1)
   thief.hear(2, results_for([[1, 1, 1, 0], [1, 1, 1, 1]]))
   thief.wait(10)
-  expect thief.board.is_settled([1, 1])
+  expect thief.board.results.is_settled([1, 1])
 }
 
 test "of two survivors that have never crashed, only the lower restarts the original problem" {
@@ -367,7 +367,8 @@ test "a grant carries the parts that are known, and the thief leaves them out" {
   expect grant == :grant([0], [outcome_of(primes, [0, 0]).orphaned()])
   thief.hear(0, grant)
   thief.wait(15)
-  expect thief.board.is_settled([0]) and thief.finished().all(path => not path.starts_with([0, 0]))
+  expect thief.board.results.is_settled([0])
+    and thief.finished().all(path => not path.starts_with([0, 0]))
 }
 
 test "an orphan that comes after a grant is passed on to the thief" {
@@ -426,7 +427,7 @@ test "a returned result whose parent is here too is no orphan, until that parent
   node.wait(8)
   node.hear(0, :grant([1, 1, 0], []))
   node.hear(0, :steal, life: 1)
-  expect node.board.result_of([1, 1, 0])?.salvaged == 0
+  expect node.board.results.get([1, 1, 0])?.salvaged == 0
 
   node.hear(2, :release([1, 1]), number: 1)
   node.wait(1)
@@ -510,7 +511,7 @@ test "a result is kept, confirmed and passed on alike, before or after its sende
   late.hear(2, :heartbeat(Heartbeat {}), life: 1)
   late.hear(2, message)
   late.wait(1)
-  expect late.board.is_settled([1, 1, 0])
+  expect late.board.results.is_settled([1, 1, 0])
     and late.board.results.within([]) == early.board.results.within([])
   expect early.news_sent().all(sent => late.news_sent().has(sent))
 }
@@ -524,7 +525,7 @@ test "a late result with no parent here reaches a restarted parent on a third no
   node.wait(1)
   for message in node.told(0) { third.hear(1, message) }
   third.wait(40)
-  expect third.finished().size == 16 and third.board.result_of([])?.salvaged == 15
+  expect third.finished().size == 16 and third.board.results.get([])?.salvaged == 15
 }
 
 test "a late result that's returned to its living parent isn't salvage, and isn't sent back" {
@@ -534,7 +535,7 @@ test "a late result that's returned to its living parent isn't salvage, and isn'
   for _ in 0..2 { lender.hear(1, results_for([[0]])) }
   lender.wait(40)
   expect lender.news_sent() == List.filled(2, (1, :confirm([[0]])))
-  expect lender.finished().size == 16 and lender.board.result_of([])?.salvaged == 0
+  expect lender.finished().size == 16 and lender.board.results.get([])?.salvaged == 0
 }
 
 test "a late result for a borrowed task goes to the lender, and isn't salvage" {
@@ -676,7 +677,7 @@ test "a parent that's restarted here doesn't lend the task that's being finished
     == [:grant([0], []), :grant([2], [])]
   node.wait(22)
   expect node.output.events.last_items(2) == [:finished([1]), :adopted([[1]], 3)]
-  expect node.ticks_spent_on([1]) == 50 and node.board.result_of([1])?.salvaged == 3
+  expect node.ticks_spent_on([1]) == 50 and node.board.results.get([1])?.salvaged == 3
 
   // The others are sent it too, until they confirm it.
   _ = node.take_output()
@@ -705,7 +706,7 @@ test "a node that leaves the original problem while finishing it says so once, a
   expect node.output.packets.all(
     packet => packet.message is not :heartbeat(Heartbeat { has_root: true, .. })
   )
-  expect node.board.result_of([]) is some(whole) and whole.is_orphan()
+  expect node.board.results.get([]) is some(whole) and whole.is_orphan()
 }
 
 test "a thief lends no small part of its task, and doesn't reply, in any life" {

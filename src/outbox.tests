@@ -13,7 +13,7 @@ test "an outbox sends what a plain list would, however the results change betwee
   var due_at = Map<TaskPath, Int>()
   for now in 1..100 {
     path = List.filled_by(4 - rng.below(10) / 4, _ => rng.below(2))
-    is_settled = results.covering(path) is not none
+    is_settled = results.is_settled(path)
     match rng.below(8) {
       0 | 1 => if not is_settled { results.add(outcome_of(calculation, path)) }
       2 => if results.get(path) is not none { _ = results.mark_orphan(path) }

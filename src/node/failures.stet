@@ -69,7 +69,7 @@ fn Node.defers_to(self, id: NodeId) -> Bool { rank(id, @peers[id].life) < rank(@
 fn rank(id: NodeId, crashes: Int) -> (Int, NodeId) { (max(crashes - 1, 0), id) }
 
 fn Node.take_over(edit self) {
-  if @board.is_settled([]) { return }
+  if @board.results.is_settled([]) { return }
   @note(:took_over_root)
   @board.start([])
   @adopt_children([])

@@ -27,7 +27,7 @@ fn Node.receive_late_result(edit self, packet: Packet, news: Outcome) {
   claim @board.results.settles(news.path)
   claim only_settled_work_ends(old self, self) and heard_from_nobody(old self, self)
 
-  if @board.is_settled(news.path) { return }
+  if @board.results.is_settled(news.path) { return }
   is_borrowed = @borrowed.all.any(loan => loan.path.value == news.path)
   @receive_result(packet.from, packet.life, news)
   if not news.is_orphan() {

@@ -57,7 +57,7 @@ fn Node.broadcast_finished_orphan(edit self, orphan: Outcome) {
 }
 
 fn Node.advertise_if_parentless(edit self, path: TaskPath) {
-  known = @board.result_of(path) else return  // It has become part of a larger result.
+  known = @board.results.get(path) else return  // It has become part of a larger result.
   if not known.is_orphan() and not @board.has_parent_of(path) { @advertise(path) }
 }
 

@@ -46,7 +46,7 @@ fn Node.borrow(edit self, lender: NodeId, path: TaskPath) {
 
   // The lender took the task back for want of news, and has lent it here again.
   if @borrowed.has(path, lender) or @peers[lender].was_returned(path) { return }
-  if @board.is_settled(path) { return @peers[lender].return_result(path) }
+  if @board.results.is_settled(path) { return @peers[lender].return_result(path) }
   is_busy = not @board.is_idle()
   if is_busy { @turned_down += 1 }
   if is_busy or @board.has_task(path) { return @send(lender, :release(path)) }
@@ -68,7 +68,7 @@ fn Node.receive_result(edit self, from: NodeId, life: Int, news: Outcome) {
   claim @board.results.settles(news.path)
   claim only_settled_work_ends(old self, self) and heard_from_nobody(old self, self)
 
-  if @board.is_settled(news.path) { return }
+  if @board.results.is_settled(news.path) { return }
   has_parent = @board.has_parent_of(news.path)
   if news.is_orphan() and has_parent { @note(:adopted([news.path], news.tasks)) }
   is_spare = not news.is_orphan() and not has_parent and life == @peers[from].life
