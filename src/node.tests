@@ -1,10 +1,27 @@
 // Each test plays a node's peers by hand.
 import ./helpers { from_file, outcome_of, tasks_on }
 
+// A node runs this unless a test gives it another calculation.
 const primes = Calculation.primes(16)
 
-fn new_node(id: NodeId) -> Node {
-  Node(id, 0, Charter { calculation: primes, node_count: 3, round_trip: 2 }, random.new(1))
+// /1/0 takes long enough for any timeout, and so does /1 once its children are done.
+fn slow_job() -> Calculation {
+  from_file("""
+    top = join quick pair quick cost=50
+    pair = sum slow quick cost=50
+    slow = 2 cost=50
+    quick = 1
+    """)
+}
+
+// One of three nodes, for which a round trip is two ticks.
+fn new_node(
+  id: NodeId,
+  calculation: Calculation = primes,
+  life: Int = 0,
+  min_steal: TaskSize = 1,
+) -> Node {
+  Node(id, life, Charter { calculation, node_count: 3, round_trip: 2, min_steal }, random.new(1))
 }
 
 // A grant or a release counts as a repeat unless it has a number that its sender hasn't used.
@@ -14,6 +31,14 @@ fn Node.hear(edit self, from: NodeId, message: Message, life: Int = 0, number: I
 
 fn Node.wait(edit self, ticks: Int) {
   for _ in 0..ticks { @tick() }
+}
+
+// Lets time pass while a peer sends the same heartbeat.
+fn Node.wait_hearing(edit self, ticks: Int, from: NodeId, heartbeat: Heartbeat) {
+  for _ in 0..ticks {
+    @hear(from, :heartbeat(heartbeat))
+    @tick()
+  }
 }
 
 // Returns what it has told one peer since the last call, apart from routine messages.
@@ -27,6 +52,10 @@ fn Node.finished(self) -> List<TaskPath> {
   @output.events.filter_map(event => if event is :finished(path) { path } else { none })
 }
 
+fn Node.ticks_spent_on(self, path: TaskPath) -> Int {
+  @output.events.count(event => event == :advanced(path) or event == :finished(path))
+}
+
 fn results_of(outcomes: List<Outcome>, returned: List<TaskPath>) -> Message {
   :results(Frozen.of(outcomes), returned)
 }
@@ -34,6 +63,12 @@ fn results_of(outcomes: List<Outcome>, returned: List<TaskPath>) -> Message {
 fn results_for(paths: [TaskPath]) -> Message {
   results_of(paths.map(path => outcome_of(primes, path)), paths)
 }
+
+fn orphans_for(paths: [TaskPath], calculation: Calculation = primes) -> Message {
+  results_of(paths.map(path => outcome_of(calculation, path).orphaned()), [])
+}
+
+fn naming(path: TaskPath) -> List<Frozen<TaskPath>> { [Frozen.of(path)] }
 
 test "only an idle node steals, and it waits for the reply" {
   var busy = new_node(0), idle = new_node(1)
@@ -146,16 +181,6 @@ test "each copy of a result is confirmed, since the first confirmation may be lo
   expect lender.output.packets.count(packet => packet.message == :confirm([[1]])) == 2
 }
 
-fn naming(path: TaskPath) -> List<Frozen<TaskPath>> { [Frozen.of(path)] }
-
-// Lets time pass while a peer sends the same heartbeat.
-fn Node.wait_hearing(edit self, ticks: Int, from: NodeId, heartbeat: Heartbeat) {
-  for _ in 0..ticks {
-    @hear(from, :heartbeat(heartbeat))
-    @tick()
-  }
-}
-
 test "a loan lasts for as long as the thief says that it has the task" {
   var lender = new_node(0)
   lender.hear(1, :steal)
@@ -263,7 +288,7 @@ test "the node with the fewest crashes, after its first, restarts the original p
   lives = [0, crashes.of_lower, crashes.of_higher]
   (id, other) = each((1, 2), (2, 1))
   is_ahead = crashes.is_lower_ahead == (id == 1)
-  var node = Node(id, lives[id], new_node(id).charter, random.new(1))
+  var node = new_node(id, life: lives[id])
   for _ in 0..30 {
     node.hear(other, :heartbeat(Heartbeat {}), lives[other])
     node.tick()
@@ -279,7 +304,7 @@ test "the node with the fewest crashes, after its first, restarts the original p
 }
 
 test "a node that comes back leaves the original problem where it is" {
-  var reborn = Node(0, 1, new_node(0).charter, random.new(1))
+  var reborn = new_node(0, life: 1)
   reborn.wait_hearing(100, 2, Heartbeat { has_root: true })
   expect tasks_on(reborn.board).is_empty() and reborn.output.events.is_empty()
 }
@@ -291,10 +316,6 @@ test "of two nodes that have the original problem and have never crashed, the lo
   expect node.board.has_task([])
   node.hear(0, :heartbeat(Heartbeat { has_root: true }))
   expect tasks_on(node.board).is_empty()
-}
-
-fn orphans_for(paths: [TaskPath]) -> Message {
-  results_of(paths.map(path => outcome_of(primes, path).orphaned()), [])
 }
 
 test "a result is advertised when its parent's node dies, even after it was confirmed" {
@@ -595,30 +616,8 @@ test "a late message gets no grant, starts no task, touches no loan and is no si
   expect node.peers[0].heard_at == 0 and node.root_heard_at == 0
 }
 
-// /1/0 takes long enough for any timeout, and so does /1 once its children are done.
-fn slow_job() -> Calculation {
-  from_file("""
-    top = join quick pair quick cost=50
-    pair = sum slow quick cost=50
-    slow = 2 cost=50
-    quick = 1
-    """)
-}
-
-fn slow_node(id: NodeId) -> Node {
-  Node(id, 0, Charter { calculation: slow_job(), node_count: 3, round_trip: 2 }, random.new(1))
-}
-
-fn slow_orphan(path: TaskPath) -> Message {
-  results_of([outcome_of(slow_job(), path).orphaned()], [])
-}
-
-fn Node.ticks_spent_on(self, path: TaskPath) -> Int {
-  @output.events.count(event => event == :advanced(path) or event == :finished(path))
-}
-
 test "a node that's finishing a task lends and sends heartbeats, but asks for no task and takes none" {
-  var node = slow_node(1)
+  var node = new_node(1, slow_job())
   node.hear(0, :grant([1], []))
   node.wait(2)
   node.hear(2, :steal)
@@ -633,18 +632,18 @@ test "a node that's finishing a task lends and sends heartbeats, but asks for no
 }
 
 test "a node stops finishing a task when a result covers it, and is free in that same tick" {
-  var node = slow_node(1)
+  var node = new_node(1, slow_job())
   node.hear(0, :grant([1, 0], []))
   node.wait(5)
   node.hear(2, :heartbeat(Heartbeat {}), life: each(0, 1))  // So the result may be late.
-  node.hear(2, slow_orphan(if each(true, false) { [1, 0] } else { [1] }))
+  node.hear(2, orphans_for([each<TaskPath>([1, 0], [1])], slow_job()))
   node.hear(0, :grant([2], []), number: 1)
   node.wait(1)
   expect node.ticks_spent_on([1, 0]) == 5 and node.finished() == [[2]]
 }
 
 test "a node that abandons its work does all that it would, but finishes the task that it's on" {
-  var node = slow_node(1)
+  var node = new_node(1, slow_job())
   node.hear(0, :grant([1], []))
   node.wait(2)
   node.hear(2, :steal)
@@ -654,11 +653,11 @@ test "a node that abandons its work does all that it would, but finishes the tas
   expect node.told(2) == [:grant([1, 1], []), :release([1, 1])] and tasks_on(node.board).is_empty()
   expect node.told(0) == [:release([1, 0])]
   node.wait(1)
-  expect node.told(0) == [slow_orphan([1, 0])] and node.ticks_spent_on([1, 0]) == 50
+  expect node.told(0) == [orphans_for([[1, 0]], slow_job())] and node.ticks_spent_on([1, 0]) == 50
 }
 
 test "an abandoned parent's children are advertised at once, and it follows when it's finished" {
-  var node = slow_node(1)
+  var node = new_node(1, slow_job())
   node.hear(0, :grant([1], []))
   node.wait_hearing(60, 0, Heartbeat { lent: naming([1]), has_root: true })
   _ = node.take_output()
@@ -669,7 +668,7 @@ test "an abandoned parent's children are advertised at once, and it follows when
 }
 
 test "a parent that's restarted here doesn't lend the task that's being finished, and adopts it" {
-  var node = slow_node(1)
+  var node = new_node(1, slow_job())
   node.hear(0, :grant([1], [outcome_of(slow_job(), [1, 0])]))
   node.wait(30)
   for _ in 0..3 { node.hear(2, :steal) }
@@ -684,21 +683,21 @@ test "a parent that's restarted here doesn't lend the task that's being finished
   node.wait_hearing(4, 2, Heartbeat {})
   node.hear(2, :confirm([[1]]))
   node.wait_hearing(4, 2, Heartbeat {})
-  expect node.told(2) == List.filled(2, slow_orphan([1]))
+  expect node.told(2) == List.filled(2, orphans_for([[1]], slow_job()))
 }
 
 test "an abandoned task is dropped too when its result arrives" {
-  var node = slow_node(1)
+  var node = new_node(1, slow_job())
   node.hear(0, :grant([1, 0], []))
   node.wait(20)
-  node.hear(2, slow_orphan([1, 0]))
+  node.hear(2, orphans_for([[1, 0]], slow_job()))
   node.wait(1)
   expect node.ticks_spent_on([1, 0]) == 20 and node.board.is_idle()
 }
 
 test "a node that leaves the original problem while finishing it says so once, and carries on" {
-  var node = slow_node(1)
-  for index in 0..3 { node.hear(2, slow_orphan([index])) }
+  var node = new_node(1, slow_job())
+  for index in 0..3 { node.hear(2, orphans_for([[index]], slow_job())) }
   node.wait(30)  // It restarts the problem at tick 25.
   _ = node.take_output()
   node.wait_hearing(44, 0, Heartbeat { has_root: true })
@@ -711,8 +710,7 @@ test "a node that leaves the original problem while finishing it says so once, a
 
 test "a thief lends no small part of its task, and doesn't reply, in any life" {
   calculation = from_file("top = join pair\npair = sum tiny big\ntiny = 1 cost=9\nbig = 2 cost=10")
-  charter = Charter { calculation, node_count: 3, round_trip: 2, min_steal: 10 }
-  var thief = Node(1, each(0, 1), charter, random.new(1))
+  var thief = new_node(1, calculation, life: each(0, 1), min_steal: 10)
   thief.hear(0, :grant([0], []))
   for _ in 0..2 { thief.hear(2, :steal) }
   expect thief.output.packets.map(packet => packet.message) == [:grant([0, 1], [])]
