@@ -1,10 +1,5 @@
-import ./helpers {
-  Sample, add_up_costs, count_tasks, draw_file, draw_min_steal, from_file, run_alone,
-}
-import ./network { Percent }
-
-type FewNodes = Int where 1 <= it <= 6
-type ShortDelay = u32 where 1 <= it <= 8
+import ./helpers { add_up_costs, count_tasks, from_file, run_alone }
+import ./trials { Kind, Trial, Work }
 
 // Runs with no crash or loss, and expects that nothing is done twice, given up or salvaged.
 fn expect_no_waste(setup: Setup) {
@@ -17,54 +12,13 @@ fn expect_no_waste(setup: Setup) {
   expect summary.spent == summary.outcome.cost
 }
 
-test "with no faults, each task is computed exactly once" (
-  sample: Sample,
-  node_count: FewNodes,
-  max_delay: ShortDelay,
-  seed: Int,
-) {
-  conditions = Conditions { max_delay }
-  expect_no_waste(Setup { calculation: sample.calculation, node_count, conditions, seed })
-}
-
-test "repeated messages alone cost no work" (
-  sample: Sample,
-  node_count: FewNodes,
-  max_delay: ShortDelay,
-  repeats: Percent,
-  seed: Int,
-) {
-  conditions = Conditions { max_delay, repeats }
-  expect_no_waste(Setup { calculation: sample.calculation, node_count, conditions, seed })
-}
-
-test "with no crash or loss, a file's work is spent just once, however long its tasks take" (
-  node_count: FewNodes,
-  max_delay: ShortDelay,
-  repeats: Percent,
-  seed: Int,
+test "with no crash or loss, no work is wasted, however long tasks take and whatever is repeated" (
+  trial: Trial,
 ) {
   set_time_limit(120s)
-  conditions = Conditions { max_delay, repeats }
-  expect_no_waste(Setup {
-    calculation: from_file(draw_file(seed).text),
-    node_count,
-    conditions,
-    seed,
-  })
-}
-
-test "keeping small tasks costs no work" (
-  node_count: FewNodes,
-  max_delay: ShortDelay,
-  repeats: Percent,
-  seed: Int,
-) {
-  set_time_limit(120s)
-  calculation = from_file(draw_file(seed).text)
-  conditions = Conditions { max_delay, repeats }
-  min_steal = draw_min_steal(calculation, seed)
-  expect_no_waste(Setup { calculation, node_count, conditions, seed, min_steal })
+  kind = each(Kind.all)
+  repeats = if kind is :built_in { each(0, trial.repeats) } else { trial.repeats }
+  expect_no_waste(Trial { ..trial, loss: 0, repeats, crash_count: 0 }.setup(trial.work(kind)))
 }
 
 // In this run, a thief once gave a task back, and then started it when the grant came again.
@@ -97,82 +51,31 @@ test "four nodes are more than three times as fast as one" {
   expect alone.steals == 0 and together.ticks * 3 < alone.ticks
 }
 
-type Soon = u32 where 1 <= it <= 120
-data Crash { node: u8, from: Soon, length: Soon? }
-type Crashes = List<Crash> where it.size <= 8
-
-// Any node may crash, but the survivor always comes back.
-fn outages_from(crashes: [Crash], node_count: FewNodes, survivor: u8) -> List<Outage> {
-  crashes.map(crash => {
-    node = Int(crash.node) % node_count
-    length = if node == Int(survivor) % node_count {
-      some(crash.length else 1)
-    } else {
-      crash.length
+// Whatever goes wrong, the answer and the cost are right, and no small task is stolen.
+fn expect_right_run(trial: Trial, work: Work) {
+  summary = run(trial.setup(work, has_survivor: true), entry => {
+    if entry.event is :stole(path, _) {
+      expect add_up_costs(work.calculation, path) >= work.min_steal
     }
-
-    Outage { node, from: crash.from, until: length.map(ticks => crash.from + ticks) }
   })
+
+  expect summary.outcome.answer.value == work.answer and summary.outcome.cost == work.cost
 }
 
-test "crashes, and lost and repeated messages, don't change the answer" (
-  sample: Sample,
-  node_count: FewNodes,
-  max_delay: ShortDelay,
-  loss: Percent,
-  repeats: Percent,
-  crashes: Crashes,
-  survivor: u8,
-  seed: Int,
-) {
-  calculation = sample.calculation
-  conditions = Conditions { max_delay, loss, repeats }
-  outages = outages_from(crashes, node_count, survivor)
-  summary = run(Setup { calculation, node_count, conditions, outages, seed }, _ => {})
-  expect summary.outcome.answer.value == run_alone(calculation)
+test "whatever goes wrong, a built-in calculation's run is right" (trial: Trial) {
+  expect_right_run(trial, trial.work(:built_in))
 }
 
-test "a file's answer and cost are those that its writer worked out, whatever goes wrong" (
-  node_count: FewNodes,
-  max_delay: ShortDelay,
-  loss: Percent,
-  repeats: Percent,
-  crashes: Crashes,
-  survivor: u8,
-  seed: Int,
-) {
+test "whatever goes wrong, a file's run is right" (trial: Trial) {
   set_time_limit(120s)
-  file = draw_file(seed)
-  conditions = Conditions { max_delay, loss, repeats }
-  outages = outages_from(crashes, node_count, survivor)
-  summary =
-    run(Setup { calculation: from_file(file.text), node_count, conditions, outages, seed }, _ => {})
-  expect summary.outcome.answer.value == file.answer and summary.outcome.cost == file.cost
+  expect_right_run(trial, trial.work(:file))
 }
 
-test "no small task is stolen, and the answer is the same, whatever goes wrong" (
-  node_count: FewNodes,
-  max_delay: ShortDelay,
-  loss: Percent,
-  repeats: Percent,
-  crashes: Crashes,
-  survivor: u8,
-  seed: Int,
-) {
+test "whatever goes wrong, a run with a cutoff is right, even with the highest" (trial: Trial) {
   set_time_limit(120s)
-  file = draw_file(seed)
-  calculation = from_file(file.text)
-  conditions = Conditions { max_delay, loss, repeats }
-  outages = outages_from(crashes, node_count, survivor)
-  for min_steal in [draw_min_steal(calculation, seed), 10_000_000] {
-    summary = run(
-      Setup { calculation, node_count, conditions, outages, seed, min_steal },
-      entry => {
-        if entry.event is :stole(path, _) { expect add_up_costs(calculation, path) >= min_steal }
-      },
-    )
-
-    expect summary.outcome.answer.value == file.answer
+  work = trial.work(:file_with_cutoff)
+  for min_steal in [work.min_steal, 10_000_000] {
+    expect_right_run(trial, Work { ..work, min_steal })
   }
 }
 
@@ -186,23 +89,12 @@ fn spell_out_fibonacci(n: SmallIndex) -> Text {
   text
 }
 
-test "a file that spells out fibonacci gives the same run" (
-  n: SmallIndex,
-  node_count: FewNodes,
-  loss: Percent,
-  repeats: Percent,
-  crashes: Crashes,
-  seed: Int,
-) {
+test "a file that spells out fibonacci gives the same run" (n: SmallIndex, trial: Trial) {
   set_time_limit(120s)
-  conditions = Conditions { loss, repeats }
-  outages = outages_from(crashes, node_count, 0)
   runs = [Calculation.fibonacci(n), from_file(spell_out_fibonacci(n))].map(calculation => {
     var entries = List<Entry>()
-    Summary { outcome, ticks, spent, traffic, .. } = run(
-      Setup { calculation, node_count, conditions, outages, seed },
-      entry => entries.push(entry),
-    )
+    Summary { outcome, ticks, spent, traffic, .. } =
+      run(trial.setup(Work(calculation), has_survivor: true), entry => entries.push(entry))
     (entries, outcome.answer, outcome.salvaged, ticks, spent, traffic)
   })
 
