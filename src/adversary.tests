@@ -2,16 +2,13 @@
 // Unlike the simulated network, it can hold a message for any time, and starve a node of ticks. A
 // referee keeps its own record of what each node has been told, and checks each thing that it does.
 import random
-import ./calculation { Calculation }
 import ./event { Event }
-import ./helpers {
-  Sample, add_up_costs, count_tasks, draw_file, draw_min_steal, from_file, run_alone, tasks_on,
-}
-import ./job { TaskSize }
+import ./helpers { Sample, add_up_costs, count_tasks, run_alone, tasks_on }
 import ./message { Packet }
 import ./network { Percent }
 import ./node { Charter, Node }
 import ./task_path { TaskPath }
+import ./trials { Kind, Work, draw_work }
 
 const node_count = 3
 
@@ -31,7 +28,8 @@ type Game {
   spent: Int = 0,
 }
 
-fn Game.new(calculation: Calculation, min_steal: TaskSize = 1) -> Game {
+fn Game.new(work: Work) -> Game {
+  Work { calculation, min_steal, .. } = work
   charter = Charter { calculation, node_count, round_trip: 2, min_steal }
   Game { charter, nodes: List.filled_by(node_count, id => Node(id, 0, charter, random.new(id))) }
 }
@@ -92,7 +90,7 @@ fn Game.deliver(edit self, packet: Packet) {
 
   if @streaks[id] is some(streak) and @knows(id, streak.path) { @streaks[id] = none }
 
-  waiting = @waiting_at(id)
+  waiting = if packet.message is :steal { @waiting_at(id) } else { [] }
   sent_before = @in_flight.size
   @nodes[id].receive(packet)
   expect @collect(id).all(event => event is not :advanced(_) | :finished(_))
@@ -157,37 +155,17 @@ fn Game.play_fair(edit self) {
 
 type Moves = Int where 0 <= it <= 1500
 
-test "the rules hold against an adversary, and the answer comes once it stops" (
-  sample: Sample,
-  moves: Moves,
-  seed: Int,
-) {
-  set_time_limit(120s)
-  play_against_adversary(sample.calculation, moves, seed)
-}
+// All that's drawn for a game in which the adversary makes trouble.
+data Bout { sample: Sample, moves: Moves, seed: Int }
 
-test "the rules hold against an adversary when tasks take time" (moves: Moves, seed: Int) {
-  set_time_limit(120s)
-  play_against_adversary(from_file(draw_file(seed).text), moves, seed)
-}
-
-test "the rules hold against an adversary when small tasks aren't lent" (moves: Moves, seed: Int) {
-  set_time_limit(120s)
-  job = from_file(draw_file(seed).text)
-  play_against_adversary(job, moves, seed, draw_min_steal(job, seed))
-}
-
-fn play_against_adversary(
-  calculation: Calculation,
-  moves: Moves,
-  seed: Int,
-  min_steal: TaskSize = 1,
-) {
-  var game = Game(calculation, min_steal), rng = random.new(seed)
-  for _ in 0..moves { game.make_trouble(edit rng) }
+// The rules hold while the adversary makes its moves, and the answer comes once it stops.
+fn play_against_adversary(bout: Bout, kind: Kind) {
+  work = draw_work(kind, bout.sample, bout.seed)
+  var game = Game(work), rng = random.new(bout.seed)
+  for _ in 0..bout.moves { game.make_trouble(edit rng) }
 
   // One machine needs a tick to split each task, and its cost. The rest allows for timeouts.
-  for _ in 0..count_tasks(calculation) + add_up_costs(calculation) + 100 {
+  for _ in 0..count_tasks(work.calculation) + work.cost + 100 {
     if game.nodes.any(node => node.board.results.is_settled([])) { break }
     game.play_fair()
   }
@@ -200,24 +178,38 @@ fn Game.expect_answer(self) {
   expect not answers.is_empty() and answers.all(answer => answer == run_alone(@charter.calculation))
 }
 
+test "the rules hold against an adversary, for a built-in calculation" (bout: Bout) {
+  set_time_limit(120s)
+  play_against_adversary(bout, :built_in)
+}
+
+test "the rules hold against an adversary, for a file" (bout: Bout) {
+  set_time_limit(120s)
+  play_against_adversary(bout, :file)
+}
+
+test "the rules hold against an adversary, for a file with a cutoff" (bout: Bout) {
+  set_time_limit(120s)
+  play_against_adversary(bout, :file_with_cutoff)
+}
+
 // How many ticks a node lasts between its crashes. The longest outlasts every timeout.
 type Lifespan = Int where 1 <= it <= 60
 
 test "the answer comes while one node stays up, though the others never stop crashing" (
-  moves: Moves,
+  bout: Bout,
   lifespans: [Lifespan; node_count],
-  seed: Int,
 ) {
   set_time_limit(120s)
-  job = from_file(draw_file(seed).text)
-  var game = Game(job, each(1, draw_min_steal(job, seed))), rng = random.new(seed)
-  for _ in 0..moves { game.make_trouble(edit rng) }
+  work = draw_work(each(Kind.file, :file_with_cutoff), bout.sample, bout.seed)
+  var game = Game(work), rng = random.new(bout.seed)
+  for _ in 0..bout.moves { game.make_trouble(edit rng) }
 
   // The others soon have more crashes than the survivor. After that, each task can be lent to one
   // of them and be taken back, before the survivor splits it.
   survivor = rng.below(node_count)
-  setbacks = game.lives[survivor] + 3 + count_tasks(job)
-  for tick in 1..=setbacks * 100 + add_up_costs(job) {
+  setbacks = game.lives[survivor] + 3 + count_tasks(work.calculation)
+  for tick in 1..=setbacks * 100 + work.cost {
     if game.nodes.any(node => node.board.results.is_settled([])) { break }
     for id in 0..node_count {
       if id != survivor and tick % lifespans[id] == 0 { game.crash(id) }
@@ -239,25 +231,14 @@ fn Game.is_vital(self, packet: Packet) -> Bool {
   }
 }
 
-test "while every parent is alive and heard from, nothing is orphaned or computed twice" (
+test "while every parent is alive and heard from, nothing is orphaned and no work is wasted" (
   sample: Sample,
   loss: Percent,
   seed: Int,
 ) {
   set_time_limit(120s)
-  play_with_harmless_loss(sample.calculation, loss, seed)
-}
-
-test "while every parent is alive and heard from, no tick is spent in vain" (
-  loss: Percent,
-  seed: Int,
-) {
-  set_time_limit(120s)
-  play_with_harmless_loss(from_file(draw_file(seed).text), loss, seed)
-}
-
-fn play_with_harmless_loss(calculation: Calculation, loss: Percent, seed: Int) {
-  var game = Game(calculation), rng = random.new(seed)
+  work = draw_work(each(Kind.built_in, :file), sample, seed)
+  var game = Game(work), rng = random.new(seed)
   while not game.nodes[0].board.results.is_settled([]) {
     game.in_flight =
       game.in_flight.filter(packet => game.is_vital(packet) or rng.below(100) >= loss)
@@ -265,5 +246,5 @@ fn play_with_harmless_loss(calculation: Calculation, loss: Percent, seed: Int) {
     expect game.nodes.all(node => node.board.results.within([]).all(known => known.salvaged == 0))
   }
 
-  expect game.computed == count_tasks(calculation) and game.spent == add_up_costs(calculation)
+  expect game.computed == count_tasks(work.calculation) and game.spent == work.cost
 }

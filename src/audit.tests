@@ -5,14 +5,13 @@ import random
 import ./calculation { Calculation }
 import ./cluster { Entry, NoSurvivors, Setup }
 import ./event { Event }
-import ./helpers {
-  Sample, add_up_costs, count_tasks, draw_file, draw_min_steal, from_file, tasks_on,
-}
+import ./helpers { add_up_costs, count_tasks }
 import ./message { Packet }
-import ./network { Conditions, Network, Percent }
+import ./network { Conditions, Network }
 import ./node { Charter, Node }
 import ./outage { Outage }
 import ./task_path { TaskPath }
+import ./trials { Trial }
 
 data Salvage { tasks: Int, cost: Int }
 
@@ -43,22 +42,25 @@ fn Desk.new(setup: Setup, id: Int, life: Int) -> Desk {
 
 // Returns whether the node took up a task.
 fn Desk.receive(edit self, letter: Letter) -> Bool {
-  tasks_before = tasks_on(@node.board)
+  split_before = @split_tasks()
   @node.receive(letter.packet)
-  for known in @node.board.results.within([]) {
-    if not @ledger.has(known.path) { @ledger[known.path] = letter.ledger[known.path] }
+  for path in @node.board.results.paths_within([]) {
+    if not @ledger.has(path) { @ledger[path] = letter.ledger[path] }
   }
 
   @collect()
-  tasks_on(@node.board).any(task => task.1 is :split and not tasks_before.has(task))
+  @split_tasks().any(path => not split_before.has(path))
+}
+
+fn Desk.split_tasks(self) -> List<TaskPath> {
+  tasks = @node.board.tasks
+  tasks.paths_within([]).filter(path => tasks.get(path)?.stage == :split)
 }
 
 // Returns whether the node finished a task.
 fn Desk.tick(edit self) -> Bool {
   @node.tick()
-  finished = @node.board.results.within([])
-    .map(known => known.path)
-    .first_where(path => not @ledger.has(path))
+  finished = @node.board.results.paths_within([]).first_where(path => not @ledger.has(path))
   @collect(finished)
   finished is not none
 }
@@ -147,6 +149,7 @@ fn Auditor.salvaged(self) -> Salvage? {
   none
 }
 
+// Expects the cluster to give the events and the counts that the auditor finds.
 fn audit(setup: Setup) {
   var auditor = Auditor {
     setup,
@@ -174,50 +177,19 @@ fn audit(setup: Setup) {
     == auditor.salvaged()
 }
 
-type FewNodes = Int where 1 <= it <= 5
-type ShortDelay = u32 where 1 <= it <= 6
-type CrashCount = Int where 0 <= it <= 8
-
-// Outages may overlap, and may leave no node alive, for a while or for good.
-test "the events and counts are those that an auditor finds" (
-  sample: Sample,
-  node_count: FewNodes,
-  max_delay: ShortDelay,
-  loss: Percent,
-  repeats: Percent,
-  crash_count: CrashCount,
-  seed: Int,
-) {
+test "the auditor agrees for a built-in calculation" (trial: Trial) {
   set_time_limit(120s)
-  outages = draw_outages(crash_count, node_count, seed)
-  conditions = Conditions { max_delay, loss, repeats }
-  audit(Setup { calculation: sample.calculation, node_count, conditions, outages, seed })
+  audit(trial.setup(trial.work(:built_in)))
 }
 
-test "so are a file's, with the work that was spent and salvaged" (
-  node_count: FewNodes,
-  max_delay: ShortDelay,
-  loss: Percent,
-  repeats: Percent,
-  crash_count: CrashCount,
-  seed: Int,
-) {
+test "the auditor agrees for a file" (trial: Trial) {
   set_time_limit(120s)
-  outages = draw_outages(crash_count, node_count, seed)
-  conditions = Conditions { max_delay, loss, repeats }
-  calculation = from_file(draw_file(seed).text)
-  for min_steal in [1, draw_min_steal(calculation, seed)] {
-    audit(Setup { calculation, node_count, conditions, outages, seed, min_steal })
-  }
+  audit(trial.setup(trial.work(:file)))
 }
 
-fn draw_outages(count: CrashCount, node_count: FewNodes, seed: Int) -> List<Outage> {
-  var rng = random.new(seed)
-  List.filled_by(count, _ => {
-    from = u32(1 + rng.below(150))
-    until = if rng.below(4) == 0 { none } else { some(from + u32(1 + rng.below(40))) }
-    Outage { node: rng.below(node_count), from, until }
-  })
+test "the auditor agrees for a file with a cutoff" (trial: Trial) {
+  set_time_limit(120s)
+  audit(trial.setup(trial.work(:file_with_cutoff)))
 }
 
 test "what arrives in a blackout is lost, and what arrives after it isn't" {
