@@ -75,7 +75,7 @@ Each path is followed by its task's name. The `work` line has the total cost, ev
 
 A file is refused, with its line number, for a malformed line, a name's second definition, an undefined name, a task that's part of itself, or a definition that the original problem never reaches. It's also refused if it can't be read, or has no definition, a path longer than 100 steps, or a total cost above 10,000,000, counting every use.
 
-A step takes about as long however many tasks and results its node holds. These times are for 4 nodes, unless they say otherwise, and test/speed.sh and slow/largest.sh run most of them:
+A step takes about as long however many tasks and results its node holds. These times are for 4 nodes, unless they say otherwise, and test/timed_reports.sh and slow/largest.sh run most of them:
 
 | File | Seconds |
 |-|-|
@@ -144,7 +144,7 @@ These say what each step does. That a node takes each step at the right time is 
 - That the answer does arrive while one node stays up, though the others go on crashing, and however high `--min-steal` is. Which node restarts the original problem, and which keeps it.
 - That a node clears the way for a thief, which of equally shallow or deep tasks is lent or started, and that a task is finished once its children's results are there.
 - That a message which is sent again has the latest form of its results, in the order that they were learned.
-- How long a run takes. test/pace.sh compares runs whose nodes hold a lot with runs whose nodes hold little.
+- How long a run takes. test/time_per_step.sh compares runs whose nodes hold a lot with runs whose nodes hold little.
 - That the value of `--min-steal` becomes the run's cutoff, and that 1 gives the same run as no option.
 - That a node notices a crash in time, and that what it has queued gets through despite lost messages. Until an orphan arrives, its receiver may repeat some work, and so may a thief whose lender learned of it after the grant.
 - That a node records that a peer has come back as soon as it hears from it, and remembers that. The rule on messages from before a crash depends on this.

@@ -2,11 +2,8 @@
 # Runs the largest files of each shape, which takes a few minutes. The gate doesn't run this.
 #     stet build && PROGRAM=$PWD/tmp/main slow/largest.sh
 set -eu
-folder=$(mktemp -d)
-trap 'rm -r "$folder"' EXIT
-cd "$folder"
-
-uses() { yes "$1" | head -n "$2" | tr '\n' ' '; }
+. "$(dirname "$0")/../test/helpers.sh"
+enter_empty_folder
 
 # Runs job.txt with no cutoff, a middling one and the highest, and expects this much work and this
 # many numbers in the answer.
@@ -14,8 +11,8 @@ expect_run() {
   for cutoff in '' 1000 10000000; do
     started=$(date +%s)
     "$PROGRAM" file job.txt ${cutoff:+--min-steal $cutoff} > out
-    grep -qx "work:     $2 needed, $2 spent, 0 salvaged" out
-    [ "$(sed -n 's/^answer: *//p' out | wc -w)" = "$3" ]
+    expect_line "work:     $2 needed, $2 spent, 0 salvaged"
+    [ "$(answer_numbers | wc -w)" = "$3" ]
     echo "$1${cutoff:+, with a cutoff of $cutoff}: $(($(date +%s) - started)) s"
   done
 }

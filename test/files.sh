@@ -1,10 +1,7 @@
 #!/bin/sh
-# Runs the built program, $PROGRAM, on real files that are at their limits.
+# Runs real files that are at their limits.
 set -eu
-
-expect_line() {
-  grep -qx -- "$1" out || { echo "expected '$1', but got:"; tail -n 7 out | cut -c 1-200; exit 1; }
-}
+. "$(dirname "$0")/helpers.sh"
 
 expect_refusal() {
   code=0
@@ -15,17 +12,17 @@ expect_refusal() {
 
 # The widest parent, a hundred times over. Its numbers have to come in order.
 {
-  echo "all = join $(yes row | head -n 100 | tr '\n' ' ')"
+  echo "all = join $(uses row 100)"
   echo "row = join $(seq -f 'n%g' 1000 | tr '\n' ' ')"
   seq 1000 | awk '{ print "n" $1 " = " $1 }'
 } > wide.txt
 "$PROGRAM" file wide.txt --loss 10 --crash 0@20000 > out
 for _ in $(seq 100); do seq 1000; done > expected
-sed -n 's/^answer: *//p' out | tr ' ' '\n' | cmp - expected
+answer_numbers | cmp - expected
 
 # A row's size is 1,001, so rows are lent and their numbers aren't.
 "$PROGRAM" file wide.txt --loss 10 --crash 0@20000 --min-steal 1001 > out
-sed -n 's/^answer: *//p' out | tr ' ' '\n' | cmp - expected
+answer_numbers | cmp - expected
 [ "$(sed -n 's/.* stole .*:\([^ ]*\) .*/\1/p' out | sort -u)" = row ]
 
 # The longest path. slow/largest.sh gives it the highest cost too.

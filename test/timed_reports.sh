@@ -1,23 +1,17 @@
 #!/bin/sh
-# Runs in which nodes hold many results have to print the right report within a limit on processor
-# time. Each limit is several times what the run needs.
+# Runs in which nodes hold many results have to print a known report within a fixed time. Each limit
+# is several times what the run needs. helpers.sh says how to renew a report's checksum.
 set -eu
+. "$(dirname "$0")/helpers.sh"
 
-uses() { yes "$1" | head -n "$2" | tr '\n' ' '; }
+# `rows COUNT LEAF` writes a sum of rows, each of which sums 1,000 leaves with that name.
 rows() { printf 'all = sum %s\nrow = sum %s\n%s = 1\n' "$(uses row "$1")" "$(uses "$2" 1000)" "$2"; }
 
-# Each stage sums 999 leaves and the next stage. The last is one leaf, with the given cost.
+# `stages COUNT COST LEAF` writes stages that each sum 999 leaves and the next stage. The last is
+# one leaf, with the given cost.
 stages() {
   for n in $(seq 0 $(($1 - 1))); do echo "t$n = sum $(uses "$3" 999) t$((n + 1))"; done
   printf 't%s = 2 cost=%s\n%s = 1\n' "$1" "$2" "$3"
-}
-
-# The reports are long, so they're given by their checksums.
-expect_report() {
-  seconds=$1 checksum=$2
-  shift 2
-  (ulimit -t "$seconds" && "$PROGRAM" "$@" > out) || { echo "$*: no answer in $seconds s"; exit 1; }
-  [ "$(cksum < out)" = "$checksum" ] || { echo "$*: wrong report"; tail -n 7 out; exit 1; }
 }
 
 rows 100 leaf > rows.txt

@@ -1,10 +1,7 @@
 #!/bin/sh
-# Runs the built program, $PROGRAM, on calculations that are too large for the other tests.
+# Runs built-in calculations that are too large for the other tests.
 set -eu
-
-expect_line() {
-  grep -qx -- "$1" out || { echo "expected '$1', but got:"; tail -n 6 out | cut -c 1-200; exit 1; }
-}
+. "$(dirname "$0")/helpers.sh"
 
 "$PROGRAM" queens 9 --nodes 16 --loss 30 --repeats 10 \
   --crash 0@2000 --crash 3@3000-4000 --crash 1@5000 > out
@@ -14,7 +11,7 @@ expect_line 'salvaged: [1-9][0-9,]* tasks'
 # The primes have to come in order. `factor` prints just one factor for a prime.
 "$PROGRAM" primes 50000 --nodes 8 --loss 20 --crash 0@5000-5001 --crash 2@9000 > out
 seq 2 50000 | factor | awk 'NF == 2 { print $2 }' > expected
-sed -n 's/^answer: *//p' out | tr ' ' '\n' | cmp - expected
+answer_numbers | cmp - expected
 
 # With no crash or loss, no work is done twice, however many nodes or repeats there are.
 for repeats in 0 100; do

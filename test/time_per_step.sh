@@ -2,18 +2,18 @@
 # A run's time has to follow its ticks and messages, whatever its nodes hold. This tries files of
 # several shapes in several kinds of trouble, and compares each with runs whose nodes hold little.
 set -eu
-
-uses() { yes "$1" | head -n "$2" | tr '\n' ' '; }
+. "$(dirname "$0")/helpers.sh"
 
 # Each shape has some 30,000 leaves, and the one task `last`.
-rows() { printf 'all = sum %s last\nrow = sum %s\n' "$(uses row 30)" "$(uses leaf 1000)"; }
+wide() { printf 'all = sum %s last\nrow = sum %s\n' "$(uses row 30)" "$(uses leaf 1000)"; }
 bush() {
   echo 'all = sum t1 t1 last'
   for n in $(seq 13); do echo "t$n = sum t$((n + 1)) t$((n + 1))"; done
   echo 't14 = sum leaf leaf'
 }
 
-stages() {
+# Each task of the chain has its leaves first, so their results pile up.
+deep() {
   for n in $(seq 0 98); do echo "t$n = sum $(uses leaf 300) t$((n + 1))"; done
   echo 't99 = sum last'
 }
@@ -55,7 +55,7 @@ echo 'last = 2 cost=1000000' > job.txt
 lone_time=$(measure file job.txt)
 restarts=$(for n in $(seq 8); do echo "--crash $((n % 4))@${n}000-${n}050"; done)
 
-for shape in rows bush stages backlog roadblock; do
+for shape in wide bush deep backlog roadblock; do
   write $shape 300
   for trouble in '--crash 0@5000' "$restarts" '--loss 60' '--loss 80 --repeats 50' '--min-steal 200'; do
     took=$(measure file job.txt $trouble)
