@@ -27,8 +27,7 @@ These are the ones that neither SPEC.md nor README.md gives.
 ### Stealing
 - Of equally shallow tasks that aren't below `--min-steal`, a thief gets the one that was created first.
 - A node clears the way whether or not a thief has asked. The next task that it starts is then the first created of the shallowest, and not of the deepest. Finishing a ready task still comes first.
-- A thief gives a task back if it's busy when that arrives, and doesn't start one whose loan it has already heard the lender end. Neither is counted as a steal.
-- Repeats alone cost only messages and ticks: a repeated request to steal is answered again, and the thief gives back a task that it can't use.
+- A repeated request to steal is answered again. A thief gives back a task that it can't use, as when it has found other work, and doesn't start one whose loan it has heard that the lender has ended. Neither is counted as a steal.
 
 ### Crashes
 - Ticks start at 1. A node is dead while any of its `--crash` times covers the tick, so those may overlap.

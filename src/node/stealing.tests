@@ -99,7 +99,7 @@ test "a repeat of a release doesn't end the task's next loan" {
   expect lender.told(1) == List.filled(2, :grant([0], [])) and lender.told(2) == [:grant([1], [])]
 }
 
-test "a late grant of a task whose result was confirmed is ignored" {
+test "a second grant of a task whose result was confirmed is ignored" {
   var thief = new_node(1)
   thief.hear(0, :grant([1, 1, 1, 1], []))
   thief.wait(1)
